@@ -9,10 +9,12 @@ import server/saved_state
 import server/saved_state_disk
 import ./access { Identity }
 import ./enrollment
+import ./reporting
 import ./state { database }
 
 fn add_routes(edit router: http.Router<Identity>) {
   enrollment.add_routes(edit router)
+  reporting.add_routes(edit router)
   router.health("/healthz", () => true)
 }
 

@@ -1,7 +1,8 @@
 // These tests run the real server on a simulated network, disk and clock.
 import json
 import tasks
-import server/scenarios { Reply, TestClient, anonymous, as_user, kill, start }
+import time
+import server/scenarios { Reply, TestClient, anonymous, as_user, day, kill, start, wait }
 
 with scenarios
 
@@ -44,5 +45,90 @@ test "when two people want the last place in a call, only one gets it" {
     replies = tasks.map_index(2, i => enroll("town-hall", "late{i}").status())
     expect replies.sorted() == [201, 409]
     expect enroll("town-hall", "p0").status() == 201
+  })
+}
+
+fn join(call: Str, name: Str, region: Str = "eu", version: Str = "1.0") -> TestClient {
+  as_user(name).with_login(enroll(call, name, region, version), token_at: "key")
+}
+
+// A time, counted in seconds from an hour before the scene begins.
+fn at(second: Int) -> Text {
+  "{(time.parse("2027-03-01T08:00:00Z") else panic("it's a time")) + Duration.from_seconds(second)}"
+}
+
+fn sent(stream: Str, packets: Int, state: Str = "active") -> Text {
+  json.object().put("stream", stream).put("packets", packets).put("state", state).finish()
+}
+
+fn got(sender: Str, stream: Str, packets: Int, state: Str = "active") -> Text {
+  "\{\"sender\":\"{sender}\",{sent(stream, packets, state)[1..]}"
+}
+
+fn report(from: Int, to: Int, sends: [Text] = [], receives: [Text] = []) -> Text {
+  lists = "\"sent\":[{sends.join(",")}],\"received\":[{receives.join(",")}]"
+  "\{\"start\":\"{at(from)}\",\"end\":\"{at(to)}\",{lists}}"
+}
+
+fn post_reports(client: TestClient, batch: [Text]) -> Reply {
+  client.post("/reports", "\{\"reports\":[{batch.join(",")}]}")
+}
+
+test "a key works until it's replaced or a day old" {
+  with_server(() => {
+    (first, second) = (join("standup", "ann"), join("standup", "ann"))
+    expect post_reports(first, [report(0, 5)]).status() == 401
+    expect post_reports(second, [report(0, 5)]).status() == 200
+    wait(day)
+    expect post_reports(second, [report(5, 10)]).status() == 401
+  })
+}
+
+test "a repeated report is kept once, and a different one for the same seconds is refused" {
+  with_server(() => {
+    ann = join("standup", "ann")
+    (mic, cam) = (sent("mic", 250), sent("cam", 900))
+    expect post_reports(ann, [report(10, 40, [mic, cam])]).int_at("added") == 1
+    expect post_reports(ann, [report(10, 40, [cam, mic])]).int_at("repeated") == 1
+    for (from, to) in [(10, 40), (5, 11), (39, 45), (20, 21)] {
+      expect post_reports(ann, [report(0, 5), report(from, to, [mic])]).status() == 409
+    }
+
+    // Nothing was kept of the batches that were refused.
+    expect post_reports(ann, [report(40, 45), report(0, 10)]).int_at("added") == 2
+  })
+}
+
+test "a report that makes no sense is refused" {
+  with_server(() => {
+    (ann, _, _) = (join("standup", "ann"), join("standup", "bo"), join("retro", "cy"))
+    for (bad, code) in [
+      (report(5, 5), "bad_time"),
+      (report(0, 31), "bad_time"),
+      (report(4000, 4005), "bad_time"),
+      (report(0, 5).replace(":05.000Z", ":05.500Z"), "bad_time"),
+      (report(0, 5).replace("2027", "1969"), "bad_time"),
+      (report(0, 5, [sent("mic", 1), sent("mic", 2)]), "repeated_stream"),
+      (report(0, 5, [], [got("bo", "mic", 1), got("bo", "mic", 1)]), "repeated_stream"),
+      (report(0, 5, [], [got("ann", "mic", 1)]), "unknown_sender"),
+      (report(0, 5, [], [got("cy", "mic", 1)]), "unknown_sender"),
+    ] {
+      reply = post_reports(ann, [bad])
+      expect reply.status() == 400 and reply.text_at("error") == code
+    }
+
+    expect post_reports(ann, [report(0, 5, [sent("mic", -1)])]).status() == 400
+    expect post_reports(ann, [report(0, 5, [sent("mic", 1, "asleep")])]).status() == 400
+  })
+}
+
+test "when two different reports for the same seconds arrive together, only one is kept" {
+  with_server(() => {
+    ann = join("standup", "ann")
+    statuses = simulate(only: [], () => {
+      tasks.map_index(2, i => post_reports(ann, [report(i, 5 + i)]).status())
+    })
+
+    expect statuses.sorted() == [200, 409]
   })
 }

@@ -1,28 +1,59 @@
 // The stored data, and the rules that it follows. Each change is synced to disk before its response
 // is sent. The tables that keep growing are on disk, and not in memory.
+import error
 import server/saved_state { Tx }
-import server/store { OnDisk, Table }
+import server/store { InMemory, OnDisk, Table }
 import ./names { Label }
+import ./reports { Report }
 
 pub const max_participants = 100
 
-pub data Participant { region: Label, client_version: Label }
+pub data Participant { region: Label, client_version: Label, reported_seconds: Int = 0 }
+
+// What a client signs in with. Only its hash is kept.
+pub data ClientKey { hash: Text, expires: Moment }
+pub data KeyIndexes { hash: store.Index<Text>, expires: store.Due }
+
+pub KeyIndexes is store.Indexes<(Text, Text), ClientKey> {
+  fn add_keys(edit self, _id: (Text, Text), key: ClientKey) {
+    @hash.add_unique(key.hash)
+    @expires.add(key.expires)
+  }
+}
 
 pub type State {
   // By call and participant.
   pub participants: Table<(Text, Text), Participant, OnDisk> = Table(),
+  pub keys: Table<(Text, Text), ClientKey, InMemory, KeyIndexes> = Table(),
+
+  // By call, participant and first second. One participant's reports never overlap.
+  pub reports: Table<(Text, Text, Int), Report, OnDisk> = Table(),
 }
 
 pub State is store.Tables
 
 pub const database = saved_state.Database<State>.new()
 
+// The id that a client's changes are made under. A name can't have a slash.
+pub fn client_account(call: Str, participant: Str) -> Text { "client:{call}/{participant}" }
+
+// The call and the participant whose key has this hash, if it's still good.
+pub fn State.key_holder(self, hash: Str, now: Moment) -> (Text, Text)? {
+  (holder, key) = try @keys.find(it => it.hash, hash)
+  if now < key.expires { holder } else { none }
+}
+
 pub State is saved_state.Stored {
+  fn check_caller(self, user: saved_state.AppUser, now: Moment) {
+    hash = user.key_hash else return
+    if @key_holder(hash, now) is none { fail error.new(401, code: "key_revoked") }
+  }
+
   // This runs after every change, whichever route or job made it. If a rule is broken, nothing is
   // saved.
   fn rules(before: State, after: State, edit tx: Tx) {
     // A new table won't compile until it's listed here. Give it a rule, or write `name: _`.
-    State { participants } = after
+    State { participants, keys: _, reports } = after
 
     same_labels = participants.all_changes(before.participants, (_, earlier, later) => {
       was = earlier else return true
@@ -30,5 +61,14 @@ pub State is saved_state.Stored {
     })
 
     tx.guard_rule("a participant keeps their region and client version", same_labels)
+
+    only_added = reports.all_old_rows(before.reports, _ => false)
+    tx.guard_rule("a report is never changed or removed", only_added)
+
+    own_reports = reports.all_changes(before.reports, ((call, participant, _), _, _) => {
+      tx.user_id == client_account(call, participant)
+    })
+
+    tx.guard_rule("a report comes from its own participant", own_reports)
   }
 }

@@ -1,0 +1,89 @@
+// Clients post what they sent and received.
+import error
+import json { Json }
+import server/http { Request, Response }
+import server/verbs { Verbs }
+import ./access { Client, Identity }
+import ./reports { max_interval, Received, Report, Sent }
+import ./state { database, State }
+import ./times
+
+// One participant's quota in one call.
+const max_reported_seconds = 86_400
+
+pub fn add_routes(edit router: http.Router<Identity>) {
+  router.with(http.Options { max_body: 2_000_000 }, group => group.write("POST /reports", post))
+}
+
+type SentList = List<Sent> where it.size <= 16, "can have 16 streams at most"
+type ReceivedList = List<Received> where it.size <= 200, "can have 200 streams at most"
+data NewReport { start: Moment, end: Moment, sent: SentList = [], received: ReceivedList = [] }
+
+type NewReports = List<NewReport> where it.size <= 120, "can have 120 reports at most"
+data Batch is Json { reports: NewReports }
+
+data Receipt is Json { added: Int = 0, repeated: Int = 0 }
+
+fn post(by: Client, request: Request, batch: Batch) -> Response {
+  now = Clock.now()
+  checked = batch.reports.map(new => new.checked(now))
+  database.write(request, by.caller, (state, _) => {
+    check_senders(state, by.call, by.participant, checked)
+    var receipt = Receipt {}
+    for report in checked {
+      is_new = add(edit state, by.call, by.participant, report)
+      if is_new { receipt.added += 1 } else { receipt.repeated += 1 }
+    }
+
+    http.json_of(200, receipt)
+  })
+}
+
+fn NewReport.checked(self, now: Moment) -> Report {
+  span = times.past_span(@start, @end, max_interval, now)
+  var sent = @sent.sorted_by(count => count.stream[..])
+  var received = @received.sorted_by(count => (count.sender[..], count.stream[..]))
+  sent.dedup_by(count => count.stream[..])
+  received.dedup_by(count => (count.sender[..], count.stream[..]))
+  if sent.size < @sent.size or received.size < @received.size {
+    fail error.bad_request("a report lists a stream twice", code: "repeated_stream")
+  }
+
+  Report { span, sent, received }
+}
+
+fn check_senders(state: State, call: Str, receiver: Str, batch: [Report]) {
+  var senders = Set<Text>()
+  for report in batch {
+    for count in report.received { senders.add(count.sender) }
+  }
+
+  if senders.any(sender => sender == receiver or not state.participants.has((call, sender))) {
+    fail error.bad_request("a sender must be someone else in this call", code: "unknown_sender")
+  }
+}
+
+// Returns false if this very report is already there, as it is when a client retries.
+fn add(edit state: State, call: Str, name: Str, report: Report) -> Bool {
+  span = report.span
+
+  // Saved reports don't overlap, so if any overlaps this one, the last to start before its end
+  // does.
+  earlier = state.reports.all().under((call, name)).before((call, name, span.end))
+  for saved in earlier.reversed().limit(1).values() {
+    if saved == report { return false }
+    if saved.span.overlap(span) > 0 {
+      fail error.conflict("a different report covers some of these seconds", code: "overlap")
+    }
+  }
+
+  var participant = state.participants.get((call, name)) else panic("a key's holder is enrolled")
+  participant.reported_seconds += span.seconds()
+  if participant.reported_seconds > max_reported_seconds {
+    fail error.conflict("a participant can report 24 hours of one call", code: "over_quota")
+  }
+
+  state.participants.put((call, name), participant)
+  state.reports.insert((call, name, span.start), report)
+  true
+}
