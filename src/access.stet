@@ -1,34 +1,49 @@
 // Who may do what. Each kind of caller has a type, and a handler that takes one runs only for them.
 import codec
 import error
+import settings
 import server/auth
 import server/config
 import server/http { SignedIn }
 import server/verbs { NoDatabase }
 import ./state { client_account, database }
 
-pub type Identity = client(call: Text, participant: Text) | signaling(Text)
+// The callers whose tokens the operator issues.
+pub type Role = signaling | relay
+
+pub type Identity = client(call: Text, participant: Text) | listed(role: Role, name: Text)
 
 // Each kind has its own prefix, so that two callers of different kinds never share an id.
-pub fn Identity.account(self) -> Text {
+fn Identity.account(self) -> Text {
   match self {
     :client(call, participant) => client_account(call, participant)
-    :signaling(name) => "signaling:{name}"
+    :listed(role, name) => "{role.name}:{name}"
   }
 }
 
-// The tokens that the operator has issued.
-pub type Tokens { signaling: config.Tokens }
+pub type Tokens { by_role: List<(Role, config.Tokens)> }
 
 pub fn Tokens.from_settings() -> Tokens {
-  Tokens { signaling: config.tokens_from_env("SIGNALING_TOKENS") }
+  by_role: List<(Role, config.Tokens)> = [
+    (:signaling, config.tokens_from_env("SIGNALING_TOKENS")),
+    (:relay, config.tokens_from_env("RELAY_TOKENS")),
+  ]
+
+  for at, (_, tokens) in by_role {
+    if by_role[..at].any(((_, earlier)) => earlier.overlaps(tokens)) {
+      fail settings.invalid("*_TOKENS", "one token is listed for two roles")
+    }
+  }
+
+  Tokens { by_role }
 }
 
 pub fn sign_in(tokens: Tokens, request: http.SignInRequest) -> auth.SignIn<Identity> {
-  if auth.verify_token(request.bearer(), tokens.signaling) is some(proof) {
+  for (role, listed) in tokens.by_role {
+    proof = auth.verify_token(request.bearer(), listed) else continue
     return auth.by_proof_lookup_with_id(
       proof,
-      known => :found(Identity.signaling(known.subject), 0),
+      known => :found(Identity.listed(role, known.subject), 0),
       identity => identity.account(),
     )
   }
@@ -59,7 +74,18 @@ pub check Signaling { pub caller: SignedIn<Identity> }
 pub Signaling is verbs.Caller<Identity> {
   checks = ["signaling"]
   fn admit(take by: SignedIn<Identity>, _given: (), edit _tx: NoDatabase) -> Signaling {
-    if by.id is not :signaling(_) { fail error.forbidden() }
+    if by.id is not :listed(:signaling, _) { fail error.forbidden() }
     Signaling { caller: by }
+  }
+}
+
+// A media server. Its name is the one that its token is listed under.
+pub check Relay { pub caller: SignedIn<Identity>, pub name: Text }
+
+pub Relay is verbs.Caller<Identity> {
+  checks = ["relay"]
+  fn admit(take by: SignedIn<Identity>, _given: (), edit _tx: NoDatabase) -> Relay {
+    :listed(:relay, name) = copy by.id else fail error.forbidden()
+    Relay { caller: by, name }
   }
 }

@@ -8,6 +8,7 @@ import server/http
 import server/saved_state
 import server/saved_state_disk
 import ./access { Identity }
+import ./attaching
 import ./enrollment
 import ./reporting
 import ./state { database }
@@ -15,6 +16,7 @@ import ./state { database }
 fn add_routes(edit router: http.Router<Identity>) {
   enrollment.add_routes(edit router)
   reporting.add_routes(edit router)
+  attaching.add_routes(edit router)
   router.health("/healthz", () => true)
 }
 

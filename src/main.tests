@@ -7,16 +7,21 @@ import server/scenarios { Reply, TestClient, anonymous, as_user, day, kill, star
 with scenarios
 
 fn with_server(scenario: fn()) {
-  scenarios.run(main, settings: ["SIGNALING_TOKENS=hub:[REDACTED]hub"], scenario)
+  tokens = [listed("SIGNALING", ["hub"]), listed("RELAY", ["fra", "nyc"])]
+  scenarios.run(main, settings: tokens, scenario)
 }
 
-fn server(name: Str) -> TestClient {
-  as_user(name).with_header("authorization", "Bearer [REDACTED]{name}")
+fn listed(role: Str, names: [Str]) -> Text {
+  "{role}_TOKENS={names.map(name => "{name}:[REDACTED]{name}").join(",")}"
+}
+
+fn caller(name: Str) -> TestClient {
+  as_user(name).with_header("authorization", "Bearer [REDACTED]{name}")
 }
 
 fn enroll(call: Str, name: Str, region: Str = "eu", version: Str = "1.0") -> Reply {
   body = json.object().put("participant", name).put("region", region).put("client_version", version)
-  server("hub").post("/calls/{call}/participants", body.finish())
+  caller("hub").post("/calls/{call}/participants", body.finish())
 }
 
 test "a participant can be enrolled again, but not with other labels, even after a crash" {
@@ -34,7 +39,7 @@ test "a participant can be enrolled again, but not with other labels, even after
 test "enrolling takes a token and a proper name" {
   with_server(() => {
     expect anonymous().post("/calls/standup/participants", `{}`).status() == 401
-    expect server("stranger").post("/calls/standup/participants", `{}`).status() == 401
+    expect caller("stranger").post("/calls/standup/participants", `{}`).status() == 401
     expect enroll("standup", "ann/bo").status() == 400
   })
 }
@@ -130,5 +135,26 @@ test "when two different reports for the same seconds arrive together, only one 
     })
 
     expect statuses.sorted() == [200, 409]
+  })
+}
+
+fn attachment(from: Int, to: Int, names: [Text]) -> Text {
+  json.object().put("start", at(from)).put("end", at(to)).put("participants", names).finish()
+}
+
+fn attach(relay: Str, call: Str, from: Int, to: Int, names: [Text]) -> Reply {
+  caller(relay).post("/calls/{call}/attachments", attachment(from, to, names))
+}
+
+test "a relay says who was attached, and may repeat itself" {
+  with_server(() => {
+    _ = join("standup", "ann")
+    for _ in 0..2 {
+      expect attach("fra", "standup", 0, 3600, ["ann"]).status() == 204
+    }
+
+    expect attach("fra", "standup", -1, 3600, ["ann"]).text_at("error") == "bad_time"
+    expect attach("fra", "standup", 0, 5, ["ann", "bo"]).text_at("error") == "unknown_participant"
+    expect attach("fra", "retro", 0, 5, ["ann"]).status() == 404
   })
 }

@@ -17,6 +17,15 @@ pub fn Span.overlap(self, other: Span) -> Int {
   max(min(@end, other.end) - max(@start, other.start), 0)
 }
 
+// The whole minutes that this span touches.
+pub fn Span.minutes(self) -> List<Span> {
+  var minutes = List<Span>()
+  for start in @start / 60 * 60..@end by 60 { minutes.push(Span { start, end: start + 60 }) }
+  minutes
+}
+
+expect Span { start: 59, end: 120 }.minutes().map(minute => minute.start) == [0, 60]
+
 // A stream is `muted` or `paused` in an interval if it was for any part of it.
 pub type StreamState = active | muted | paused
 pub StreamState is Json

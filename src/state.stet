@@ -28,6 +28,10 @@ pub type State {
 
   // By call, participant and first second. One participant's reports never overlap.
   pub reports: Table<(Text, Text, Int), Report, OnDisk> = Table(),
+
+  // By call, first second, participant and relay, and the value is when it ends. An attachment is
+  // cut at each whole minute, so that a minute's rows are next to each other.
+  pub attachments: Table<(Text, Int, Text, Text), Int, OnDisk> = Table(),
 }
 
 pub State is store.Tables
@@ -53,7 +57,7 @@ pub State is saved_state.Stored {
   // saved.
   fn rules(before: State, after: State, edit tx: Tx) {
     // A new table won't compile until it's listed here. Give it a rule, or write `name: _`.
-    State { participants, keys: _, reports } = after
+    State { participants, keys: _, reports, attachments } = after
 
     same_labels = participants.all_changes(before.participants, (_, earlier, later) => {
       was = earlier else return true
@@ -70,5 +74,11 @@ pub State is saved_state.Stored {
     })
 
     tx.guard_rule("a report comes from its own participant", own_reports)
+
+    own_attachments = attachments.all_changes(before.attachments, ((_, _, _, relay), _, _) => {
+      tx.user_id == "relay:{relay}"
+    })
+
+    tx.guard_rule("an attachment comes from its own relay", own_attachments)
   }
 }

@@ -1,0 +1,45 @@
+// Relays post who was attached to them.
+import error
+import json { Json }
+import server/http { Request, Response }
+import server/verbs { Verbs }
+import ./access { Identity, Relay }
+import ./names { Name }
+import ./reports { Span }
+import ./state { database, max_participants, State }
+import ./times
+
+const max_seconds = 3_600
+
+pub fn add_routes(edit router: http.Router<Identity>) {
+  router.write("POST /calls/:call/attachments", post)
+}
+
+type Names = List<Name> where it.size <= max_participants, "has more names than a call can have"
+data Attached is Json { start: Moment, end: Moment, participants: Names }
+
+fn post(by: Relay, request: Request, call: Name, attached: Attached) -> Response {
+  span = times.past_span(attached.start, attached.end, max_seconds, Clock.now())
+  database.write(request, by.caller, (state, _) => {
+    if state.participants.count_under(call) == 0 { fail error.not_found() }
+    for participant in attached.participants {
+      if not state.participants.has((call, participant)) {
+        fail error.bad_request("a participant isn't in this call", code: "unknown_participant")
+      }
+
+      attach(edit state, call, participant, by.name, span)
+    }
+
+    http.empty(204)
+  })
+}
+
+// Posts may repeat or overlap. Together they cover the same seconds in whatever order they come.
+fn attach(edit state: State, call: Str, participant: Str, relay: Str, span: Span) {
+  for minute in span.minutes() {
+    key = (call, max(span.start, minute.start), participant, relay)
+    end = min(span.end, minute.end)
+    if state.attachments.get(key) is some(saved_end) and saved_end >= end { continue }
+    state.attachments.put(key, end)
+  }
+}

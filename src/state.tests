@@ -1,0 +1,38 @@
+// These tests break each rule in `State.rules` on purpose. The routes never do, so nothing else
+// would notice if a rule were weakened or removed.
+import ./reports { Span }
+
+const report = Report { span: Span { start: 0, end: 5 }, sent: [], received: [] }
+const ann = "client:standup/ann"
+
+// Whether the rules let `user_id` make this edit to a call in which Ann has made one report.
+fn is_allowed(user_id: Str, make_edit: fn(edit State)) -> Bool {
+  var before = State {}
+  before.participants.put(("standup", "ann"), Participant { region: "eu", client_version: "1" })
+  before.reports.put(("standup", "ann", 0), report)
+  var after = copy before, tx = saved_state.fake_tx(user_id, Moment.epoch())
+  make_edit(edit after)
+  saved_state.run_rules(before, after, edit tx)
+  tx.broken_rule is none
+}
+
+test "a participant keeps their region and client version" {
+  key = ("standup", "ann")
+  expect is_allowed(ann, s => _ = s.participants.update(key, p => p.reported_seconds = 5))
+  expect not is_allowed(ann, s => _ = s.participants.update(key, p => p.region = "us"))
+  expect not is_allowed(ann, s => _ = s.participants.update(key, p => p.client_version = "2"))
+}
+
+test "a report is never changed or removed" {
+  expect not is_allowed(ann, s => s.reports.remove(("standup", "ann", 0)))
+  longer = Report { ..report, span: Span { start: 0, end: 6 } }
+  expect not is_allowed(ann, s => s.reports.put(("standup", "ann", 0), longer))
+}
+
+test "clients and relays report only as themselves" {
+  expect is_allowed(ann, s => s.reports.put(("standup", "ann", 5), report))
+  expect not is_allowed(ann, s => s.reports.put(("standup", "bo", 5), report))
+  expect not is_allowed(ann, s => s.reports.put(("retro", "ann", 5), report))
+  expect is_allowed("relay:fra", s => s.attachments.put(("standup", 0, "ann", "fra"), 5))
+  expect not is_allowed("relay:nyc", s => s.attachments.put(("standup", 0, "ann", "fra"), 5))
+}
