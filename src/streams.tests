@@ -1,0 +1,103 @@
+// Builds a track from (start, end, packets), which is active except in the interval at `idle_at`.
+fn track(counts: [(Int, Int, Int)], idle_at: Int = -1, idle: StreamState = :muted) -> Track {
+  var built = Track()
+  for (start, end, packets) in counts {
+    state: StreamState = if start == idle_at { idle } else { :active }
+    built.push(Count { span: Span { start, end }, packets, state })
+  }
+
+  built
+}
+
+fn verdicts(sent: Track, received: Track) -> List<Verdict> {
+  received.counts.map(got => judge(sent, received, got))
+}
+
+fn verdict(sent: Int, received: Int) -> Verdict {
+  verdicts(track([(0, 5, sent)]), track([(0, 5, received)]))[0]
+}
+
+test "the thresholds" {
+  expect verdict(1000, 1010) == :clean and verdict(1000, 990) == :clean
+  expect verdict(1000, 989) == :doubtful and verdict(1000, 951) == :doubtful
+  expect verdict(1000, 950) == :lossy(5) and verdict(1000, 0) == :lossy(100)
+  expect verdict(1_000_000_000, 0) == :lossy(100)
+}
+
+test "a few packets prove little" {
+  expect verdict(0, 0) == :unknown and verdict(19, 19) == :unknown and verdict(20, 20) == :clean
+  expect verdict(10, 8) == :unknown and verdict(10, 7) == :lossy(30)
+}
+
+test "intervals that don't line up are compared by their overlap" {
+  sent = track([(0, 5, 500), (5, 10, 1000), (10, 15, 1000)])
+  expect verdicts(sent, track([(2, 7, 700), (7, 12, 500)])) == [:clean, :lossy(50)]
+}
+
+test "seconds that the sender hasn't reported aren't loss" {
+  sent = track([(0, 5, 500), (6, 10, 400)])
+  received = track([(0, 4, 0), (4, 8, 0), (8, 11, 0), (11, 15, 0)])
+  expect verdicts(sent, received) == [:lossy(100), :unknown, :unknown, :unknown]
+}
+
+test "an interval that overlaps a mute or a pause at either end isn't judged" {
+  idle = each(StreamState.muted, StreamState.paused)
+  sent = [(0, 5, 500), (5, 10, 500), (10, 15, 500)]
+  received = [(0, 5, 0), (5, 6, 0), (9, 11, 0), (11, 15, 0)]
+  expect verdicts(track(sent, 5, idle), track(received))
+    == [:lossy(100), :unknown, :unknown, :lossy(100)]
+  expect verdicts(track(sent), track(received, 5, idle))
+    == [:lossy(100), :unknown, :lossy(100), :lossy(100)]
+}
+
+test "packets that are counted one interval late aren't lost" {
+  sent = track([(0, 1, 100), (1, 2, 100), (2, 3, 100)])
+  expect verdicts(sent, track([(0, 1, 80), (1, 2, 120), (2, 3, 100)]))
+    == [:doubtful, :clean, :clean]
+  expect verdicts(sent, track([(0, 1, 100), (1, 2, 120), (2, 3, 50)]))[2] == :lossy(30)
+  expect verdicts(sent, track([(0, 1, 120), (1, 2, 100), (2, 3, 80)]))[2] == :lossy(20)
+}
+
+type Length = Int where 1 <= it <= 30
+type Offset = Int where 0 <= it < 30
+type Rate = Int where 0 <= it <= 2000
+
+// Counts the packets of each second in intervals of `length`.
+fn counted(packets: [Int], offset: Int, length: Int) -> Track {
+  var counts = List<(Int, Int, Int)>()
+  for start in offset..=packets.size - length by length {
+    counts.push((start, start + length, packets[start..start + length].sum()))
+  }
+
+  track(counts)
+}
+
+test "a change of bitrate or a burst is never loss, however the intervals fall" (
+  sender: (Offset, Length),
+  receiver: (Offset, Length),
+  rates: (Rate, Rate, Rate),
+  change_at: Offset,
+) {
+  change = 120 + change_at
+  packets = List.filled_by(300, second => {
+    Int(if second < change { rates.0 } else if second == change { rates.1 } else { rates.2 })
+  })
+
+  found = verdicts(counted(packets, sender.0, sender.1), counted(packets, receiver.0, receiver.1))
+  expect not found.any(one => one is :lossy(_))
+}
+
+test "steady loss is found, however the intervals fall" (
+  sender: (Offset, Length),
+  receiver: (Offset, Length),
+) {
+  sent = counted(List.filled(300, 100), sender.0, sender.1)
+  received = counted(List.filled(200, 80), 30 + receiver.0, receiver.1)
+  expect verdicts(sent, received).all(one => one == :lossy(20))
+}
+
+test "any sign of loss outweighs a clean stream" {
+  order: List<Verdict> = [:unknown, :clean, :doubtful, :lossy(5), :lossy(9)]
+  (a, b) = (each(0..5), each(0..5))
+  expect worse(order[a], order[b]) == order[max(a, b)]
+}
