@@ -12,6 +12,8 @@ pub data Span { start: Second, end: Second } where start < end
 
 pub fn Span.seconds(self) -> Int { @end - @start }
 
+pub fn Span.has(self, second: Int) -> Bool { @start <= second < @end }
+
 // How many seconds are in both spans.
 pub fn Span.overlap(self, other: Span) -> Int {
   max(min(@end, other.end) - max(@start, other.start), 0)

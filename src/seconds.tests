@@ -1,0 +1,55 @@
+import ./network { Link }
+
+fn flow(sender: Int, receiver: Int, start: Int, end: Int, is_lossy: Bool) -> Flow {
+  Flow {
+    sender,
+    receiver,
+    span: Span { start, end },
+    verdict: if is_lossy { :lossy(20) } else { :clean },
+  }
+}
+
+const period = Span { start: 0, end: 10 }
+
+fn on_one_relay(people: Int) -> Whereabouts {
+  var whereabouts = Whereabouts()
+  for participant in 0..people { whereabouts.add(participant, 0, period) }
+  whereabouts
+}
+
+fn seconds_with_findings(found: [List<Finding>]) -> List<Int> {
+  List.filled_by(found.size, at => Int(at)).filter(at => not found[at].is_empty())
+}
+
+test "a receiver isn't blamed because their interval began before the sender's trouble did" {
+  // Only 0 sends, and its uplink is bad from second 5.
+  all = [flow(0, 1, 2, 8, true), flow(0, 2, 0, 5, false), flow(0, 2, 5, 8, true)]
+  found = findings(all, on_one_relay(3), period)
+  expect seconds_with_findings(found) == [5, 6, 7]
+  expect found[5].map(finding => finding.explanations) == [[[:uplink(0)], [:relay(0)]]]
+}
+
+test "a loss isn't shortened just because another receiver stopped reporting" {
+  all = [flow(0, 1, 0, 4, true), flow(0, 2, 0, 2, true)]
+  expect seconds_with_findings(findings(all, on_one_relay(3), period)) == [0, 1, 2, 3]
+}
+
+test "a loss that nothing explains still counts for its whole interval" {
+  all = [flow(0, 1, 1, 3, true), flow(0, 2, 0, 9, false), flow(2, 1, 0, 9, false)]
+  found = findings(all, on_one_relay(3), period)
+  expect seconds_with_findings(found) == [1, 2]
+  expect found[1][0].outcome == :reports_disagree
+}
+
+test "someone who is on two relays, or none, has no known route" {
+  var whereabouts = Whereabouts()
+  whereabouts.add(0, 0, period)
+  for (relay, start, end) in [(0, 0, 2), (1, 1, 3), (0, 0, 2)] {
+    whereabouts.add(1, relay, Span { start, end })
+  }
+
+  found = findings([flow(0, 1, 0, 4, true)], whereabouts, Span { start: 0, end: 4 })
+  expect found.map(second => second[0].outcome)
+    == [:explained, :route_unknown, :explained, :route_unknown]
+  expect found[2][0].explanations.has([Link.between(0, 1)])
+}
