@@ -4,8 +4,9 @@ import json { Json }
 import server/http { Request, Response }
 import server/verbs { Verbs }
 import ./access { Client, Identity }
+import ./analysis
 import ./reports { max_interval, Received, Report, Sent }
-import ./state { database, State }
+import ./state { Call, database, State }
 import ./times
 
 // One participant's quota in one call.
@@ -85,5 +86,9 @@ fn add(edit state: State, call: Str, name: Str, report: Report) -> Bool {
 
   state.participants.put((call, name), participant)
   state.reports.insert((call, name, span.start), report)
+  if span.seconds() > analysis.longest_interval(state, call) {
+    state.calls.put(call, Call { longest_interval: span.seconds() })
+  }
+
   true
 }

@@ -19,6 +19,8 @@ pub fn Span.overlap(self, other: Span) -> Int {
   max(min(@end, other.end) - max(@start, other.start), 0)
 }
 
+pub fn Span.widened(self, by: Size) -> Span { Span { start: max(@start - by, 0), end: @end + by } }
+
 // The whole minutes that this span touches.
 pub fn Span.minutes(self) -> List<Span> {
   var minutes = List<Span>()

@@ -8,6 +8,9 @@ import ./reports { Report }
 
 pub const max_participants = 100
 
+// A call has a row once it has a report.
+pub data Call { longest_interval: Size }
+
 pub data Participant { region: Label, client_version: Label, reported_seconds: Int = 0 }
 
 // What a client signs in with. Only its hash is kept.
@@ -22,6 +25,8 @@ pub KeyIndexes is store.Indexes<(Text, Text), ClientKey> {
 }
 
 pub type State {
+  pub calls: Table<Text, Call, OnDisk> = Table(),
+
   // By call and participant.
   pub participants: Table<(Text, Text), Participant, OnDisk> = Table(),
   pub keys: Table<(Text, Text), ClientKey, InMemory, KeyIndexes> = Table(),
@@ -57,7 +62,7 @@ pub State is saved_state.Stored {
   // saved.
   fn rules(before: State, after: State, edit tx: Tx) {
     // A new table won't compile until it's listed here. Give it a rule, or write `name: _`.
-    State { participants, keys: _, reports, attachments } = after
+    State { calls: _, participants, keys: _, reports, attachments } = after
 
     same_labels = participants.all_changes(before.participants, (_, earlier, later) => {
       was = earlier else return true

@@ -1,0 +1,134 @@
+// These tests play out a call second by second, and let each client count it in its own intervals.
+import ./episodes { OfParticipant, Suspect }
+import ./reports { Received, Sent, StreamState }
+import ./state { Call, Participant }
+
+type Person = Int where 0 <= it < 4
+type Length = Int where 1 <= it <= 30
+type Offset = Int where 0 <= it < 30
+type Time = Int where 60 <= it < 240
+
+// When each of the four clients starts to report, and how long its intervals are.
+type Clocks { of: [(Offset, Length); 4] }
+
+type Event =
+  | bad_uplink(Person)
+  | bad_downlink(Person)
+  | mutes(Person)
+  | pauses(Person)
+  | busy(Person)
+
+type Spell { event: Event, start: Time, length: Length }
+
+const whole_call = Span { start: 0, end: 360 }
+
+fn during(spells: [Spell], event: Event, second: Int) -> Bool {
+  spells.any(spell => spell.event == event and spell.start <= second < spell.start + spell.length)
+}
+
+fn sent_at(spells: [Spell], sender: Person, second: Int) -> Int {
+  if during(spells, :mutes(sender), second) { return 0 }
+  if during(spells, :busy(sender), second) { 300 } else { 100 }
+}
+
+fn received_at(spells: [Spell], sender: Person, receiver: Person, second: Int) -> Int {
+  if during(spells, :pauses(receiver), second) { return 0 }
+  is_cut =
+    during(spells, :bad_uplink(sender), second) or during(spells, :bad_downlink(receiver), second)
+  if is_cut { 0 } else { sent_at(spells, sender, second) }
+}
+
+fn report_of(spells: [Spell], who: Person, span: Span) -> Report {
+  ticks = List.filled_by(span.seconds(), at => span.start + at)
+  is_muted = ticks.any(second => during(spells, :mutes(who), second))
+  is_paused = ticks.any(second => during(spells, :pauses(who), second))
+  var received = List<Received>()
+  for sender in 0..4 {
+    if sender == who { continue }
+    packets = ticks.sum(second => received_at(spells, sender, who, second))
+    state: StreamState = if is_paused { :paused } else { :active }
+    for stream in ["cam", "mic"] {
+      received.push(Received { sender: "p{sender}", stream, packets, state })
+    }
+  }
+
+  packets = ticks.sum(second => sent_at(spells, who, second))
+  state: StreamState = if is_muted { :muted } else { :active }
+  Report { span, sent: ["cam", "mic"].map(stream => Sent { stream, packets, state }), received }
+}
+
+fn played(clocks: Clocks, spells: [Spell]) -> State {
+  var state = State {}
+  state.calls.put("c", Call { longest_interval: clocks.of.map(clock => clock.1).max() else 0 })
+  for who, (offset, length) in clocks.of {
+    state.participants.put(("c", "p{who}"), Participant { region: "eu", client_version: "1" })
+    for minute in whole_call.minutes() {
+      state.attachments.put(("c", minute.start, "p{who}", "fra"), minute.end)
+    }
+
+    for start in offset..330 by length {
+      span = Span { start, end: start + length }
+      state.reports.put(("c", "p{who}", start), report_of(spells, who, span))
+    }
+  }
+
+  state
+}
+
+test "muting and pausing are never loss, however the intervals fall" (
+  clocks: Clocks,
+  idle: [(Person, Bool, Time, Length); 4],
+) {
+  spells = idle.map(((who, mutes, start, length)) => {
+    Spell { event: if mutes { :mutes(who) } else { :pauses(who) }, start, length }
+  })
+
+  expect analyze(played(clocks, spells), "c", whole_call) == Analysis { episodes: [], degraded: [] }
+}
+
+test "a bad uplink is found, and nothing else is blamed, however the intervals fall" (
+  clocks: Clocks,
+  who: Person,
+  start: Time,
+) {
+  spells = [Spell { event: :bad_uplink(who), start, length: 30 }]
+  found = analyze(played(clocks, spells), "c", whole_call)
+  uplink = Suspect.uplink(OfParticipant { participant: "p{who}" })
+  expect found.episodes.any(episode => episode.span.has(start + 15))
+  expect found.episodes.all(episode => episode.explanations == [[uplink]])
+  expect found.degraded.size == 3 and found.degraded.all(one => one.cause == :uplink)
+}
+
+test "a bad downlink degrades one participant, once for each second" (clocks: Clocks, who: Person) {
+  found = analyze(
+    played(clocks, [Spell { event: :bad_downlink(who), start: 100, length: 30 }]),
+    "c",
+    whole_call,
+  )
+  [degraded] = found.degraded else panic("one participant has one cause")
+  expect degraded.participant == "p{who}" and degraded.cause == :downlink
+
+  // It's exact to within an interval at each end.
+  length = clocks.of[who].1
+  expect 30 - 2 * (length - 1) <= degraded.seconds <= 30 + 2 * (length - 1)
+}
+
+test "a minute at a time finds just what the whole call at once does" (
+  clocks: Clocks,
+  spells: [Spell; 6],
+) {
+  state = played(clocks, spells)
+  var timeline = Timeline(), by_minute = Map<(Text, Cause), Int>()
+  for minute in whole_call.minutes() {
+    found = analyze(state, "c", minute)
+    for episode in found.episodes { timeline.add(episode) }
+    for one in found.degraded {
+      by_minute.get_or_insert((one.participant, one.cause), 0) += one.seconds
+    }
+  }
+
+  whole = analyze(state, "c", whole_call)
+  expect timeline.episodes == whole.episodes
+  expect by_minute
+    == Map.of(whole.degraded, one => ((copy one.participant, one.cause), one.seconds))
+}
