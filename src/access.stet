@@ -9,7 +9,7 @@ import server/verbs { NoDatabase }
 import ./state { client_account, database }
 
 // The callers whose tokens the operator issues.
-pub type Role = signaling | relay
+pub type Role = signaling | relay | support
 
 pub type Identity = client(call: Text, participant: Text) | listed(role: Role, name: Text)
 
@@ -27,6 +27,7 @@ pub fn Tokens.from_settings() -> Tokens {
   by_role: List<(Role, config.Tokens)> = [
     (:signaling, config.tokens_from_env("SIGNALING_TOKENS")),
     (:relay, config.tokens_from_env("RELAY_TOKENS")),
+    (:support, config.tokens_from_env("SUPPORT_TOKENS")),
   ]
 
   for at, (_, tokens) in by_role {
@@ -87,5 +88,17 @@ pub Relay is verbs.Caller<Identity> {
   fn admit(take by: SignedIn<Identity>, _given: (), edit _tx: NoDatabase) -> Relay {
     :listed(:relay, name) = copy by.id else fail error.forbidden()
     Relay { caller: by, name }
+  }
+}
+
+// Support staff, who may read any call's timeline.
+pub check Support {}
+
+pub Support is verbs.Caller<Identity> {
+  checks = ["support"]
+  may_write = false
+  fn admit(take by: SignedIn<Identity>, _given: (), edit _tx: NoDatabase) -> Support {
+    if by.id is not :listed(:support, _) { fail error.forbidden() }
+    Support {}
   }
 }

@@ -6,6 +6,7 @@ import server/verbs { Verbs }
 import ./access { Identity, Relay }
 import ./names { Name }
 import ./reports { Span }
+import ./results
 import ./state { database, max_participants, State }
 import ./times
 
@@ -20,7 +21,7 @@ data Attached is Json { start: Moment, end: Moment, participants: Names }
 
 fn post(by: Relay, request: Request, call: Name, attached: Attached) -> Response {
   span = times.past_span(attached.start, attached.end, max_seconds, Clock.now())
-  database.write(request, by.caller, (state, _) => {
+  database.write(request, by.caller, (state, tx) => {
     if state.participants.count_under(call) == 0 { fail error.not_found() }
     for participant in attached.participants {
       if not state.participants.has((call, participant)) {
@@ -30,6 +31,7 @@ fn post(by: Relay, request: Request, call: Name, attached: Attached) -> Response
       attach(edit state, call, participant, by.name, span)
     }
 
+    results.mark_stale(edit state, call, span, tx.now)
     http.empty(204)
   })
 }

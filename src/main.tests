@@ -2,12 +2,18 @@
 import json
 import tasks
 import time
-import server/scenarios { Reply, TestClient, anonymous, as_user, day, kill, start, wait }
+import server/scenarios {
+  Reply, TestClient, anonymous, as_user, becomes_true, day, kill, start, wait,
+}
 
 with scenarios
 
 fn with_server(scenario: fn()) {
-  tokens = [listed("SIGNALING", ["hub"]), listed("RELAY", ["fra", "nyc"])]
+  tokens = [
+    listed("SIGNALING", ["hub"]),
+    listed("RELAY", ["fra", "nyc"]),
+    listed("SUPPORT", ["sue"]),
+  ]
   scenarios.run(main, settings: tokens, scenario)
 }
 
@@ -156,5 +162,66 @@ test "a relay says who was attached, and may repeat itself" {
     expect attach("fra", "standup", -1, 3600, ["ann"]).text_at("error") == "bad_time"
     expect attach("fra", "standup", 0, 5, ["ann", "bo"]).text_at("error") == "unknown_participant"
     expect attach("fra", "retro", 0, 5, ["ann"]).status() == 404
+  })
+}
+
+// The call's timeline, once every report has been analyzed.
+fn timeline_of(call: Str) -> Reply {
+  path = "/calls/{call}/timeline"
+  expect becomes_true(30m, () => caller("sue").get(path).int_at("pending_minutes") == 0)
+  caller("sue").get(path)
+}
+
+const trio: List<Text> = ["ann", "bo", "cy"]
+
+// What one of the trio reports for 10 s in which Ann's uplink drops 30% of both her streams.
+fn trio_report(name: Str, from: Int) -> Text {
+  receives = trio.filter(other => other != name).flat_map(other => {
+    ["cam", "mic"].map(stream => got(other, stream, if other == "ann" { 700 } else { 1000 }))
+  })
+
+  report(from, from + 10, [sent("cam", 1000), sent("mic", 1000)], receives)
+}
+
+const uplink_of_ann = `[[{"kind":"uplink","participant":"ann"}]]`
+
+test "the timeline has one episode for a bad uplink that spans two minutes" {
+  with_server(() => {
+    for i, client in trio.map(name => join("standup", name)) {
+      _ = post_reports(client, [trio_report(trio[i], 50), trio_report(trio[i], 60)])
+    }
+
+    _ = attach("fra", "standup", 0, 120, trio)
+    shown = timeline_of("standup")
+    expect shown.int_at("episodes.size") == 1 and shown.json_at("next") == "null"
+    expect shown.text_at("episodes.0.start") == at(50) and shown.text_at("episodes.0.end") == at(70)
+    expect shown.json_at("episodes.0.explanations") == uplink_of_ann
+    expect shown.json_at("episodes.0.senders") == `["ann"]`
+    expect shown.json_at("episodes.0.receivers") == `["bo","cy"]`
+    expect shown.int_at("episodes.0.worst_loss_percent") == 30
+    expect shown.int_at("participants.0.degraded_seconds") == 0
+    expect shown.json_at("participants.1")
+      == `{"participant":"bo","region":"eu","client_version":"1.0","reported_seconds":20,`
+        + `"degraded_seconds":20,"degraded_seconds_by_cause":{"uplink":20}}`
+    expect caller("sue").get("/calls/standup/timeline?from={at(60)}").text_at("episodes.0.start")
+      == at(60)
+    expect caller("sue").get("/calls/retro/timeline").status() == 404
+  })
+}
+
+test "each late report revises the diagnosis" {
+  with_server(() => {
+    clients = trio.map(name => join("standup", name))
+    _ = post_reports(clients[1], [trio_report("bo", 0)])
+    expect timeline_of("standup").int_at("episodes.size") == 0
+    _ = post_reports(clients[0], [trio_report("ann", 0)])
+    expect timeline_of("standup").text_at("episodes.0.outcome") == "route_unknown"
+    _ = attach("fra", "standup", 0, 10, trio)
+    expect timeline_of("standup").json_at("episodes.0.explanations")
+      == `[[{"kind":"uplink","participant":"ann"}],[{"kind":"downlink","participant":"bo"}]]`
+    _ = post_reports(clients[2], [trio_report("cy", 0)])
+    shown = timeline_of("standup")
+    expect shown.json_at("episodes.0.explanations") == uplink_of_ann
+    expect shown.json_at("participants.1.degraded_seconds_by_cause") == `{"uplink":10}`
   })
 }

@@ -6,6 +6,7 @@ import server/verbs { Verbs }
 import ./access { Client, Identity }
 import ./analysis
 import ./reports { max_interval, Received, Report, Sent }
+import ./results
 import ./state { Call, database, State }
 import ./times
 
@@ -28,12 +29,16 @@ data Receipt is Json { added: Int = 0, repeated: Int = 0 }
 fn post(by: Client, request: Request, batch: Batch) -> Response {
   now = Clock.now()
   checked = batch.reports.map(new => new.checked(now))
-  database.write(request, by.caller, (state, _) => {
+  database.write(request, by.caller, (state, tx) => {
     check_senders(state, by.call, by.participant, checked)
     var receipt = Receipt {}
     for report in checked {
-      is_new = add(edit state, by.call, by.participant, report)
-      if is_new { receipt.added += 1 } else { receipt.repeated += 1 }
+      if add(edit state, by.call, by.participant, report) {
+        results.mark_stale(edit state, by.call, report.span, tx.now)
+        receipt.added += 1
+      } else {
+        receipt.repeated += 1
+      }
     }
 
     http.json_of(200, receipt)

@@ -3,6 +3,8 @@
 import error
 import server/saved_state { Tx }
 import server/store { InMemory, OnDisk, Table }
+import ./causes { Cause }
+import ./episodes { Episode }
 import ./names { Label }
 import ./reports { Report }
 
@@ -24,6 +26,18 @@ pub KeyIndexes is store.Indexes<(Text, Text), ClientKey> {
   }
 }
 
+// A minute whose saved results may be behind its reports. `revision` goes up with each new report,
+// and `due` is none while the minute has a job.
+pub data Stale { revision: Int, due: Moment? }
+pub data StaleIndexes { due: store.Due }
+
+pub StaleIndexes is store.Indexes<(Text, Int), Stale> {
+  fn add_keys(edit self, _id: (Text, Int), stale: Stale) { @due.add(stale.due) }
+}
+
+// One participant's degraded seconds in one minute, with one cause.
+pub data Tally { cause: Cause, seconds: Int }
+
 pub type State {
   pub calls: Table<Text, Call, OnDisk> = Table(),
 
@@ -37,6 +51,13 @@ pub type State {
   // By call, first second, participant and relay, and the value is when it ends. An attachment is
   // cut at each whole minute, so that a minute's rows are next to each other.
   pub attachments: Table<(Text, Int, Text, Text), Int, OnDisk> = Table(),
+
+  // By call and the minute's first second. A minute without trouble has no episodes.
+  pub stale: Table<(Text, Int), Stale, InMemory, StaleIndexes> = Table(),
+  pub episodes: Table<(Text, Int), List<Episode>, OnDisk> = Table(),
+
+  // By call, the minute's first second, participant and cause.
+  pub tallies: Table<(Text, Int, Text, Text), Tally, OnDisk> = Table(),
 }
 
 pub State is store.Tables
@@ -53,6 +74,8 @@ pub fn State.key_holder(self, hash: Str, now: Moment) -> (Text, Text)? {
 }
 
 pub State is saved_state.Stored {
+  keeps_jobs = true
+
   fn check_caller(self, user: saved_state.AppUser, now: Moment) {
     hash = user.key_hash else return
     if @key_holder(hash, now) is none { fail error.new(401, code: "key_revoked") }
@@ -62,7 +85,16 @@ pub State is saved_state.Stored {
   // saved.
   fn rules(before: State, after: State, edit tx: Tx) {
     // A new table won't compile until it's listed here. Give it a rule, or write `name: _`.
-    State { calls: _, participants, keys: _, reports, attachments } = after
+    State {
+      calls: _,
+      participants,
+      keys: _,
+      reports,
+      attachments,
+      stale: _,
+      episodes: _,
+      tallies: _,
+    } = after
 
     same_labels = participants.all_changes(before.participants, (_, earlier, later) => {
       was = earlier else return true

@@ -1,0 +1,90 @@
+// Keeps each minute's saved results up to date with its reports.
+//
+// A change that saves evidence marks the minutes that it could affect as stale. A few seconds
+// later, a job analyzes each one outside any change, so that reports keep coming in meanwhile. The
+// result replaces the minute's last one, so nothing is counted twice.
+import json { Json }
+import server/http
+import server/jobs
+import server/saved_state { Tx }
+import server/store
+import ./access { Identity }
+import ./analysis { Analysis }
+import ./reports { Second, Span }
+import ./state { database, Stale, State, Tally }
+
+// Lets everyone's reports of the same interval be analyzed together.
+const delay = 5s
+
+data Minute { call: Text, start: Second }
+Minute is Json { is_saved = true }
+
+data Analyses {}
+
+Analyses is jobs.Queue {
+  name = "analyses"
+  Value = Minute
+}
+
+pub fn add_jobs(edit router: http.Router<Identity>) {
+  options = jobs.Options { give_up: :not_ever, max_concurrent: 2 }
+  router.background(() => jobs.when_due(database, s => s.stale.times(it => it.due), enqueue))
+  router.background(() => Analyses {}.run(database, :exact, analyze, save, options))
+}
+
+// Call this in the change that saves a report or an attachment for `span`.
+pub fn mark_stale(edit state: State, call: Str, span: Span, now: Moment) {
+  for minute in analysis.reach(state, call, span).minutes() {
+    key = (call, minute.start)
+    if not state.stale.update(key, stale => stale.revision += 1) {
+      state.stale.insert(key, Stale { revision: 0, due: now + delay })
+    }
+  }
+}
+
+// A minute has one job at most, since it isn't due again until that job has been saved.
+fn enqueue(edit state: State, edit tx: Tx, key: (Text, Int)) {
+  _ = state.stale.update(key, stale => stale.due = none)
+  Analyses {}.add(edit tx, key.0, Minute { call: key.0, start: key.1 })
+}
+
+data Analyzed { revision: Int, analysis: Analysis }
+
+fn analyze(job: jobs.Job<Minute>) -> Analyzed {
+  Minute { call, start } = copy job.value
+  store.read_state(database.state(), state => {
+    stale = state.stale.get((call, start)) else panic("a minute is stale until its job is saved")
+    found = analysis.analyze(state, call, Span { start, end: start + 60 })
+    Analyzed { revision: stale.revision, analysis: found }
+  })
+}
+
+fn save(edit state: State, edit tx: Tx, minute: Minute, analyzed: Analyzed) {
+  key = (minute.call, Int(minute.start))
+  replace_results(edit state, minute, analyzed.analysis)
+
+  // If more evidence came during the analysis, go round again.
+  if state.stale.get(key)?.revision == analyzed.revision {
+    state.stale.remove(key)
+  } else {
+    _ = state.stale.update(key, stale => stale.due = tx.now + delay)
+  }
+}
+
+fn replace_results(edit state: State, minute: Minute, found: Analysis) {
+  key = (minute.call, Int(minute.start))
+  if found.episodes.is_empty() {
+    state.episodes.remove(key)
+  } else {
+    state.episodes.put(key, found.episodes)
+  }
+
+  for old_key in state.tallies.all().under(key).keys() { state.tallies.remove(old_key) }
+  for degraded in found.degraded {
+    tally = Tally { cause: degraded.cause, seconds: degraded.seconds }
+    state.tallies.insert(
+      (minute.call, minute.start, degraded.participant, degraded.cause.name),
+      tally,
+    )
+  }
+}
