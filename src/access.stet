@@ -9,7 +9,7 @@ import server/verbs { NoDatabase }
 import ./state { client_account, database }
 
 // The callers whose tokens the operator issues.
-pub type Role = signaling | relay | support
+pub type Role = signaling | relay | support | engineer
 
 pub type Identity = client(call: Text, participant: Text) | listed(role: Role, name: Text)
 
@@ -28,6 +28,7 @@ pub fn Tokens.from_settings() -> Tokens {
     (:signaling, config.tokens_from_env("SIGNALING_TOKENS")),
     (:relay, config.tokens_from_env("RELAY_TOKENS")),
     (:support, config.tokens_from_env("SUPPORT_TOKENS")),
+    (:engineer, config.tokens_from_env("ENGINEER_TOKENS")),
   ]
 
   for at, (_, tokens) in by_role {
@@ -100,5 +101,17 @@ pub Support is verbs.Caller<Identity> {
   fn admit(take by: SignedIn<Identity>, _given: (), edit _tx: NoDatabase) -> Support {
     if by.id is not :listed(:support, _) { fail error.forbidden() }
     Support {}
+  }
+}
+
+// A transport engineer, who may read totals, which name no call and no participant.
+pub check Engineer {}
+
+pub Engineer is verbs.Caller<Identity> {
+  checks = ["engineer"]
+  may_write = false
+  fn admit(take by: SignedIn<Identity>, _given: (), edit _tx: NoDatabase) -> Engineer {
+    if by.id is not :listed(:engineer, _) { fail error.forbidden() }
+    Engineer {}
   }
 }

@@ -14,12 +14,14 @@ import ./reporting
 import ./results
 import ./state { database }
 import ./timeline
+import ./totals
 
 fn add_routes(edit router: http.Router<Identity>) {
   enrollment.add_routes(edit router)
   reporting.add_routes(edit router)
   attaching.add_routes(edit router)
   timeline.add_routes(edit router)
+  totals.add_routes(edit router)
   results.add_jobs(edit router)
   router.health("/healthz", () => true)
 }

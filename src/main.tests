@@ -13,6 +13,7 @@ fn with_server(scenario: fn()) {
     listed("SIGNALING", ["hub"]),
     listed("RELAY", ["fra", "nyc"]),
     listed("SUPPORT", ["sue"]),
+    listed("ENGINEER", ["eve"]),
   ]
   scenarios.run(main, settings: tokens, scenario)
 }
@@ -172,6 +173,13 @@ fn timeline_of(call: Str) -> Reply {
   caller("sue").get(path)
 }
 
+// The engineers' totals, once every report has been analyzed.
+fn totals(query: Str = "") -> Reply {
+  path = "/degraded-minutes{query}"
+  expect becomes_true(30m, () => caller("eve").get(path).int_at("pending_minutes") == 0)
+  caller("eve").get(path)
+}
+
 const trio: List<Text> = ["ann", "bo", "cy"]
 
 // What one of the trio reports for 10 s in which Ann's uplink drops 30% of both her streams.
@@ -219,9 +227,40 @@ test "each late report revises the diagnosis" {
     _ = attach("fra", "standup", 0, 10, trio)
     expect timeline_of("standup").json_at("episodes.0.explanations")
       == `[[{"kind":"uplink","participant":"ann"}],[{"kind":"downlink","participant":"bo"}]]`
+    expect totals("?by=cause").json_at("rows")
+      == `[{"cause":"ambiguous","degraded_seconds":10,"degraded_minutes":0.17}]`
     _ = post_reports(clients[2], [trio_report("cy", 0)])
+    expect totals("?by=cause").json_at("rows")
+      == `[{"cause":"uplink","degraded_seconds":20,"degraded_minutes":0.33}]`
     shown = timeline_of("standup")
     expect shown.json_at("episodes.0.explanations") == uplink_of_ann
     expect shown.json_at("participants.1.degraded_seconds_by_cause") == `{"uplink":10}`
+  })
+}
+
+test "engineers see degraded minutes by cause, region and client version" {
+  with_server(() => {
+    for (call, from) in [("standup", -10), ("retro", 0)] {
+      clients = [join(call, "ann"), join(call, "bo", "eu", call), join(call, "cy", "us")]
+      _ = attach("fra", call, -10, 10, trio)
+      for i, client in clients { _ = post_reports(client, [trio_report(trio[i], from)]) }
+    }
+
+    all = totals()
+    expect all.int_at("degraded_seconds") == 40 and all.json_at("degraded_minutes") == "0.67"
+    expect all.int_at("rows.size") == 3
+    expect all.json_at("rows.0")
+      == `{"cause":"uplink","region":"us","client_version":"1.0","degraded_seconds":20,"degraded_minutes":0.33}`
+    expect totals("?by=region").json_at("rows.0")
+      == `{"region":"eu","degraded_seconds":20,"degraded_minutes":0.33}`
+    for (range, version) in [("from", "retro"), ("to", "standup")] {
+      hour = totals("?{range}={at(0)}&by=client_version&by=cause")
+      expect hour.int_at("degraded_seconds") == 20
+        and hour.text_at("rows.1.client_version") == version
+    }
+
+    for query in ["from={at(60)}", "from={at(0)}&to={at(0)}", "by=call"] {
+      expect caller("eve").get("/degraded-minutes?{query}").status() == 400
+    }
   })
 }

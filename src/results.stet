@@ -9,9 +9,9 @@ import server/jobs
 import server/saved_state { Tx }
 import server/store
 import ./access { Identity }
-import ./analysis { Analysis }
+import ./analysis { Analysis, Degraded }
 import ./reports { Second, Span }
-import ./state { database, Stale, State, Tally }
+import ./state { database, Group, Stale, State, Tally }
 
 // Lets everyone's reports of the same interval be analyzed together.
 const delay = 5s
@@ -79,12 +79,25 @@ fn replace_results(edit state: State, minute: Minute, found: Analysis) {
     state.episodes.put(key, found.episodes)
   }
 
-  for old_key in state.tallies.all().under(key).keys() { state.tallies.remove(old_key) }
-  for degraded in found.degraded {
-    tally = Tally { cause: degraded.cause, seconds: degraded.seconds }
-    state.tallies.insert(
-      (minute.call, minute.start, degraded.participant, degraded.cause.name),
-      tally,
-    )
+  for (old_key, tally) in state.tallies.all().under(key).to_list() {
+    state.tallies.remove(old_key)
+    add_to_total(edit state, tally.group, -tally.seconds)
   }
+
+  hour = minute.start / 3_600 * 3_600
+  for Degraded { participant, cause, seconds } in found.degraded {
+    labels = state.participants.get((minute.call, participant)) else panic("nobody is ever removed")
+    group: Group = (hour, cause.name, labels.region, labels.client_version)
+    state.tallies.insert((minute.call, minute.start, participant, cause.name), Tally {
+      group,
+      seconds,
+    })
+
+    add_to_total(edit state, group, seconds)
+  }
+}
+
+fn add_to_total(edit state: State, group: Group, seconds: Int) {
+  total = (state.totals.get(group) else 0) + seconds
+  if total == 0 { state.totals.remove(group) } else { state.totals.put(group, total) }
 }

@@ -3,7 +3,6 @@
 import error
 import server/saved_state { Tx }
 import server/store { InMemory, OnDisk, Table }
-import ./causes { Cause }
 import ./episodes { Episode }
 import ./names { Label }
 import ./reports { Report }
@@ -35,8 +34,11 @@ pub StaleIndexes is store.Indexes<(Text, Int), Stale> {
   fn add_keys(edit self, _id: (Text, Int), stale: Stale) { @due.add(stale.due) }
 }
 
+// An hour's first second, a cause, a region and a client version.
+pub type Group = (Int, Text, Text, Text)
+
 // One participant's degraded seconds in one minute, with one cause.
-pub data Tally { cause: Cause, seconds: Int }
+pub data Tally { group: Group, seconds: Int }
 
 pub type State {
   pub calls: Table<Text, Call, OnDisk> = Table(),
@@ -58,6 +60,9 @@ pub type State {
 
   // By call, the minute's first second, participant and cause.
   pub tallies: Table<(Text, Int, Text, Text), Tally, OnDisk> = Table(),
+
+  // The sum of each group's tallies, over all calls.
+  pub totals: Table<Group, Int, OnDisk> = Table(),
 }
 
 pub State is store.Tables
@@ -93,7 +98,8 @@ pub State is saved_state.Stored {
       attachments,
       stale: _,
       episodes: _,
-      tallies: _,
+      tallies,
+      totals,
     } = after
 
     same_labels = participants.all_changes(before.participants, (_, earlier, later) => {
@@ -117,5 +123,22 @@ pub State is saved_state.Stored {
     })
 
     tx.guard_rule("an attachment comes from its own relay", own_attachments)
+
+    within_minute = tallies.all_changes(before.tallies, ((call, minute, participant, _), _, _) => {
+      tallies.all().under((call, minute, participant)).values().sum(tally => tally.seconds) <= 60
+    })
+
+    tx.guard_rule("a participant has at most 60 degraded seconds in a minute", within_minute)
+
+    totals_add_up = tallies.totals_match(
+      before.tallies,
+      key: tally => copy tally.group,
+      amount: tally => tally.seconds,
+      totals: totals,
+      totals_before: before.totals,
+      total: seconds => seconds,
+    )
+
+    tx.guard_rule("the engineers' totals are the sum of the calls' tallies", totals_add_up)
   }
 }

@@ -36,3 +36,23 @@ test "clients and relays report only as themselves" {
   expect is_allowed("relay:fra", s => s.attachments.put(("standup", 0, "ann", "fra"), 5))
   expect not is_allowed("relay:nyc", s => s.attachments.put(("standup", 0, "ann", "fra"), 5))
 }
+
+// Gives Ann these seconds in one minute, each under a cause of its own, and adds `extra` to a
+// total.
+fn tally(edit state: State, seconds: [Int], extra: Int = 0) {
+  for cause, count in seconds {
+    group: Group = (0, "{cause}", "eu", "1")
+    state.tallies.put(("standup", 0, "ann", "{cause}"), Tally { group, seconds: count })
+    state.totals.put(group, count + extra)
+  }
+}
+
+test "a participant has at most 60 degraded seconds in a minute" {
+  expect is_allowed("", s => tally(edit s, [40, 20]))
+  expect not is_allowed("", s => tally(edit s, [40, 21]))
+}
+
+test "the engineers' totals are the sum of the calls' tallies" {
+  expect not is_allowed("", s => tally(edit s, [40], extra: 1))
+  expect not is_allowed("", s => s.totals.put((0, "uplink", "eu", "1"), 1))
+}
