@@ -1,7 +1,10 @@
 // These tests run the real server on a simulated network, disk and clock.
 import json
+import sim
 import tasks
 import time
+import server/access_test { Customer }
+import server/request_search
 import server/scenarios {
   Reply, TestClient, anonymous, as_user, becomes_true, day, kill, start, wait,
 }
@@ -262,5 +265,133 @@ test "engineers see degraded minutes by cause, region and client version" {
     for query in ["from={at(60)}", "from={at(0)}&to={at(0)}", "by=call"] {
       expect caller("eve").get("/degraded-minutes?{query}").status() == 400
     }
+  })
+}
+
+test "each route is for one kind of caller" {
+  with_server(() => {
+    callers = [caller("hub"), join("standup", "ann"), caller("fra"), caller("sue"), caller("eve")]
+    routes: List<(Text, Text, Text)> = [
+      (
+        "POST",
+        "/calls/standup/participants",
+        `{"participant":"bo","region":"eu","client_version":"1"}`,
+      ),
+      ("POST", "/reports", `{"reports":[]}`),
+      ("POST", "/calls/standup/attachments", attachment(0, 5, ["ann"])),
+      ("GET", "/calls/standup/timeline", ""),
+      ("GET", "/degraded-minutes", ""),
+    ]
+
+    for owner, (method, path, body) in routes {
+      expect anonymous().call(method, path, body).status() == 401
+      for who, client in callers {
+        status = client.call(method, path, body).status()
+        expect status == if who == owner { [201, 200, 204, 200, 200][owner] } else { 403 }
+      }
+    }
+  })
+}
+
+// A call in which Ann's uplink is bad. Its participants' names have the call's in them.
+fn set_up_call(call: Str) -> Customer {
+  (ann, bo) = ("ann-{call}", "bo-{call}")
+  people: List<TestClient> = [join(call, ann), join(call, bo), join(call, "quiet-{call}")]
+  _ = attach("fra", call, 0, 10, [ann, bo])
+  _ = post_reports(people[0], [report(0, 10, [sent("mic", 500)])])
+  _ = post_reports(people[1], [report(0, 10, [], [got(ann, "mic", 100)])])
+  _ = post_reports(people[1], [report(10, 20, [sent("mic", 0, "muted"), sent("cam", 0, "paused")])])
+  _ = post_reports(people[1], [
+    report(20, 30, [], [got(ann, "mic", 0, "muted"), got(ann, "cam", 0, "paused")]),
+  ])
+  _ = timeline_of(call)
+  _ = caller("sue").get("/calls/{call}/timeline?from={at(0)}")
+  _ = totals("?from={at(0)}&to={at(3600)}")
+  Customer {
+    people,
+    staff: ["hub", "fra", "sue", "eve"].map(name => caller(name)),
+    staff_only: ["/calls/*", "/degraded-minutes"],
+  }
+}
+
+test "one call's clients can't see or change another call" {
+  set_time_limit(5m)
+  access_test.run(with_server, set_up_call)
+}
+
+test "no sequence of requests breaks a rule" (seed: request_search.Seed) {
+  set_time_limit(5m)
+  request_search.run(with_server, seed, set_up_call)
+}
+
+fn expect_one_bad_uplink() {
+  shown = timeline_of("standup")
+  expect shown.int_at("episodes.size") == 1
+  expect shown.json_at("episodes.0.explanations") == uplink_of_ann
+  expect totals("?by=cause").json_at("rows")
+    == `[{"cause":"uplink","degraded_seconds":20,"degraded_minutes":0.33}]`
+}
+
+test "whatever fails, an accepted report is kept, and a retry doesn't count it twice" {
+  set_time_limit(5m)
+  with_server(() => {
+    clients = trio.map(name => join("standup", name))
+    _ = attach("fra", "standup", 0, 10, trio)
+    replies = simulate(() => {
+      posted = tasks.map_index(3, i => post_reports(clients[i], [trio_report(trio[i], 0)]))
+      wait(10s)  // The faults reach the analysis too.
+      posted
+    })
+
+    for i, reply in replies {
+      retry = post_reports(clients[i], [trio_report(trio[i], 0)])
+      expect retry.status() == 200
+      if reply.end is :status(200) { expect retry.int_at("repeated") == 1 }
+    }
+
+    expect_one_bad_uplink()
+  })
+}
+
+test "reports give the same answer in any order, even while a minute is being analyzed" {
+  set_time_limit(5m)
+  with_server(() => {
+    clients = trio.map(name => join("standup", name))
+    simulate(only: [], () => tasks.each_index(4, i => {
+      _ = tasks.sleep(5s * Sim.below(3))
+      if i == 3 {
+        expect attach("fra", "standup", 0, 10, trio).status() == 204
+      } else {
+        expect post_reports(clients[i], [trio_report(trio[i], 0)]).status() == 200
+      }
+    }))
+
+    expect_one_bad_uplink()
+  })
+}
+
+test "a report in one minute can change what was found in the minute before" {
+  with_server(() => {
+    (ann, bo) = (join("standup", "ann"), join("standup", "bo"))
+    _ = post_reports(ann, [report(50, 60, [sent("mic", 500)]), report(60, 70, [sent("mic", 500)])])
+    _ = post_reports(bo, [report(50, 60, [], [got("ann", "mic", 400)])])
+    expect totals().int_at("degraded_seconds") == 10
+
+    // The packets were only late.
+    _ = post_reports(bo, [report(60, 70, [], [got("ann", "mic", 600)])])
+    expect totals().int_at("rows.size") == 0
+    expect timeline_of("standup").int_at("episodes.size") == 0
+  })
+}
+
+test "muted and paused streams leave no trace" {
+  with_server(() => {
+    (ann, bo) = (join("standup", "ann"), join("standup", "bo"))
+    _ = post_reports(ann, [report(0, 10, [sent("mic", 500, "muted"), sent("cam", 900)])])
+    _ = post_reports(bo, [
+      report(0, 10, [], [got("ann", "mic", 0), got("ann", "cam", 0, "paused")]),
+    ])
+    expect timeline_of("standup").int_at("episodes.size") == 0
+    expect totals().int_at("degraded_seconds") == 0
   })
 }
