@@ -4,6 +4,7 @@
 // later, a job analyzes each one outside any change, so that reports keep coming in meanwhile. The
 // result replaces the minute's last one, so nothing is counted twice.
 import json { Json }
+import tasks
 import server/http
 import server/jobs
 import server/saved_state { Tx }
@@ -27,7 +28,14 @@ Analyses is jobs.Queue {
 }
 
 pub fn add_jobs(edit router: http.Router<Identity>) {
-  options = jobs.Options { give_up: :not_ever, max_concurrent: 2 }
+  // A minute of the largest call takes several seconds, which is too near the usual CPU limit.
+  options = jobs.Options {
+    give_up: :not_ever,
+    max_concurrent: 2,
+    try_timeout: 5m,
+    limits: tasks.Limits { cpu: :total(60s) },
+  }
+
   router.background(() => jobs.when_due(database, s => s.stale.times(it => it.due), enqueue))
   router.background(() => Analyses {}.run(database, :exact, analyze, save, options))
 }
@@ -73,10 +81,9 @@ fn save(edit state: State, edit tx: Tx, minute: Minute, analyzed: Analyzed) {
 
 fn replace_results(edit state: State, minute: Minute, found: Analysis) {
   key = (minute.call, Int(minute.start))
-  if found.episodes.is_empty() {
-    state.episodes.remove(key)
-  } else {
-    state.episodes.put(key, found.episodes)
+  _ = state.episodes.remove_range(:under(key))
+  for at, episode in found.episodes {
+    state.episodes.insert((minute.call, minute.start, at), episode)
   }
 
   for (old_key, tally) in state.tallies.all().under(key).to_list() {

@@ -54,9 +54,11 @@ pub type State {
   // cut at each whole minute, so that a minute's rows are next to each other.
   pub attachments: Table<(Text, Int, Text, Text), Int, OnDisk> = Table(),
 
-  // By call and the minute's first second. A minute without trouble has no episodes.
+  // By call and the minute's first second.
   pub stale: Table<(Text, Int), Stale, InMemory, StaleIndexes> = Table(),
-  pub episodes: Table<(Text, Int), List<Episode>, OnDisk> = Table(),
+
+  // By call, the minute's first second and position. An episode here ends with its minute.
+  pub episodes: Table<(Text, Int, Int), Episode, OnDisk> = Table(),
 
   // By call, the minute's first second, participant and cause.
   pub tallies: Table<(Text, Int, Text, Text), Tally, OnDisk> = Table(),

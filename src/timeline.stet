@@ -86,9 +86,10 @@ fn participants_of(state: State, call: Str) -> List<ParticipantView> {
 // The episodes from the minute that has `from` in it, and where the next page begins.
 fn page(state: State, call: Str, from: Int, size: Int) -> (List<Episode>, Int?) {
   var timeline = Timeline()
-  for row in state.episodes.all().under(call).after((call, from - 60)) {
-    if timeline.episodes.size >= size { return (timeline.episodes, row.key().1) }
-    for episode in row.value() { timeline.add(episode) }
+  for row in state.episodes.all().under(call).from((call, from / 60 * 60)) {
+    (_, minute, position) = row.key()
+    if position == 0 and timeline.episodes.size >= size { return (timeline.episodes, minute) }
+    timeline.add(row.value())
   }
 
   (timeline.episodes, none)
