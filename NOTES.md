@@ -7,6 +7,10 @@
 - **How much loss is trouble?** The spec gives no threshold. We use 5% of a stream in an interval.
 - **Where do clients get credentials?** We assume a signaling server, which enrolls each participant
   and passes them a key.
+- **What is "equally well"?** Explaining the same losses with the same number of places. An
+  explanation that needs more places isn't shown, though it could be the true one.
+- **Whose clock?** We assume that clients and relays stamp intervals by a clock that they share, and
+  correct no skew. A client whose clock is off can show false loss just before or after a mute.
 - **How long is data kept?** The spec doesn't say, so reports and results are never deleted.
 
 ## Rules that must always hold
@@ -19,3 +23,39 @@
    gives the same answer.
 6. Clients and relays report only as themselves. Only support staff read a call's timeline, and only
    engineers read the totals.
+
+## Other rules
+Judging streams:
+- Loss needs at least 3 lost packets, and a clean verdict at least 20 expected ones.
+- Where intervals don't line up, a sender's packets are taken as evenly spread over their interval.
+  That's an estimate, so a surplus in the receiver's neighboring intervals is taken off any loss.
+- A receiver's whole interval is skipped for a stream if any second of it was muted, paused or not
+  reported by the sender. So real loss right beside a mute can be missed.
+- A route is lossy if any of its streams is. It's clean only if none is over 1% short.
+- An episode's edges are only as exact as the receivers' intervals.
+
+Explaining losses:
+- A participant's uplink and downlink are one place, as are the two directions between two relays.
+- Two relays are taken to be linked directly.
+- A place that's the only suspect for some loss gets its own episode, and doesn't count toward the
+  limit of four. Unrelated faults get separate episodes too, so episodes can overlap.
+- A loss that isn't explained still counts as degraded time.
+
+Reporting:
+- A key lasts 24 hours. Enrolling a participant again replaces their key, and is refused if the
+  region or client version differs.
+- A batch of reports is saved whole or not at all. A report that overlaps a different one from the
+  same participant gets 409, and one that names a sender who isn't enrolled gets 400.
+- A report or an attachment may be any age, but can't end over 5 minutes in the future.
+- Attachments only add up. A relay can't take one back.
+- Ids of calls, participants and streams have 1 to 64 letters, digits or `-_.@`. A region or a client
+  version has 1 to 64 bytes.
+- A call has up to 100 participants, who can each report up to 24 hours. A report lists up to 16 sent
+  and 200 received streams, and a batch has up to 120 reports in 2 MB.
+
+Reading:
+- A timeline's page ends with the minute that takes it to 500 episodes, and an episode that goes on
+  is continued on the next. `from` is rounded down to its minute.
+- The participants' figures in a timeline are for the whole call, on every page.
+- Degraded minutes are rounded to two places. Degraded seconds are exact.
+- The server won't start without all four lists of tokens, or if one token is in two of them.
