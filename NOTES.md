@@ -10,7 +10,8 @@
 - **What is "equally well"?** Explaining the same losses with the same number of places. An
   explanation that needs more places isn't shown, though it could be the true one.
 - **Whose clock?** We assume that clients and relays stamp intervals by a clock that they share, and
-  correct no skew. A client whose clock is off can show false loss just before or after a mute.
+  correct no skew. A client whose clock is off by more than a second can show false loss beside a
+  mute.
 - **How long is data kept?** The spec doesn't say, so reports and results are never deleted.
 
 ## Rules that must always hold
@@ -31,6 +32,7 @@ Judging streams:
   That's an estimate, so a surplus in the receiver's neighboring intervals is taken off any loss.
 - A receiver's whole interval is skipped for a stream if any second of it was muted, paused or not
   reported by the sender. So real loss right beside a mute can be missed.
+- An interval that only touches a mute or a pause is forgiven one second's packets at that end.
 - A route is lossy if any of its streams is. It's clean only if none is over 1% short.
 - An episode's edges are only as exact as the receivers' intervals.
 

@@ -66,7 +66,8 @@ pub fn judge(sent: Track, received: Track, got: Count) -> Verdict {
   missing = expected - got.packets
   if is_loss(missing, expected) {
     lost = missing - surplus_around(sent, received, sources)
-    if is_loss(lost, expected) { return :lossy(lost * 100 / expected) }
+    excused = beside_idle(sent, received, got.span)
+    if is_loss(lost - excused, expected) { return :lossy(lost * 100 / expected) }
   }
 
   if expected < min_expected { return :unknown }
@@ -88,6 +89,19 @@ fn surplus_around(sent: Track, received: Track, sources: [Count]) -> Int {
       none => 0
     }
   })
+}
+
+// Delay and clock skew make the two ends see a mute at slightly different times. So if one touches
+// either end of `span`, the packets of the second next to it may be missing without being lost.
+fn beside_idle(sent: Track, received: Track, span: Span) -> Int {
+  [(span.start - 1, span.start), (span.end, span.end - 1)].sum(((outside, inside)) => {
+    if not sent.is_idle_at(outside) and not received.is_idle_at(outside) { return 0 }
+    sent.packets_in(Span { start: inside, end: inside + 1 }) else panic("the span was reported")
+  })
+}
+
+fn Track.is_idle_at(self, second: Int) -> Bool {
+  @during(second, second + 1).any(count => count.state != :active)
 }
 
 // The verdict on two streams that took the same path. Any sign of loss outweighs a clean stream.

@@ -50,6 +50,17 @@ test "an interval that overlaps a mute or a pause at either end isn't judged" {
     == [:lossy(100), :unknown, :lossy(100), :lossy(100)]
 }
 
+test "a mute that the two ends see up to a second apart isn't loss" {
+  sent = [(0, 5, 500), (5, 10, 0), (10, 15, 500), (15, 20, 500)]
+  received = [(0, 5, 400), (5, 10, 0), (10, 15, 400), (15, 20, 400)]
+  expected: List<Verdict> = [:doubtful, :unknown, :doubtful, :lossy(20)]
+  expect verdicts(track(sent, 5), track(received)) == expected
+  expect verdicts(track(sent), track(received, 5, :paused)) == expected
+
+  // More than that second's worth is still loss.
+  expect verdicts(track(sent, 5), track([(0, 5, 375)])) == [:lossy(25)]
+}
+
 test "packets that are counted one interval late aren't lost" {
   sent = track([(0, 1, 100), (1, 2, 100), (2, 3, 100)])
   expect verdicts(sent, track([(0, 1, 80), (1, 2, 120), (2, 3, 100)]))
