@@ -67,6 +67,7 @@ fn completions(losses: [List<Int>], chosen: [Int], room: Size) -> List<List<Int>
       }
     }
 
+    // allow(deep-input): it goes `room` levels deep, which is at most 255.
     deeper = completions(losses, chosen + [place], room - 1)
     prove every more: List<Int> {
       if more.size <= room and explains_together(chosen, more, losses) and more.has(place) {
