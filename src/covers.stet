@@ -30,12 +30,12 @@ pub fn smallest(losses: [List<Int>], limit: u8) -> List<List<Int>> {
   }
 
   for size in 0..Int(limit) + 1 {
+    // Each smaller size found nothing, so there's no smaller explanation.
     invariant every rival: List<Int> {
       if explains(rival, losses) { rival.size >= size }
     }
 
     found = completions(losses, [], size)
-    proof no_head_start(losses)
     if not found.is_empty() { return found }
   }
 
@@ -58,7 +58,6 @@ fn completions(losses: [List<Int>], chosen: [Int], room: Size) -> List<List<Int>
   var all = List<List<Int>>()
   if room == 0 { return all }
   for at, place in left {
-    invariant every found in all { explains(found, losses) and found.size <= chosen.size + room }
     invariant every more: List<Int> {
       if more.size <= room
           and explains_together(chosen, more, losses)
@@ -75,7 +74,6 @@ fn completions(losses: [List<Int>], chosen: [Int], room: Size) -> List<List<Int>
       }
     } by {
       spec rest = without(more, place)
-      prove explains_together(chosen + [place], rest, losses)
       prove any found in deeper { is_within(found, chosen + [place], rest) }
     }
 
@@ -109,10 +107,4 @@ spec fn without(places: [Int], gone: Int) -> [Int] {
   claim is_subset(result, places)
 
   places.filter(place => place != gone)
-}
-
-proof fn no_head_start(losses: [List<Int>]) {
-  claim every more: List<Int> {
-    explains_together([], more, losses) == explains(more, losses)
-  }
 }

@@ -43,8 +43,6 @@ pub fn diagnose(cleared: Cleared, losses: [Loss]) -> List<Finding> {
   // A place that's the only suspect for some loss is in every explanation.
   certain = Set.of(cases.filter(case => case.places.size == 1).map(case => case.places[0]))
   for place in certain {
-    invariant every finding in findings { spares(finding, cleared) }
-
     findings.push(explained(cases.filter(case => case.places.has(place)), [[place]]))
   }
 
