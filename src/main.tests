@@ -395,3 +395,117 @@ test "muted and paused streams leave no trace" {
     expect totals().int_at("degraded_seconds") == 0
   })
 }
+
+// The (start, end, packets) of intervals that follow one another from second 0.
+fn intervals(packets: [Int], length: Int = 5) -> List<(Int, Int, Int)> {
+  List.filled_by(packets.size, i => (i * length, (i + 1) * length, packets[i]))
+}
+
+// Reports of Ann's mic: what she sent, or else what someone got.
+fn mic_reports(name: Str, counts: [(Int, Int, Int)], muted_at: Int = -1) -> List<Text> {
+  counts.map(((from, to, packets)) => {
+    state = if from == muted_at { "muted" } else { "active" }
+    if name == "ann" { return report(from, to, [sent("mic", packets, state)]) }
+    report(from, to, [], [got("ann", "mic", packets, state)])
+  })
+}
+
+// Plays a call in which Ann sends her mic to Bo and Cy, and returns their three clients.
+fn play_mic(call: Str, counts: [List<(Int, Int, Int)>], muted_at: Int = -1) -> List<TestClient> {
+  clients = trio.map(name => join(call, name))
+  expect attach("fra", call, 0, 120, trio).status() == 204
+  for i, client in clients {
+    expect post_reports(client, mic_reports(trio[i], counts[i], muted_at)).status() == 200
+  }
+
+  clients
+}
+
+fn expect_no_loss(call: Str) {
+  shown = timeline_of(call)
+  expect shown.json_at("episodes") == "[]"
+  for i in 0..3 {
+    expect shown.int_at("participants.{i}.degraded_seconds") == 0
+  }
+}
+
+fn expect_loss_at_bo(call: Str, from: Int, to: Int, percent: Int) {
+  shown = timeline_of(call)
+  expect shown.int_at("episodes.size") == 1
+  expect shown.text_at("episodes.0.start") == at(from) and shown.text_at("episodes.0.end") == at(to)
+  expect shown.json_at("episodes.0.explanations") == `[[{"kind":"downlink","participant":"bo"}]]`
+  expect shown.int_at("episodes.0.worst_loss_percent") == percent
+  expect shown.int_at("participants.1.degraded_seconds") == to - from
+}
+
+test "talking for ten seconds isn't loss" {
+  with_server(() => {
+    heard = intervals([12, 17, 250, 250, 17, 12])
+    _ = play_mic("standup", [intervals([12, 22, 250, 250, 12, 12]), heard, heard])
+    expect_no_loss("standup")
+  })
+}
+
+test "short remarks aren't loss to someone who reports at other seconds" {
+  with_server(() => {
+    ann = intervals([10, 106, 106, 106, 10, 10])
+    (edges, packets) = ([0, 3, 8, 13, 18, 23, 28, 30], [6, 10, 106, 106, 106, 10, 4])
+    _ = play_mic("standup", [
+      ann,
+      List.filled_by(7, i => (edges[i], edges[i + 1], packets[i])),
+      ann,
+    ])
+    expect_no_loss("standup")
+  })
+}
+
+test "a surplus makes up for only as many packets as it has" {
+  with_server(() => {
+    ann = intervals([250; 6])
+    _ = play_mic("part", [ann, intervals([250, 200, 250, 250, 270, 250]), ann])
+    expect_loss_at_bo("part", 5, 10, percent: 12)
+    _ = play_mic("one-of-two", [ann, intervals([250, 200, 200, 300, 250, 250]), ann])
+    expect_loss_at_bo("one-of-two", 5, 10, percent: 20)
+  })
+}
+
+test "a surplus counts for 30 seconds each way, and no further" {
+  with_server(() => {
+    ann = intervals([250; 10])
+    for (call, short, over) in [("after", 1, 7), ("before", 7, 1), ("too-far", 1, 8)] {
+      var bo = [250; 10]
+      bo[short] = 200
+      bo[over] = 300
+      _ = play_mic(call, [ann, intervals(bo), ann])
+    }
+
+    expect_no_loss("after")
+    expect_no_loss("before")
+    expect_loss_at_bo("too-far", 5, 10, percent: 20)
+  })
+}
+
+test "packets that turn up after a mute has begun aren't lost" {
+  with_server(() => {
+    heard = intervals([12, 17, 250, 250, 5])
+    _ = play_mic("standup", [intervals([12, 22, 250, 250, 0]), heard, heard], muted_at: 20)
+    expect_no_loss("standup")
+  })
+}
+
+test "a surplus that's reported late takes back a loss 25 seconds before it" {
+  with_server(() => {
+    var packets = [100; 90]
+    ann = intervals(packets, length: 1)
+    packets[50] = 80
+    packets[75] = 120
+    bo = intervals(packets, length: 1)
+    clients = play_mic("standup", [ann, copy bo[..70], ann])
+    expect_loss_at_bo("standup", 50, 51, percent: 20)
+    expect totals().int_at("degraded_seconds") == 1
+
+    expect post_reports(clients[1], mic_reports("bo", bo[70..])).status() == 200
+    expect_no_loss("standup")
+    expect totals().int_at("degraded_seconds") == 0 and totals().int_at("rows.size") == 0
+  })
+}
