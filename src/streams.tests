@@ -1,3 +1,5 @@
+import random
+
 // Builds a track from (start, end, packets), which is active except in the interval at `idle_at`.
 fn track(counts: [(Int, Int, Int)], idle_at: Int = -1, idle: StreamState = :muted) -> Track {
   var built = Track()
@@ -98,6 +100,43 @@ test "a change of bitrate or a burst is never loss, however the intervals fall" 
   expect not found.any(one => one is :lossy(_))
 }
 
+type Delay = Int where 0 <= it <= 1000  // milliseconds
+
+test "half a minute of speech is never loss, whatever the delay and however the intervals fall" (
+  sender_length: Length,
+  receiver: (Offset, Length),
+  quiet: Rate,
+  speech: [Rate; 30],
+  delay: Delay,
+) {
+  // The speech fills as many of the sender's intervals as fit in 30 seconds.
+  start = 120 / sender_length * sender_length
+  var packets = List.filled(300, Int(quiet))
+  for at in 0..30 / sender_length * sender_length { packets[start + at] = speech[at] }
+
+  late = packets.map(count => count * delay / 1000)
+  arrived = List.filled_by(300, second => packets[second] - late[second] + late[max(second - 1, 0)])
+  found = verdicts(counted(packets, 0, sender_length), counted(arrived, receiver.0, receiver.1))
+  expect not found.any(one => one is :lossy(_))
+}
+
+test "packets that are held up for 30 seconds or less are never loss" (
+  sender: (Offset, Length),
+  receiver: (Offset, Length),
+  rate: Rate,
+  held_for: Length,
+) {
+  packets = List.filled(300, Int(rate))
+  var arrived = copy packets
+  for second in 120..120 + held_for {
+    arrived[second] = 0
+    arrived[120 + held_for] += rate
+  }
+
+  found = verdicts(counted(packets, sender.0, sender.1), counted(arrived, receiver.0, receiver.1))
+  expect not found.any(one => one is :lossy(_))
+}
+
 test "steady loss is found, however the intervals fall" (
   sender: (Offset, Length),
   receiver: (Offset, Length),
@@ -105,6 +144,97 @@ test "steady loss is found, however the intervals fall" (
   sent = counted(List.filled(300, 100), sender.0, sender.1)
   received = counted(List.filled(200, 80), 30 + receiver.0, receiver.1)
   expect verdicts(sent, received).all(one => one == :lossy(20))
+}
+
+// A slow model of the rule in README.md, which goes second by second and tries every run. It counts
+// in shares of a packet, so that an interval of any length can be spread evenly.
+const shares: i128 = 16 * 27 * 25 * 7 * 11 * 13 * 17 * 19 * 23 * 29
+
+fn seconds_of(span: Span) -> List<Int> { List.filled_by(span.seconds(), at => span.start + at) }
+
+fn model_is_idle(counts: Track, second: Int) -> Bool {
+  counts.counts.any(count => count.span.has(second) and count.state != :active)
+}
+
+fn model_is_skipped(sent: Track, got: Count) -> Bool {
+  got.state != :active or seconds_of(got.span).any(second => model_is_idle(sent, second))
+}
+
+// What `got` adds to a run's shortfall, or none if no run may use it.
+fn model_shortfall(sent: Track, got: Count) -> i128? {
+  var short = -shares * got.packets
+  for second in seconds_of(got.span) {
+    source = try sent.counts.first_where(count => count.span.has(second))
+    short += shares * source.packets / source.span.seconds()
+  }
+
+  if short > 0 and model_is_skipped(sent, got) { 0 } else { short }
+}
+
+fn model_sent(sent: Track, start: Int, end: Int) -> Int {
+  sent.counts.sum(count => {
+    count.packets * seconds_of(count.span).count(at => start <= at < end) / count.span.seconds()
+  })
+}
+
+fn model_verdicts(sent: Track, received: Track) -> List<Verdict> {
+  counts = received.counts
+  shortfalls = counts.map(got => model_shortfall(sent, got))
+  List.filled_by(counts.size, at => {
+    (got, start, end) = (counts[at], counts[at].span.start, counts[at].span.end)
+    if shortfalls[at] is none or model_is_skipped(sent, got) { return Verdict.unknown }
+    expected = model_sent(sent, start, end)
+    var lost = expected - got.packets
+    for first in 0..=at {
+      var run: i128 = 0
+      for last in first..counts.size {
+        span = counts[last].span
+        if span.end <= start - 30 or span.start >= end + 30 { break }
+        if last > first and counts[last - 1].span.end != span.start { break }
+        run += shortfalls[last] else break
+        if last >= at { lost = min(lost, Int(run / shares)) }
+      }
+    }
+
+    var blamed = lost
+    for (beside, edge) in [(start - 1, Int(start)), (Int(end), end - 1)] {
+      if model_is_idle(sent, beside) or model_is_idle(received, beside) {
+        blamed -= model_sent(sent, edge, edge + 1)
+      }
+    }
+
+    if blamed >= 3 and blamed * 20 >= expected { return :lossy(lost * 100 / expected) }
+    if expected < 20 { return :unknown }
+    if (expected - got.packets) * 100 <= expected { :clean } else { :doubtful }
+  })
+}
+
+// Two minutes at about 50 packets a second, with some intervals short, over, idle or unreported.
+fn uneven_track(edit rng: random.Rng) -> Track {
+  longest = [1, 2, 5, 10, 30][rng.below(5)]
+  var built = Track(), start = 0
+  while start < 120 {
+    span = Span { start, end: start + rng.between(1, longest) }
+    packets = 50 * span.seconds() + if rng.chance(0.2) { rng.between(-50, 50) } else { 0 }
+    state: StreamState = if rng.chance(0.9) {
+      :active
+    } else if rng.chance(0.5) {
+      :muted
+    } else {
+      :paused
+    }
+
+    if rng.chance(0.97) { built.push(Count { span, packets, state }) }
+    start = span.end
+  }
+
+  built
+}
+
+test "every verdict is what trying every run gives" (seed: u64) {
+  var rng = random.new(seed)
+  (sent, received) = (uneven_track(edit rng), uneven_track(edit rng))
+  expect verdicts(sent, received) == model_verdicts(sent, received)
 }
 
 test "any sign of loss outweighs a clean stream" {
