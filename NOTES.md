@@ -24,12 +24,17 @@
    gives the same answer.
 6. Clients and relays report only as themselves. Only support staff read a call's timeline, and only
    engineers read the totals.
+7. Packets that turn up within 30 seconds aren't counted as lost, and loss that nothing makes up for
+   is found. README.md has the rule that decides which is which, and its limits.
 
 ## Other rules
 Judging streams:
 - Loss needs at least 3 lost packets, and a clean verdict at least 20 expected ones.
 - Where intervals don't line up, a sender's packets are taken as evenly spread over their interval.
-  That's an estimate, so a surplus in the receiver's neighboring intervals is taken off any loss.
+  That's an estimate. For an interval by itself, the share of each of the sender's intervals is
+  rounded down. A longer run's shortfall is added up exactly, and rounded down once.
+- In a run, an interval is muted or paused if either end says so for any of its seconds. A report that
+  doesn't list the stream breaks a run, as a missing one does.
 - A receiver's whole interval is skipped for a stream if any second of it was muted, paused or not
   reported by the sender. So real loss right beside a mute can be missed.
 - An interval that only touches a mute or a pause is forgiven one second's packets at that end.

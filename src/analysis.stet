@@ -5,15 +5,16 @@ import ./flows { Flow, Outputs }
 import ./reports { Report, Span }
 import ./seconds { Whereabouts }
 import ./state { State }
+import ./streams
 
 pub data Degraded { participant: Text, cause: Cause, seconds: Int }
 pub data Analysis { episodes: List<Episode>, degraded: List<Degraded> }
 
 // Only the reports that overlap this span can change what's found in `span`, and the other way
-// round. It takes four intervals: a loss's own, those that clear its links, the sender's that those
-// are compared with, and the receiver's neighboring ones.
+// round. It takes a loss's own interval, those that clear or accuse its links, the seconds in which
+// a surplus can make up for those, and the interval at the end of such a run.
 pub fn reach(state: State, call: Str, span: Span) -> Span {
-  span.widened(4 * longest_interval(state, call))
+  span.widened(3 * longest_interval(state, call) + streams.surplus_reach)
 }
 
 pub fn longest_interval(state: State, call: Str) -> Size {

@@ -33,11 +33,12 @@ pub fn Outputs.flows_to(self, receiver: Int, heard: [Report], window: Span) -> L
   var flows = Map<(Int, Int), Flow>()
   for stream, received in inputs {
     (sender, sent) = @tracks.get(stream) else continue
+    shortfalls = streams.shortfalls_of(sent, received)
     for got in received.counts {
       if got.span.overlap(window) == 0 { continue }
       blank = Flow { sender, receiver, span: got.span, verdict: :unknown }
       edit flow = flows.get_or_insert((sender, got.span.start), blank)
-      flow.verdict = streams.worse(flow.verdict, streams.judge(sent, received, got))
+      flow.verdict = streams.worse(flow.verdict, streams.judge(sent, received, shortfalls, got))
     }
   }
 

@@ -509,3 +509,23 @@ test "a surplus that's reported late takes back a loss 25 seconds before it" {
     expect totals().int_at("degraded_seconds") == 0 and totals().int_at("rows.size") == 0
   })
 }
+
+test "the furthest report that can change a minute does so when it comes late" {
+  with_server(() => {
+    // Bo loses packets in 59-69. If Cy does too, in 68-78, it's Ann's uplink from second 68. But Cy
+    // has a surplus in 107-117, which is seen once Ann has reported second 116.
+    ann = List.filled_by(7, i => (56 + 10 * i, 66 + 10 * i, 1000))
+    cy: List<(Int, Int, Int)> = [
+      (58, 68, 1000),
+      (68, 78, 800),
+      (78, 88, 1000),
+      (88, 98, 1000),
+      (98, 107, 900),
+      (107, 117, 1200),
+    ]
+    clients = play_mic("standup", [copy ann[..6], [(59, 69, 500)], cy])
+    expect timeline_of("standup").text_at("episodes.0.start") == at(68)
+    expect post_reports(clients[0], mic_reports("ann", ann[6..])).status() == 200
+    expect timeline_of("standup").text_at("episodes.0.start") == at(59)
+  })
+}

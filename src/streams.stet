@@ -1,5 +1,5 @@
 // Lines up a receiver's intervals with a sender's, and decides whether one stream lost packets.
-import ./reports { Packets, Span, StreamState }
+import ./reports { max_interval, Packets, Span, StreamState }
 
 // A stream is lossy if it lost at least this share, and at least this many packets.
 const lossy_percent = 5
@@ -9,6 +9,14 @@ const min_lost = 3
 // the two shares keeps a link near the threshold from being cleared by its luckiest stream.
 const clean_percent = 1
 const min_expected = 20
+
+// A surplus can make up for an interval's shortfall from this many seconds before it or after it.
+pub const surplus_reach = 30
+
+// Shortfalls are added up in parts of a packet, which any interval's length divides exactly, so
+// that rounding doesn't build up.
+const parts_per_packet = 2_329_089_562_800
+expect parts_per_packet % each(1..=max_interval) == 0
 
 pub data Count { span: Span, packets: Packets, state: StreamState }
 
@@ -41,15 +49,43 @@ fn Track.during(self, start: Int, end: Int) -> [Count] {
 // the sender has reported every second.
 fn Track.packets_in(self, span: Span) -> Int? {
   counts = @during(span.start, span.end)
-  if counts.sum(count => count.span.overlap(span)) < span.seconds() { return none }
+  if not covers(counts, span) { return none }
   counts.sum(count => count.packets * count.span.overlap(span) / count.span.seconds())
+}
+
+fn covers(counts: [Count], span: Span) -> Bool {
+  counts.sum(count => count.span.overlap(span)) >= span.seconds()
+}
+
+// What one of a receiver's intervals adds to a run's shortfall. A surplus is negative.
+pub data Shortfall { span: Span, parts: i128 }
+
+// The shortfall of each interval that a run may use, in order of time.
+pub fn shortfalls_of(sent: Track, received: Track) -> List<Shortfall> {
+  received.counts.filter_map(got => {
+    sources = sent.during(got.span.start, got.span.end)
+    if not covers(sources, got.span) { return none }
+    var parts = -i128(got.packets) * parts_per_packet
+    for count in sources {
+      parts += i128(count.packets * count.span.overlap(got.span))
+        * (parts_per_packet / count.span.seconds())
+    }
+
+    Shortfall { span: got.span, parts: if is_idle(sources, got) { min(parts, 0) } else { parts } }
+  })
+}
+
+// Whether either end muted or paused the stream. `sources` are the sender's counts during `got`.
+fn is_idle(sources: [Count], got: Count) -> Bool {
+  got.state != :active or sources.any(count => count.state != :active)
 }
 
 // `unknown` says nothing either way. `doubtful` is short of packets, but not enough to be loss.
 pub type Verdict = unknown | clean | doubtful | lossy(percent: Int)
 
-// Judges `got`, which is one of the counts in `received`.
-pub fn judge(sent: Track, received: Track, got: Count) -> Verdict {
+// Judges `got`, which is one of the counts in `received`. `shortfalls` is `shortfalls_of` the two
+// tracks, which is worked out once for all of their counts.
+pub fn judge(sent: Track, received: Track, shortfalls: [Shortfall], got: Count) -> Verdict {
   // If either end muted or paused the stream for any of these seconds, nothing is made of them.
   claim if got.state != :active { result == :unknown }
   claim every count in sent.counts {
@@ -60,12 +96,12 @@ pub fn judge(sent: Track, received: Track, got: Count) -> Verdict {
     }
   }
 
-  sources = sent.during(got.span.start, got.span.end)
-  if got.state != :active or sources.any(count => count.state != :active) { return :unknown }
+  if is_idle(sent.during(got.span.start, got.span.end), got) { return :unknown }
   expected = sent.packets_in(got.span) else return :unknown
   missing = expected - got.packets
   if is_loss(missing, expected) {
-    lost = missing - surplus_around(sent, received, sources)
+    at = shortfalls.partition_point(one => one.span.start < got.span.start)
+    lost = min(missing, Int(smallest_run(shortfalls, at).floor_div(parts_per_packet)))
     excused = beside_idle(sent, received, got.span)
     if is_loss(lost - excused, expected) { return :lossy(lost * 100 / expected) }
   }
@@ -78,17 +114,28 @@ fn is_loss(lost: Int, expected: Int) -> Bool {
   lost >= min_lost and lost * 100 >= expected * lossy_percent
 }
 
-// Packets aren't really spread evenly, and some arrive just after an interval ends. Either way they
-// turn up as a surplus in a neighboring interval, and weren't lost. This adds up the surplus in the
-// receiver's intervals that overlap or touch the sender's `sources`.
-fn surplus_around(sent: Track, received: Track, sources: [Count]) -> Int {
-  (start, end) = (sources[0].span.start, sources[sources.size - 1].span.end)
-  received.during(start - 1, end + 1).sum(neighbor => {
-    match sent.packets_in(neighbor.span) {
-      some(expected) => max(neighbor.packets - expected, 0)
-      none => 0
-    }
-  })
+// Packets aren't really spread evenly, and some arrive after their interval has ended. Either way
+// they turn up as a surplus in another interval, and weren't lost. So an interval lost only the
+// smallest shortfall of any unbroken run around it. A run's two ends can be chosen separately.
+fn smallest_run(shortfalls: [Shortfall], at: Int) -> i128 {
+  span = shortfalls[at].span
+  var least = shortfalls[at].parts, run = least
+  for i in reverse 0..at {
+    end = shortfalls[i].span.end
+    if end != shortfalls[i + 1].span.start or end <= span.start - surplus_reach { break }
+    run += shortfalls[i].parts
+    least = min(least, run)
+  }
+
+  run = least
+  for i in at + 1..shortfalls.size {
+    start = shortfalls[i].span.start
+    if start != shortfalls[i - 1].span.end or start >= span.end + surplus_reach { break }
+    run += shortfalls[i].parts
+    least = min(least, run)
+  }
+
+  least
 }
 
 // Delay and clock skew make the two ends see a mute at slightly different times. So if one touches

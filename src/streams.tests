@@ -12,7 +12,8 @@ fn track(counts: [(Int, Int, Int)], idle_at: Int = -1, idle: StreamState = :mute
 }
 
 fn verdicts(sent: Track, received: Track) -> List<Verdict> {
-  received.counts.map(got => judge(sent, received, got))
+  shortfalls = shortfalls_of(sent, received)
+  received.counts.map(got => judge(sent, received, shortfalls, got))
 }
 
 fn verdict(sent: Int, received: Int) -> Verdict {
@@ -68,7 +69,38 @@ test "packets that are counted one interval late aren't lost" {
   expect verdicts(sent, track([(0, 1, 80), (1, 2, 120), (2, 3, 100)]))
     == [:doubtful, :clean, :clean]
   expect verdicts(sent, track([(0, 1, 100), (1, 2, 120), (2, 3, 50)]))[2] == :lossy(30)
-  expect verdicts(sent, track([(0, 1, 120), (1, 2, 100), (2, 3, 80)]))[2] == :lossy(20)
+  expect verdicts(sent, track([(0, 1, 120), (1, 2, 100), (2, 3, 80)]))[2] == :doubtful
+}
+
+test "a run stops at a second that either end hasn't reported" {
+  (sent, received) =
+    ([(0, 5, 500), (5, 6, 100), (6, 11, 500)], [(0, 5, 400), (5, 6, 100), (6, 11, 600)])
+  expect verdicts(track(sent), track(received))[0] == :doubtful
+  expect verdicts(track([sent[0], sent[2]]), track(received))[0] == :lossy(20)
+  expect verdicts(track(sent), track([received[0], received[2]]))[0] == :lossy(20)
+}
+
+test "an idle interval's surplus counts in a run, and its shortfall doesn't" {
+  idle = each(StreamState.muted, StreamState.paused)
+  sent = [(0, 5, 500), (5, 10, 500), (10, 15, 500), (15, 20, 500)]
+  over = [(0, 5, 400), (5, 10, 500), (10, 15, 560), (15, 20, 500)]
+  short = [(0, 5, 400), (5, 10, 500), (10, 15, 0), (15, 20, 560)]
+  received = each(over, short)
+  expect verdicts(track(sent, 10, idle), track(received))[0] == :lossy(8)
+  expect verdicts(track(sent), track(received, 10, idle))[0] == :lossy(8)
+}
+
+test "rounding doesn't build up along a run" {
+  // 50.5 packets are sent in each second. Taking that as 50 would make up 30 of the 40 lost.
+  var packets = List.filled_by(90, second => 50 + second % 2)
+  sent = counted(packets, 0, 30)
+  packets[44] -= 40
+  expect verdicts(sent, counted(packets, 0, 1))[44] == :lossy(78)
+
+  // Nor do the fractions of a muted stream's shortfalls add up to a loss.
+  muted = track([(0, 1, 100), (1, 2, 100), (2, 29, 26), (29, 30, 100)], idle_at: 2)
+  arrived = [80, 100] + List.filled(27, 0) + [120]
+  expect verdicts(muted, counted(arrived, 0, 1))[0] == :doubtful
 }
 
 type Length = Int where 1 <= it <= 30
