@@ -118,24 +118,68 @@ fn is_loss(lost: Int, expected: Int) -> Bool {
 // they turn up as a surplus in another interval, and weren't lost. So an interval lost only the
 // smallest shortfall of any unbroken run around it. A run's two ends can be chosen separately.
 fn smallest_run(shortfalls: [Shortfall], at: Int) -> i128 {
+  // No surplus in reach is overlooked, and no loss is forgiven that a run doesn't make up for.
+  claim every first in 0..=at {
+    every last in at..shortfalls.size {
+      if is_run(shortfalls, at, first, last) { result <= total(shortfalls, first, last) }
+    }
+  }
+
+  claim any first in 0..=at {
+    any last in at..shortfalls.size {
+      is_run(shortfalls, at, first, last) and result == total(shortfalls, first, last)
+    }
+  }
+
   span = shortfalls[at].span
   var least = shortfalls[at].parts, run = least
+  spec var best_first = at
   for i in reverse 0..at {
+    invariant is_run(shortfalls, at, i, at) and run == total(shortfalls, i, at)
+    invariant i <= best_first <= at and least == total(shortfalls, best_first, at)
+    invariant every first in i..=at { least <= total(shortfalls, first, at) }
+
     end = shortfalls[i].span.end
     if end != shortfalls[i + 1].span.start or end <= span.start - surplus_reach { break }
     run += shortfalls[i].parts
+    spec best_first = if run < least { i } else { best_first }
     least = min(least, run)
+  }
+
+  prove is_run(shortfalls, at, best_first, at)
+  prove every first in 0..=at {
+    if is_run(shortfalls, at, first, at) { least <= total(shortfalls, first, at) }
   }
 
   run = least
+  spec var best_last = at
   for i in at + 1..shortfalls.size {
+    invariant is_run(shortfalls, at, best_first, i - 1)
+      and run == total(shortfalls, best_first, i - 1)
+    invariant at <= best_last < i and least == total(shortfalls, best_first, best_last)
+    invariant every last in at..i { least <= total(shortfalls, best_first, last) }
+
     start = shortfalls[i].span.start
     if start != shortfalls[i - 1].span.end or start >= span.end + surplus_reach { break }
     run += shortfalls[i].parts
+    spec best_last = if run < least { i } else { best_last }
     least = min(least, run)
   }
 
+  prove is_run(shortfalls, at, best_first, best_last)
   least
+}
+
+// Whether the intervals from `first` to `last` are unbroken, and within 30 seconds of the one `at`.
+spec fn is_run(shortfalls: [Shortfall], at: Int, first: Int, last: Int) -> Bool {
+  0 <= first <= at <= last < shortfalls.size
+    and every i in first..last { shortfalls[i].span.end == shortfalls[i + 1].span.start }
+    and every i in first..at { shortfalls[i].span.end > shortfalls[at].span.start - 30 }
+    and every i in at + 1..=last { shortfalls[i].span.start < shortfalls[at].span.end + 30 }
+}
+
+spec fn total(shortfalls: [Shortfall], first: Int, last: Int) -> Int {
+  shortfalls[..last + 1].sum(one => one.parts) - shortfalls[..first].sum(one => one.parts)
 }
 
 // Delay and clock skew make the two ends see a mute at slightly different times. So if one touches
