@@ -1,18 +1,10 @@
 # Notes
 
 ## Open questions about the spec
-- **Whose second is degraded?** We count it for the participant who missed packets, under that
-  participant's region and client version. A sender with a bad uplink is named as the cause, but
-  isn't degraded unless they miss packets too.
-- **How much loss is trouble?** The spec gives no threshold. We use 5% of a stream in an interval.
-- **Where do clients get credentials?** We assume a signaling server, which enrolls each participant
-  and passes them a key.
-- **What is "equally well"?** Explaining the same losses with the same number of places. An
-  explanation that needs more places isn't shown, though it could be the true one.
-- **Whose clock?** We assume that clients and relays stamp intervals by a clock that they share, and
-  correct no skew. A client whose clock is off by more than a second can show false loss beside a
-  mute.
-- **How long is data kept?** The spec doesn't say, so reports and results are never deleted.
+- **Should the start of a long remark show as loss?** Its packets may be only 100 ms late, but their
+  surplus doesn't show until the speaker stops. If that's over 30 seconds later, the rule in README.md
+  counts them as lost, though rule 7 says that they shouldn't be. We follow README.md's rule, since
+  the counts look just like real loss with a surplus further off.
 
 ## Rules that must always hold
 1. A muted or deliberately paused stream never counts as loss.
@@ -29,7 +21,9 @@
 
 ## Other rules
 Judging streams:
-- Loss needs at least 3 lost packets, and a clean verdict at least 20 expected ones.
+- Trouble is the loss of 5% of a stream in an interval. Loss needs at least 3 lost packets, and a
+  clean verdict at least 20 expected ones.
+- Clients and relays stamp intervals by a clock that they share, and no skew is corrected.
 - Where intervals don't line up, a sender's packets are taken as evenly spread over their interval.
   That's an estimate. For an interval by itself, the share of each of the sender's intervals is
   rounded down. A longer run's shortfall is added up exactly, and rounded down once.
@@ -42,6 +36,11 @@ Judging streams:
 - An episode's edges are only as exact as the receivers' intervals.
 
 Explaining losses:
+- Explanations fit equally well if they explain the same losses with the same number of places. One
+  that needs more places isn't shown, though it could be the true one.
+- A degraded second belongs to the participant who missed packets, under their region and client
+  version. A sender with a bad uplink is named as the cause, but isn't degraded unless they miss
+  packets too.
 - A participant's uplink and downlink are one place, as are the two directions between two relays.
 - Two relays are taken to be linked directly.
 - A place that's the only suspect for some loss gets its own episode, and doesn't count toward the
@@ -49,6 +48,8 @@ Explaining losses:
 - A loss that isn't explained still counts as degraded time.
 
 Reporting:
+- A signaling server enrolls each participant, and passes them their key.
+- Reports and results are never deleted.
 - A key lasts 24 hours. Enrolling a participant again replaces their key, and is refused if the
   region or client version differs.
 - A batch of reports is saved whole or not at all. A report that overlaps a different one from the
