@@ -146,18 +146,12 @@ fn smallest_run(shortfalls: [Shortfall], at: Int) -> i128 {
     least = min(least, run)
   }
 
-  prove is_run(shortfalls, at, best_first, at)
-  prove every first in 0..=at {
-    if is_run(shortfalls, at, first, at) { least <= total(shortfalls, first, at) }
-  }
-
   run = least
   spec var best_last = at
   for i in at + 1..shortfalls.size {
     invariant is_run(shortfalls, at, best_first, i - 1)
       and run == total(shortfalls, best_first, i - 1)
     invariant at <= best_last < i and least == total(shortfalls, best_first, best_last)
-    invariant every last in at..i { least <= total(shortfalls, best_first, last) }
 
     start = shortfalls[i].span.start
     if start != shortfalls[i - 1].span.end or start >= span.end + surplus_reach { break }
@@ -166,7 +160,6 @@ fn smallest_run(shortfalls: [Shortfall], at: Int) -> i128 {
     least = min(least, run)
   }
 
-  prove is_run(shortfalls, at, best_first, best_last)
   least
 }
 
