@@ -101,6 +101,8 @@ pub fn judge(sent: Track, received: Track, shortfalls: [Shortfall], got: Count) 
   missing = expected - got.packets
   if is_loss(missing, expected) {
     at = shortfalls.partition_point(one => one.span.start < got.span.start)
+
+    // The exact figure can be a packet over `missing`, which rounds each sender's interval down.
     lost = min(missing, Int(smallest_run(shortfalls, at).floor_div(parts_per_packet)))
     excused = beside_idle(sent, received, got.span)
     if is_loss(lost - excused, expected) { return :lossy(lost * 100 / expected) }
