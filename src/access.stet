@@ -5,6 +5,7 @@ import settings
 import server/auth
 import server/config
 import server/http { SignedIn }
+import server/saved_state { Tx }
 import server/verbs { NoDatabase }
 import ./state { client_account, database }
 
@@ -19,6 +20,23 @@ fn Identity.account(self) -> Text {
     :client(call, participant) => client_account(call, participant)
     :listed(role, name) => "{role.name}:{name}"
   }
+}
+
+// The call and the participant that a client's change is made for. Rows that are saved under these
+// are proved to be the caller's own, which they wouldn't be if a handler passed the names in.
+pub fn client_of(tx: Tx) -> (Text, Text) {
+  claim tx.user_id == client_account(result.0, result.1)
+
+  names = tx.user_id.strip_prefix("client:") else panic("the caller is a client")
+  (call, participant) = names.cut('/')
+  (call, participant else panic("a client's id has a slash"))
+}
+
+// The relay that a relay's change is made for. Its name is the one that its token is listed under.
+pub fn relay_of(tx: Tx) -> Text {
+  claim tx.user_id == "relay:{result}"
+
+  tx.user_id.strip_prefix("relay:") else panic("the caller is a relay")
 }
 
 pub type Tokens { by_role: List<(Role, config.Tokens)> }
@@ -60,13 +78,13 @@ fn find_client(hash: [u8; 32]) -> auth.LookupResult<Identity> {
 }
 
 // A participant's app, which reports for that participant alone.
-pub check Client { pub caller: SignedIn<Identity>, pub call: Text, pub participant: Text }
+pub check Client { pub caller: SignedIn<Identity> }
 
 pub Client is verbs.Caller<Identity> {
   checks = ["client"]
   fn admit(take by: SignedIn<Identity>, _given: (), edit _tx: NoDatabase) -> Client {
-    :client(call, participant) = copy by.id else fail error.forbidden()
-    Client { caller: by, call, participant }
+    if by.id is not :client(_, _) { fail error.forbidden() }
+    Client { caller: by }
   }
 }
 
@@ -81,14 +99,14 @@ pub Signaling is verbs.Caller<Identity> {
   }
 }
 
-// A media server. Its name is the one that its token is listed under.
-pub check Relay { pub caller: SignedIn<Identity>, pub name: Text }
+// A media server.
+pub check Relay { pub caller: SignedIn<Identity> }
 
 pub Relay is verbs.Caller<Identity> {
   checks = ["relay"]
   fn admit(take by: SignedIn<Identity>, _given: (), edit _tx: NoDatabase) -> Relay {
-    :listed(:relay, name) = copy by.id else fail error.forbidden()
-    Relay { caller: by, name }
+    if by.id is not :listed(:relay, _) { fail error.forbidden() }
+    Relay { caller: by }
   }
 }
 

@@ -23,12 +23,13 @@ fn post(by: Relay, request: Request, call: Name, attached: Attached) -> Response
   span = times.past_span(attached.start, attached.end, max_seconds, Clock.now())
   database.write(request, by.caller, (state, tx) => {
     if state.participants.count_under(call) == 0 { fail error.not_found() }
+    relay = access.relay_of(tx)
     for participant in attached.participants {
       if not state.participants.has((call, participant)) {
         fail error.bad_request("a participant isn't in this call", code: "unknown_participant")
       }
 
-      attach(edit state, call, participant, by.name, span)
+      attach(edit state, call, participant, relay, span)
     }
 
     results.mark_stale(edit state, call, span, tx.now)

@@ -30,11 +30,12 @@ fn post(by: Client, request: Request, batch: Batch) -> Response {
   now = Clock.now()
   checked = batch.reports.map(new => new.checked(now))
   database.write(request, by.caller, (state, tx) => {
-    check_senders(state, by.call, by.participant, checked)
+    (call, participant) = access.client_of(tx)
+    check_senders(state, call, participant, checked)
     var receipt = Receipt {}
     for report in checked {
-      if add(edit state, by.call, by.participant, report) {
-        results.mark_stale(edit state, by.call, report.span, tx.now)
+      if add(edit state, call, participant, report) {
+        results.mark_stale(edit state, call, report.span, tx.now)
         receipt.added += 1
       } else {
         receipt.repeated += 1

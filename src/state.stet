@@ -109,22 +109,27 @@ pub State is saved_state.Stored {
       later is some(now) and now.region == was.region and now.client_version == was.client_version
     })
 
-    tx.guard_rule("a participant keeps their region and client version", same_labels)
+    kept_same_labels =
+      tx.keeps_rule("a participant keeps their region and client version", same_labels)
+    proved require kept_same_labels
 
     only_added = reports.all_old_rows(before.reports, _ => false)
-    tx.guard_rule("a report is never changed or removed", only_added)
+    kept_only_added = tx.keeps_rule("a report is never changed or removed", only_added)
+    proved require kept_only_added
 
     own_reports = reports.all_changes(before.reports, ((call, participant, _), _, _) => {
       tx.user_id == client_account(call, participant)
     })
 
-    tx.guard_rule("a report comes from its own participant", own_reports)
+    kept_own_reports = tx.keeps_rule("a report comes from its own participant", own_reports)
+    proved require kept_own_reports
 
     own_attachments = attachments.all_changes(before.attachments, ((_, _, _, relay), _, _) => {
       tx.user_id == "relay:{relay}"
     })
 
-    tx.guard_rule("an attachment comes from its own relay", own_attachments)
+    kept_own_attachments = tx.keeps_rule("an attachment comes from its own relay", own_attachments)
+    proved require kept_own_attachments
 
     within_minute = tallies.all_changes(before.tallies, ((call, minute, participant, _), _, _) => {
       tallies.all().under((call, minute, participant)).values().sum(tally => tally.seconds) <= 60
