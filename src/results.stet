@@ -86,7 +86,8 @@ fn replace_results(edit state: State, minute: Minute, found: Analysis) {
     state.episodes.insert((minute.call, minute.start, at), episode)
   }
 
-  for (old_key, tally) in state.tallies.all().under(key).to_list() {
+  for old_key in state.tallies.keys_in(:under(key)) {
+    tally = state.tallies.get(old_key) else panic("it was just listed")
     state.tallies.remove(old_key)
     add_to_total(edit state, tally.group, -tally.seconds)
   }

@@ -146,6 +146,8 @@ pub State is saved_state.Stored {
       total: seconds => seconds,
     )
 
-    tx.guard_rule("the engineers' totals are the sum of the calls' tallies", totals_add_up)
+    kept_totals_add_up =
+      tx.keeps_rule("the engineers' totals are the sum of the calls' tallies", totals_add_up)
+    proved require kept_totals_add_up
   }
 }
