@@ -14,6 +14,9 @@ pub fn Span.seconds(self) -> Int { @end - @start }
 
 pub fn Span.has(self, second: Int) -> Bool { @start <= second < @end }
 
+// Whether it has any of the seconds from `start` up to `end`.
+pub spec fn Span.meets(self, start: Int, end: Int) -> Bool { @start < end and start < @end }
+
 // How many seconds are in both spans.
 pub fn Span.overlap(self, other: Span) -> Int {
   max(min(@end, other.end) - max(@start, other.start), 0)

@@ -22,9 +22,7 @@ pub data Count { span: Span, packets: Packets, state: StreamState }
 
 // One stream, as one participant counted it.
 pub type Track { pub readonly counts: List<Count> = [] }
-  claim every later in 0..@counts.size {
-    every earlier in 0..later { @counts[earlier].span.end <= @counts[later].span.start }
-  }
+  claim is_in_order(@counts)
 
 pub fn Track.new() -> Track { Track {} }
 
@@ -40,6 +38,9 @@ fn Track.during(self, start: Int, end: Int) -> [Count] {
     if count.span.start < end and start < count.span.end { result.has(count) }
   }
 
+  claim every count in result { @counts.has(count) and count.span.meets(start, end) }
+  claim is_in_order(result)
+
   first = @counts.partition_point(count => count.span.end <= start)
   after = @counts.partition_point(count => count.span.start < end)
   if first < after { @counts[first..after] } else { [] }
@@ -53,8 +54,41 @@ fn Track.packets_in(self, span: Span) -> Int? {
   counts.sum(count => count.packets * count.span.overlap(span) / count.span.seconds())
 }
 
+// Whether `counts`, which are a track's during `span`, leave none of its seconds out.
 fn covers(counts: [Count], span: Span) -> Bool {
-  counts.sum(count => count.span.overlap(span)) >= span.seconds()
+  proved require is_in_order(counts)
+  proved require every count in counts { count.span.meets(span.start, span.end) }
+  claim result == is_reported(counts, span)
+
+  var next = span.start
+  for at, count in counts {
+    invariant next == if at == 0 { span.start } else { counts[at - 1].span.end }
+    invariant every second in span.start..next { has_second(counts, second) }
+
+    if count.span.start > next {
+      prove not has_second(counts, next)
+      return false
+    }
+
+    next = count.span.end
+  }
+
+  prove not has_second(counts, next)
+  next >= span.end
+}
+
+pub spec fn is_in_order(counts: [Count]) -> Bool {
+  every later in 0..counts.size {
+    every earlier in 0..later { counts[earlier].span.end <= counts[later].span.start }
+  }
+}
+
+pub spec fn has_second(counts: [Count], second: Int) -> Bool {
+  any count in counts { count.span.start <= second < count.span.end }
+}
+
+pub spec fn is_reported(counts: [Count], span: Span) -> Bool {
+  every second in span.start..span.end { has_second(counts, second) }
 }
 
 // What one of a receiver's intervals adds to a run's shortfall. A surplus is negative.
@@ -95,6 +129,9 @@ pub fn judge(sent: Track, received: Track, shortfalls: [Shortfall], got: Count) 
       result == :unknown
     }
   }
+
+  // Nor is anything made of them if the sender has left one unreported.
+  claim if not is_reported(sent.counts, got.span) { result == :unknown }
 
   if is_idle(sent.during(got.span.start, got.span.end), got) { return :unknown }
   expected = sent.packets_in(got.span) else return :unknown
