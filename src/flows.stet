@@ -1,6 +1,6 @@
 // Compares one receiver's reports with what the others say they sent.
 import ./reports { Report, Span }
-import ./streams { Count, Track, Verdict }
+import ./streams { Comparison, Count, Track, Verdict }
 
 // How all of one sender's streams fared on their way to one receiver, in one of the receiver's
 // intervals. Participants are numbered.
@@ -33,12 +33,12 @@ pub fn Outputs.flows_to(self, receiver: Int, heard: [Report], window: Span) -> L
   var flows = Map<(Int, Int), Flow>()
   for stream, received in inputs {
     (sender, sent) = @tracks.get(stream) else continue
-    shortfalls = streams.shortfalls_of(sent, received)
-    for got in received.counts {
+    comparison = Comparison(sent, received)
+    for at, got in received.counts {
       if got.span.overlap(window) == 0 { continue }
       blank = Flow { sender, receiver, span: got.span, verdict: :unknown }
       edit flow = flows.get_or_insert((sender, got.span.start), blank)
-      flow.verdict = streams.worse(flow.verdict, streams.judge(sent, received, shortfalls, got))
+      flow.verdict = streams.worse(flow.verdict, comparison.judge(at))
     }
   }
 

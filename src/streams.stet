@@ -1,4 +1,5 @@
 // Lines up a receiver's intervals with a sender's, and decides whether one stream lost packets.
+import ./loss_rule { has_second, is_run, run_shortfall }
 import ./reports { max_interval, Packets, Span, StreamState }
 
 // A stream is lossy if it lost at least this share, and at least this many packets.
@@ -34,11 +35,8 @@ pub fn Track.push(edit self, count: Count) {
 
 // The counts that have any of the seconds from `start` up to `end`.
 fn Track.during(self, start: Int, end: Int) -> [Count] {
-  claim every count in @counts {
-    if count.span.start < end and start < count.span.end { result.has(count) }
-  }
-
-  claim every count in result { @counts.has(count) and count.span.meets(start, end) }
+  claim result == loss_rule.during(@counts, start, end)
+  claim every second in start..end { has_second(result, second) == has_second(@counts, second) }
   claim is_in_order(result)
 
   first = @counts.partition_point(count => count.span.end <= start)
@@ -49,6 +47,9 @@ fn Track.during(self, start: Int, end: Int) -> [Count] {
 // The packets that were sent in `span`, taking each interval's as evenly spread. It's none unless
 // the sender has reported every second.
 fn Track.packets_in(self, span: Span) -> Int? {
+  claim (result is not none) == every second in span.start..span.end { has_second(@counts, second) }
+  claim if result is some(packets) { packets == loss_rule.sent_in(@counts, span.start, span.end) }
+
   counts = @during(span.start, span.end)
   if not covers(counts, span) { return none }
   counts.sum(count => count.packets * count.span.overlap(span) / count.span.seconds())
@@ -58,7 +59,7 @@ fn Track.packets_in(self, span: Span) -> Int? {
 fn covers(counts: [Count], span: Span) -> Bool {
   proved require is_in_order(counts)
   proved require every count in counts { count.span.meets(span.start, span.end) }
-  claim result == is_reported(counts, span)
+  claim result == every second in span.start..span.end { has_second(counts, second) }
 
   var next = span.start
   for at, count in counts {
@@ -83,30 +84,27 @@ pub spec fn is_in_order(counts: [Count]) -> Bool {
   }
 }
 
-pub spec fn has_second(counts: [Count], second: Int) -> Bool {
-  any count in counts { count.span.start <= second < count.span.end }
+// What `got` adds to a run's shortfall, or none if no run may use it. A surplus is negative.
+fn shortfall_of(sent: Track, got: Count) -> i128? {
+  claim is_shortfall(sent.counts, got, result)
+
+  sources = sent.during(got.span.start, got.span.end)
+  if not covers(sources, got.span) { return none }
+  var parts = -i128(got.packets) * parts_per_packet
+  for at, count in sources {
+    invariant parts
+      == sources[..at].sum(one => loss_rule.parts_sent(one, got)) - got.packets * loss_rule.parts
+
+    parts += i128(count.packets * count.span.overlap(got.span))
+      * (parts_per_packet / count.span.seconds())
+  }
+
+  if is_idle(sources, got) { min(parts, 0) } else { parts }
 }
 
-pub spec fn is_reported(counts: [Count], span: Span) -> Bool {
-  every second in span.start..span.end { has_second(counts, second) }
-}
-
-// What one of a receiver's intervals adds to a run's shortfall. A surplus is negative.
-pub data Shortfall { span: Span, parts: i128 }
-
-// The shortfall of each interval that a run may use, in order of time.
-pub fn shortfalls_of(sent: Track, received: Track) -> List<Shortfall> {
-  received.counts.filter_map(got => {
-    sources = sent.during(got.span.start, got.span.end)
-    if not covers(sources, got.span) { return none }
-    var parts = -i128(got.packets) * parts_per_packet
-    for count in sources {
-      parts += i128(count.packets * count.span.overlap(got.span))
-        * (parts_per_packet / count.span.seconds())
-    }
-
-    Shortfall { span: got.span, parts: if is_idle(sources, got) { min(parts, 0) } else { parts } }
-  })
+spec fn is_shortfall(sent: [Count], got: Count, shortfall: i128?) -> Bool {
+  (shortfall is not none) == loss_rule.is_reported(sent, got)
+    and if shortfall is some(parts) { parts == loss_rule.shortfall(sent, got) }
 }
 
 // Whether either end muted or paused the stream. `sources` are the sender's counts during `got`.
@@ -114,39 +112,58 @@ fn is_idle(sources: [Count], got: Count) -> Bool {
   got.state != :active or sources.any(count => count.state != :active)
 }
 
+// One stream as its sender and a receiver counted it. The shortfall of each of the receiver's
+// intervals is worked out once, for all the runs that use it.
+pub type Comparison {
+  pub readonly sent: read Track,
+  pub readonly received: read Track,
+  shortfalls: List<i128?>,
+}
+  claim @shortfalls.size == @received.counts.size
+  claim every at, got in @received.counts { is_shortfall(@sent.counts, got, @shortfalls[at]) }
+
+pub fn Comparison.new(sent: Track, received: Track) -> Comparison {
+  claim result.sent.counts == sent.counts and result.received.counts == received.counts
+
+  Comparison { sent, received, shortfalls: received.counts.map(got => shortfall_of(sent, got)) }
+}
+
 // `unknown` says nothing either way. `doubtful` is short of packets, but not enough to be loss.
 pub type Verdict = unknown | clean | doubtful | lossy(percent: Int)
 
-// Judges `got`, which is one of the counts in `received`. `shortfalls` is `shortfalls_of` the two
-// tracks, which is worked out once for all of their counts.
-pub fn judge(sent: Track, received: Track, shortfalls: [Shortfall], got: Count) -> Verdict {
-  // If either end muted or paused the stream for any of these seconds, nothing is made of them.
-  claim if got.state != :active { result == :unknown }
-  claim every count in sent.counts {
-    if count.state != :active
-        and count.span.start < got.span.end
-        and got.span.start < count.span.end {
-      result == :unknown
-    }
-  }
+// Judges the receiver's interval `at`.
+pub fn Comparison.judge(self, at: Size) -> Verdict {
+  require at < @received.counts.size
+  claim loss_rule.is_verdict(@sent.counts, @received.counts, at, result)
 
-  // Nor is anything made of them if the sender has left one unreported.
-  claim if not is_reported(sent.counts, got.span) { result == :unknown }
+  // Whatever that rule says, nothing is made of these seconds if either end muted or paused the
+  // stream for any of them, or if the sender has left one unreported.
+  claim if result != :unknown { was_active(@sent.counts, @received.counts[at]) }
 
-  if is_idle(sent.during(got.span.start, got.span.end), got) { return :unknown }
-  expected = sent.packets_in(got.span) else return :unknown
+  got = @received.counts[at]
+  if is_idle(@sent.during(got.span.start, got.span.end), got) { return :unknown }
+  expected = @sent.packets_in(got.span) else return :unknown
   missing = expected - got.packets
   if is_loss(missing, expected) {
-    at = shortfalls.partition_point(one => one.span.start < got.span.start)
-
     // The exact figure can be a packet over `missing`, which rounds each sender's interval down.
-    lost = min(missing, Int(smallest_run(shortfalls, at).floor_div(parts_per_packet)))
-    excused = beside_idle(sent, received, got.span)
+    lost = min(missing, Int(@smallest_run(at).floor_div(parts_per_packet)))
+    excused = @beside_idle(got.span.start - 1, got.span.start)
+      + @beside_idle(got.span.end, got.span.end - 1)
+    prove excused == loss_rule.forgiven(@sent.counts, @received.counts, got)
     if is_loss(lost - excused, expected) { return :lossy(lost * 100 / expected) }
   }
 
   if expected < min_expected { return :unknown }
   if missing * 100 <= expected * clean_percent { :clean } else { :doubtful }
+}
+
+// Whether both ends say that the stream was active in every second of `got`.
+pub spec fn was_active(sent: [Count], got: Count) -> Bool {
+  got.state == :active
+    and every count in sent {
+      if count.span.meets(got.span.start, got.span.end) { count.state == :active }
+    }
+    and every second in got.span.start..got.span.end { has_second(sent, second) }
 }
 
 fn is_loss(lost: Int, expected: Int) -> Bool {
@@ -156,74 +173,62 @@ fn is_loss(lost: Int, expected: Int) -> Bool {
 // Packets aren't really spread evenly, and some arrive after their interval has ended. Either way
 // they turn up as a surplus in another interval, and weren't lost. So an interval lost only the
 // smallest shortfall of any unbroken run around it. A run's two ends can be chosen separately.
-fn smallest_run(shortfalls: [Shortfall], at: Int) -> i128 {
+fn Comparison.smallest_run(self, at: Size) -> i128 {
+  require at < @received.counts.size
+
   // No surplus in reach is overlooked, and no loss is forgiven that a run doesn't make up for.
-  claim every first in 0..=at {
-    every last in at..shortfalls.size {
-      if is_run(shortfalls, at, first, last) { result <= total(shortfalls, first, last) }
-    }
-  }
+  claim result == loss_rule.smallest_shortfall(@sent.counts, @received.counts, at)
 
-  claim any first in 0..=at {
-    any last in at..shortfalls.size {
-      is_run(shortfalls, at, first, last) and result == total(shortfalls, first, last)
-    }
-  }
-
-  span = shortfalls[at].span
-  var least = shortfalls[at].parts, run = least
+  counts = @received.counts
+  spec sent = @sent.counts
+  span = counts[at].span
+  var least = @shortfalls[at] else panic("the interval was reported")
+  var run = least
   spec var best_first = at
   for i in reverse 0..at {
-    invariant is_run(shortfalls, at, i, at) and run == total(shortfalls, i, at)
-    invariant i <= best_first <= at and least == total(shortfalls, best_first, at)
-    invariant every first in i..=at { least <= total(shortfalls, first, at) }
+    invariant is_run(sent, counts, at, i, at) and run == run_shortfall(sent, counts, i, at)
+    invariant i <= best_first <= at and least == run_shortfall(sent, counts, best_first, at)
+    invariant every first in i..=at { least <= run_shortfall(sent, counts, first, at) }
 
-    end = shortfalls[i].span.end
-    if end != shortfalls[i + 1].span.start or end <= span.start - surplus_reach { break }
-    run += shortfalls[i].parts
+    end = counts[i].span.end
+    if end != counts[i + 1].span.start or end <= span.start - surplus_reach { break }
+    run += @shortfalls[i] else break
     spec best_first = if run < least { i } else { best_first }
     least = min(least, run)
   }
 
   run = least
   spec var best_last = at
-  for i in at + 1..shortfalls.size {
-    invariant is_run(shortfalls, at, best_first, i - 1)
-      and run == total(shortfalls, best_first, i - 1)
-    invariant at <= best_last < i and least == total(shortfalls, best_first, best_last)
+  for i in at + 1..counts.size {
+    invariant is_run(sent, counts, at, best_first, i - 1)
+      and run == run_shortfall(sent, counts, best_first, i - 1)
+    invariant at <= best_last < i and least == run_shortfall(sent, counts, best_first, best_last)
+    invariant every last in at..i { least <= run_shortfall(sent, counts, best_first, last) }
 
-    start = shortfalls[i].span.start
-    if start != shortfalls[i - 1].span.end or start >= span.end + surplus_reach { break }
-    run += shortfalls[i].parts
+    start = counts[i].span.start
+    if start != counts[i - 1].span.end or start >= span.end + surplus_reach { break }
+    run += @shortfalls[i] else break
     spec best_last = if run < least { i } else { best_last }
     least = min(least, run)
   }
 
+  prove is_run(sent, counts, at, best_first, best_last)
+  prove loss_rule.is_smallest(sent, counts, at, least)
   least
 }
 
-// Whether the intervals from `first` to `last` are unbroken, and within 30 seconds of the one `at`.
-spec fn is_run(shortfalls: [Shortfall], at: Int, first: Int, last: Int) -> Bool {
-  0 <= first <= at <= last < shortfalls.size
-    and every i in first..last { shortfalls[i].span.end == shortfalls[i + 1].span.start }
-    and every i in first..at { shortfalls[i].span.end > shortfalls[at].span.start - 30 }
-    and every i in at + 1..=last { shortfalls[i].span.start < shortfalls[at].span.end + 30 }
-}
+// Delay and clock skew make the two ends see a mute at slightly different times. So if one has the
+// second just `outside` an interval, the packets of the one `inside` may be missing and not lost.
+fn Comparison.beside_idle(self, outside: Int, inside: Int) -> Int {
+  claim result == loss_rule.forgiven_at(@sent.counts, @received.counts, outside, inside)
 
-spec fn total(shortfalls: [Shortfall], first: Int, last: Int) -> Int {
-  shortfalls[..last + 1].sum(one => one.parts) - shortfalls[..first].sum(one => one.parts)
-}
-
-// Delay and clock skew make the two ends see a mute at slightly different times. So if one touches
-// either end of `span`, the packets of the second next to it may be missing without being lost.
-fn beside_idle(sent: Track, received: Track, span: Span) -> Int {
-  [(span.start - 1, span.start), (span.end, span.end - 1)].sum(((outside, inside)) => {
-    if not sent.is_idle_at(outside) and not received.is_idle_at(outside) { return 0 }
-    sent.packets_in(Span { start: inside, end: inside + 1 }) else panic("the span was reported")
-  })
+  if not @sent.is_idle_at(outside) and not @received.is_idle_at(outside) { return 0 }
+  @sent.packets_in(Span { start: inside, end: inside + 1 }) else panic("the span was reported")
 }
 
 fn Track.is_idle_at(self, second: Int) -> Bool {
+  claim result == loss_rule.is_idle_in(@counts, second, second + 1)
+
   @during(second, second + 1).any(count => count.state != :active)
 }
 

@@ -12,8 +12,8 @@ fn track(counts: [(Int, Int, Int)], idle_at: Int = -1, idle: StreamState = :mute
 }
 
 fn verdicts(sent: Track, received: Track) -> List<Verdict> {
-  shortfalls = shortfalls_of(sent, received)
-  received.counts.map(got => judge(sent, received, shortfalls, got))
+  comparison = Comparison(sent, received)
+  List.filled_by(received.counts.size, at => comparison.judge(at))
 }
 
 fn verdict(sent: Int, received: Int) -> Verdict {
