@@ -1,4 +1,5 @@
 // These tests play out a call second by second, and let each client count it in its own intervals.
+import random
 import ./episodes { OfParticipant, Suspect }
 import ./reports { Received, Sent, StreamState }
 import ./state { Call, Participant }
@@ -131,4 +132,61 @@ test "a minute at a time finds just what the whole call at once does" (
   expect timeline.episodes == whole.episodes
   expect by_minute
     == Map.of(whole.degraded, one => ((copy one.participant, one.cause), one.seconds))
+}
+
+// Six minutes of a call in which intervals vary up to `longest`, and counts are short, over, idle,
+// unlisted or unreported. People change relays, and are sometimes on two or on none.
+fn ragged_call(edit rng: random.Rng, longest: Length) -> State {
+  var state = State {}
+  state.calls.put("c", Call { longest_interval: longest })
+  for who in 0..4 {
+    state.participants.put(("c", "p{who}"), Participant { region: "eu", client_version: "1" })
+    for start in 0..360 by 30 {
+      for (relay, chance) in [("fra", 0.8), ("nyc", 0.2)] {
+        if rng.chance(chance) {
+          state.attachments.put(("c", start, "p{who}", relay), start + 30)
+        }
+      }
+    }
+
+    var start = 0
+    while start < 360 {
+      length = if rng.chance(0.7) { longest } else { rng.between(1, longest) }
+      report = ragged_report(edit rng, who, Span { start, end: start + length })
+      if rng.chance(0.98) { state.reports.put(("c", "p{who}", start), report) }
+      start += length
+    }
+  }
+
+  state
+}
+
+fn ragged_report(edit rng: random.Rng, who: Int, span: Span) -> Report {
+  packets = 100 * span.seconds()
+  var received = List<Received>()
+  for sender in 0..4 {
+    if sender == who or rng.chance(0.05) { continue }
+    extra = if rng.chance(0.4) { rng.between(-packets / 2, packets / 4) } else { 0 }
+    state: StreamState = if rng.chance(0.03) { :paused } else { :active }
+    received.push(Received { sender: "p{sender}", stream: "mic", packets: packets + extra, state })
+  }
+
+  state: StreamState = if rng.chance(0.03) { :muted } else { :active }
+  Report { span, sent: [Sent { stream: "mic", packets, state }], received }
+}
+
+test "the reports within a minute's reach give just what the whole call does" (
+  seed: u64,
+  longest: Length,
+) {
+  var rng = random.new(seed)
+  var whole = ragged_call(edit rng, longest), near = copy whole
+  minute = Span { start: 180, end: 240 }
+  for (key, report) in whole.reports.all().to_list() {
+    if report.span.overlap(reach(whole, "c", minute)) == 0 { near.reports.remove(key) }
+  }
+
+  // With intervals this long, an analysis reads every report.
+  whole.calls.put("c", Call { longest_interval: 300 })
+  expect analyze(near, "c", minute) == analyze(whole, "c", minute)
 }

@@ -42,5 +42,7 @@ pub fn Outputs.flows_to(self, receiver: Int, heard: [Report], window: Span) -> L
     }
   }
 
-  flows.values()
+  // The order in which streams were first listed depends on how far back the reports were read. It
+  // mustn't reach the timeline, or the answer would depend on which report came first.
+  flows.values().sorted_by(flow => (flow.sender, flow.span.start))
 }

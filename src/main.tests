@@ -529,3 +529,30 @@ test "the furthest report that can change a minute does so when it comes late" {
     expect timeline_of("standup").text_at("episodes.0.start") == at(59)
   })
 }
+
+test "episodes that begin together are in the same order, whichever report came first" {
+  with_server(() => {
+    shown = ["long-first", "long-last"].map(call => {
+      names: List<Text> = ["ann", "bo", "cy", "di"]
+      [ann, bo, cy, di] = names.map(name => join(call, name)) else panic("there are four")
+      expect attach("fra", call, 0, 180, names).status() == 204
+
+      // A long interval makes each minute read further back, to when Di heard only Bo.
+      long = report(600, 630)
+      if call == "long-first" { expect post_reports(ann, [long]).status() == 200 }
+      for client in [ann, bo, cy] {
+        expect post_reports(client, [report(120, 121, [sent("mic", 100)])]).status() == 200
+      }
+
+      early = report(60, 61, [], [got("bo", "mic", 100)])
+      heard = [got("ann", "mic", 50), got("bo", "mic", 50), got("cy", "mic", 100)]
+      expect post_reports(di, [early, report(120, 121, [], heard)]).status() == 200
+      _ = timeline_of(call)
+      expect post_reports(ann, [long]).status() == 200
+      timeline_of(call)
+    })
+
+    expect shown[0].int_at("episodes.size") == 2
+    expect shown[0].json_at("episodes") == shown[1].json_at("episodes")
+  })
+}
