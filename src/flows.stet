@@ -1,48 +1,157 @@
 // Compares one receiver's reports with what the others say they sent.
+part proofs/flows
+
+import ./flow_rule {
+  heard_counts, heard_in, is_founded, is_sender, misses_nothing, sent_counts, sent_in, was_active,
+}
+import ./loss_rule
 import ./reports { Report, Span }
-import ./streams { Comparison, Count, Track, Verdict }
+import ./streams { Comparison, Count, is_as_bad, Track, Verdict }
 
 // How all of one sender's streams fared on their way to one receiver, in one of the receiver's
 // intervals. Participants are numbered.
 pub data Flow { sender: Int, receiver: Int, span: Span, verdict: Verdict }
 
-// What everyone sent, by sender's name and stream.
-pub type Outputs { tracks: Map<(Text, Text), (Int, Track)> = Map() }
+// A sender's name, and the name of one of their streams.
+pub type StreamId = (Text, Text)
 
-pub fn Outputs.new() -> Outputs { Outputs {} }
+// One of a sender's reports, with their name and number.
+pub data Output { name: Text, sender: Int, report: Report }
+
+// What everyone sent. `added` is the reports that it was made from, and only proofs have it.
+pub type Outputs {
+  tracks: Map<StreamId, Track> = Map(),
+  senders: Map<Text, Int> = Map(),
+  pub readonly added: ProofOnly<List<Output>> = proof_only([]),
+}
+  claim every id: StreamId { counts_of(@tracks, id) == sent_counts(@added, id) }
+  claim every output in @added { @senders.has(output.name) }
+  claim every name, sender in @senders { is_sender(@added, name, sender) }
+
+pub fn Outputs.new() -> Outputs {
+  claim result.added.is_empty()
+
+  Outputs {}
+}
 
 // Add each sender's reports in order of time.
 pub fn Outputs.add(edit self, name: Str, sender: Int, report: Report) {
-  for sent in report.sent {
+  claim @added == old @added + [Output { name, sender, report }]
+
+  for at, sent in report.sent {
+    invariant every id: StreamId {
+      counts_of(@tracks, id)
+        == sent_counts(@added, id) + sent_in(name, report.span, report.sent[..at], id)
+    }
+
     count = Count { span: report.span, packets: sent.packets, state: sent.state }
-    @tracks.get_or_insert((name, sent.stream), (sender, Track())).1.push(count)
+    add_count(edit @tracks, name, sent.stream, count)
   }
+
+  @senders[name] = sender
+  @added = proof_only(@added + [Output { name, sender, report }])
+}
+
+fn inputs_of(heard: [Report]) -> Map<StreamId, Track> {
+  claim every id: StreamId { counts_of(result, id) == heard_counts(heard, id) }
+
+  var inputs = Map<StreamId, Track>()
+  for done, report in heard {
+    invariant every id: StreamId { counts_of(inputs, id) == heard_counts(heard[..done], id) }
+
+    for at, got in report.received {
+      invariant every id: StreamId {
+        counts_of(inputs, id)
+          == heard_counts(heard[..done], id) + heard_in(report.span, report.received[..at], id)
+      }
+
+      count = Count { span: report.span, packets: got.packets, state: got.state }
+      add_count(edit inputs, got.sender, got.stream, count)
+    }
+  }
+
+  inputs
+}
+
+fn add_count(edit tracks: Map<StreamId, Track>, name: Str, stream: Str, count: Count) {
+  claim every id: StreamId {
+    counts_of(tracks, id)
+      == counts_of(old tracks, id) + if id.0 == name and id.1 == stream { [count] } else { [] }
+  }
+
+  tracks.get_or_insert((name, stream), Track()).push(count)
 }
 
 // The flows that overlap `window`. A stream that the receiver doesn't list isn't one that it was
 // meant to get. `heard` is in order of time.
 pub fn Outputs.flows_to(self, receiver: Int, heard: [Report], window: Span) -> List<Flow> {
-  var inputs = Map<(Text, Text), Track>()
-  for report in heard {
-    for got in report.received {
-      count = Count { span: report.span, packets: got.packets, state: got.state }
-      inputs.get_or_insert((got.sender, got.stream), Track()).push(count)
+  // A flow has the rule's verdict on one of its streams, and none of its streams fared worse.
+  claim every flow in result {
+    flow.receiver == receiver and is_founded(flow, @added, heard)
+  }
+
+  claim misses_nothing(result, receiver, @added, heard, window)
+
+  // Whatever that rule says, a flow is only judged on a stream that both ends reported as active.
+  claim every flow in result {
+    if flow.verdict != :unknown { was_active(flow, @added, heard) }
+  }
+
+  var flows = Map<(Int, Span), Flow>()
+  inputs = inputs_of(heard)
+  for id, received in inputs {
+    invariant is_keyed(flows, receiver)
+    invariant every _, flow in flows { is_founded(flow, @added, heard) }
+    invariant every done: StreamId {
+      if inputs.has(done) and not _rest.has(done) { @has_judged(flows, heard, window, done) }
+    }
+
+    prove counts_of(inputs, id) == received.counts
+    prove counts_of(@tracks, id) == sent_counts(@added, id)
+    sent = @tracks.get(id) else continue
+    spec before = flows
+    add_stream(edit flows, @senders[id.0], receiver, Comparison(sent, received), window)
+    prove @has_judged(flows, heard, window, id)
+    prove every done: StreamId {
+      if @has_judged(before, heard, window, done) { @has_judged(flows, heard, window, done) }
     }
   }
 
-  var flows = Map<(Int, Int), Flow>()
-  for stream, received in inputs {
-    (sender, sent) = @tracks.get(stream) else continue
-    comparison = Comparison(sent, received)
-    for at, got in received.counts {
-      if got.span.overlap(window) == 0 { continue }
-      blank = Flow { sender, receiver, span: got.span, verdict: :unknown }
-      edit flow = flows.get_or_insert((sender, got.span.start), blank)
-      flow.verdict = streams.worse(flow.verdict, comparison.judge(at))
-    }
+  prove every id: StreamId { @has_judged(flows, heard, window, id) }
+  prove every _, flow in flows {
+    if flow.verdict != :unknown { was_active(flow, @added, heard) }
+  } by {
+    founded_was_active(flow, @added, heard)
   }
 
   // The order in which streams were first listed depends on how far back the reports were read. It
   // mustn't reach the timeline, or the answer would depend on which report came first.
-  flows.values().sorted_by(flow => (flow.sender, flow.span.start))
+  in_order = flows.values().sorted_by(flow => (flow.sender, flow.span.start))
+  proof judged_misses_nothing(self, flows, in_order, receiver, heard, window)
+  in_order
+}
+
+// Makes each of the sender's flows as bad as this stream of theirs was.
+fn add_stream(
+  edit flows: Map<(Int, Span), Flow>,
+  sender: Int,
+  receiver: Int,
+  stream: Comparison,
+  window: Span,
+) {
+  proved require is_keyed(flows, receiver)
+  claim is_keyed(flows, receiver) and only_worsens(old flows, flows, sender, stream)
+  claim has_verdicts(
+    flows, sender, stream.sent.counts, stream.received.counts, stream.received.counts.size, window,
+  )
+
+  for at, got in stream.received.counts {
+    invariant is_keyed(flows, receiver) and only_worsens(old flows, flows, sender, stream)
+    invariant has_verdicts(flows, sender, stream.sent.counts, stream.received.counts, at, window)
+
+    if got.span.overlap(window) == 0 { continue }
+    judged = Flow { sender, receiver, span: got.span, verdict: stream.judge(at) }
+    edit flow = flows.get_or_insert((sender, got.span), judged)
+    flow.verdict = streams.worse(flow.verdict, judged.verdict)
+  }
 }

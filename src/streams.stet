@@ -243,3 +243,12 @@ pub table worse(a: Verdict, b: Verdict) -> Verdict {
   _         | :clean    => :clean
   _         | _         => :unknown
 }
+
+pub spec fn is_as_bad(verdict: Verdict, other: Verdict) -> Bool {
+  match other {
+    :unknown => true
+    :clean => verdict != :unknown
+    :doubtful => verdict is :doubtful | :lossy(_)
+    :lossy(least) => verdict is :lossy(percent) and percent >= least
+  }
+}
