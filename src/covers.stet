@@ -14,6 +14,11 @@ pub spec fn is_subset(some_places: [Int], all_places: [Int]) -> Bool {
 // Every smallest set of up to `limit` places that explains all of the losses, each one sorted.
 pub fn smallest(losses: [List<Int>], limit: u8) -> List<List<Int>> {
   claim every found in result { explains(found, losses) and found.size <= limit }
+  claim every found in result {
+    every place in found {
+      any loss in losses { loss.has(place) }
+    }
+  }
 
   // If there's an explanation within the limit, one is found, and none that's found is larger.
   claim every rival: List<Int> {
@@ -47,6 +52,12 @@ pub fn smallest(losses: [List<Int>], limit: u8) -> List<List<Int>> {
 fn completions(losses: [List<Int>], chosen: [Int], room: Size) -> List<List<Int>> {
   decreases room
   claim every found in result { explains(found, losses) and found.size <= chosen.size + room }
+  claim every found in result {
+    every place in found {
+      chosen.has(place) or any loss in losses { loss.has(place) }
+    }
+  }
+
   claim every more: List<Int> {
     if more.size <= room and explains_together(chosen, more, losses) {
       any found in result { is_within(found, chosen, more) }
