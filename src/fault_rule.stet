@@ -40,6 +40,15 @@ pub spec fn shows_all_best(finding: Finding, cleared: Cleared) -> Bool {
   }
 }
 
+// Whether the finding has an explanation that names `place` and lies within `places`, or else gave
+// up on a loss that `place` could have caused.
+pub spec fn offers(finding: Finding, place: Place, places: [Place], cleared: Cleared) -> Bool {
+  if finding.outcome == :too_many_faults { return could_cause_any(place, finding.losses, cleared) }
+  any links in finding.explanations {
+    any link in links { link.place() == place } and every link in links { places.has(link.place()) }
+  }
+}
+
 // Whether `links` are just the losses' suspects at these places.
 pub spec fn shows(links: [Link], places: [Place], losses: [Loss], cleared: Cleared) -> Bool {
   every link: Link {

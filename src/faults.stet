@@ -1,10 +1,11 @@
 // Explains the losses of one second.
-part proofs/faults
+part proofs/faults, proofs/ties
 
 import graph
 import ./covers
 import ./fault_rule {
-  could_cause, explains, has_suspect, is_best, is_found, is_right, is_suspect, shows, spares,
+  could_cause, could_cause_any, offers, explains, has_suspect, is_best, is_found, is_right,
+  is_suspect, shows, spares,
 }
 import ./network { Cleared, Link, Place, Route }
 
@@ -33,6 +34,17 @@ pub fn diagnose(cleared: Cleared, losses: [Loss]) -> List<Finding> {
   // Each finding shows all of the smallest explanations of its losses, or says why it has none.
   claim every finding in result { is_right(finding, cleared) }
 
+  // And every smallest explanation of the whole second can be put together from those.
+  claim every places: List<Place> {
+    every place in places {
+      if is_best(places, losses, cleared) {
+        any finding in result { offers(finding, place, places, cleared) }
+      }
+    }
+  } by {
+    splitting_hides_nothing(place, places, result, losses, cleared)
+  }
+
   // A link that was cleared is never blamed.
   claim every finding in result { spares(finding, cleared) }
 
@@ -44,7 +56,7 @@ pub fn diagnose(cleared: Cleared, losses: [Loss]) -> List<Finding> {
   // A place that's the only suspect for some loss is in every explanation.
   certain = Set.of(cases.filter(case => case.places.size == 1).map(case => case.places[0]))
   for place in certain {
-    invariant are_sound(findings, cases, cleared)
+    invariant are_sound(findings, cases, cleared) and are_apart(findings, losses, cleared)
     invariant every case in cases {
       if case.places.is_empty()
           or any done in case.places { certain.has(done) and not _rest.has(done) } {
@@ -61,13 +73,14 @@ pub fn diagnose(cleared: Cleared, losses: [Loss]) -> List<Finding> {
 
   groups = related(open, numbers.size)
   for at, group in groups {
-    invariant are_sound(findings, cases, cleared)
+    invariant are_sound(findings, cases, cleared) and are_apart(findings, losses, cleared)
     invariant every case in cases {
       if not open.has(case) or any done in groups[..at] { done.has(case) } {
         is_found(case.loss, findings)
       }
     }
 
+    proof group_is_closed(group, certain, cases, known, cleared)
     findings.push(search(group, proof_only(known), proof_only(cleared)))
   }
 
@@ -144,9 +157,10 @@ fn blame(
   cleared: ProofOnly<Cleared>,
 ) -> Finding {
   proved require are_cases(cases, known, cleared) and any case in cases { case.places == [place] }
-  claim is_right(result, cleared)
+  claim is_right(result, cleared) and has_certain_cause(result.losses, losses_of(cases), cleared)
   claim result.losses == losses_of(cases.filter(case => case.places.has(place)))
 
+  proof only_suspect_is_certain(place, cases, known, cleared)
   theirs = cases.filter(case => case.places.has(place))
   prove any case in theirs { case.places == [place] }
   prove every rival: List<Int> {
@@ -225,6 +239,10 @@ fn suspects_at(cases: [Case], places: [Int]) -> List<Link> {
 
 // Splits the cases into as many groups as it can, so that no two groups share a place.
 fn related(cases: [Case], place_count: Size) -> List<List<Case>> {
+  proved require every case in cases {
+    not case.places.is_empty() and every place in case.places { 0 <= place < place_count }
+  }
+
   claim every group in result {
     not group.is_empty() and every case in group { cases.has(case) }
   }
@@ -233,11 +251,30 @@ fn related(cases: [Case], place_count: Size) -> List<List<Case>> {
     any group in result { group.has(case) }
   }
 
+  claim every group in result {
+    every case in cases {
+      if any member in group { share_a_place(case, member) } { group.has(case) }
+    }
+  }
+
   var groups = graph.UnionFind()
-  for case in cases {
-    for place in case.places { _ = groups.union(case.places[0], place) }
+  for done, case in cases {
+    invariant every earlier in cases[..done] { are_joined(earlier.places, groups) }
+
+    for at, place in case.places {
+      invariant every earlier in cases[..done] { are_joined(earlier.places, groups) }
+      invariant are_joined(case.places[..at], groups)
+
+      _ = groups.union(case.places[0], place)
+    }
   }
 
   group_of = groups.labels(place_count)
+  prove every a in cases {
+    every b in cases {
+      if share_a_place(a, b) { group_of[a.places[0]] == group_of[b.places[0]] }
+    }
+  }
+
   cases.group_by(case => group_of[case.places[0]]).values()
 }
