@@ -1,7 +1,10 @@
 // Turns flows, whose intervals differ from one receiver to the next, into findings for each second.
+part proofs/seconds
+
+import ./fault_rule { is_found, is_right }
 import ./faults { Finding, Loss }
 import ./flows { Flow }
-import ./network { Cleared, Place, Route }
+import ./network { Cleared, Link, Place, Route }
 import ./reports { Span }
 
 // Which relay each participant was on, by participant and second. It's none if two relays claim
@@ -33,29 +36,106 @@ type Evidence { cleared: Cleared, support: Map<Place, Int> }
 // The findings for each second of `period`. `flows` needs every flow that overlaps one that
 // overlaps the period.
 pub fn findings(flows: [Flow], whereabouts: Whereabouts, period: Span) -> List<List<Finding>> {
-  var losses = List.filled(period.seconds(), List<Loss>())
-  var evidence = Map<Int, Evidence>()
-  for flow in flows {
-    :lossy(percent) = flow.verdict else continue
-    if flow.span.overlap(period) == 0 { continue }
-    for second in flow.span.start..flow.span.end {
-      if not evidence.has(second) { evidence[second] = evidence_at(flows, whereabouts, second) }
-    }
+  claim result.size == period.seconds()
+  claim every at, found in result {
+    every finding in found { is_supported(finding, flows, whereabouts, period.start + at) }
+  }
 
-    for (second, route) in likely_seconds(flow, whereabouts, evidence) {
-      if period.has(second) { losses[second - period.start].push(Loss { route, percent }) }
+  // Nobody is blamed for a link that a clean flow crossed in that same second.
+  claim every at, found in result {
+    every finding in found { spares_clean(finding, flows, whereabouts, period.start + at) }
+  }
+
+  // A lossy flow within the period is never dropped.
+  claim every flow in flows {
+    if is_lossy_within(flow, period) {
+      any at, found in result {
+        any finding in found {
+          any loss in finding.losses { is_loss_of(loss, flow, whereabouts, period.start + at) }
+        }
+      }
     }
   }
 
-  List.filled_by(period.seconds(), at => {
-    if losses[at].is_empty() { return [] }
-    faults.diagnose(evidence[period.start + at].cleared, losses[at])
-  })
+  (losses, evidence) = losses_by_second(flows, whereabouts, period)
+  var all = List<List<Finding>>()
+  for at, lost in losses {
+    invariant all.size == at
+    invariant every i, found in all {
+      every finding in found { is_supported(finding, flows, whereabouts, period.start + i) }
+    }
+
+    invariant every i, found in all {
+      every loss in losses[i] { is_found(loss, found) }
+    }
+
+    all.push(
+      if lost.is_empty() { [] } else { faults.diagnose(evidence[period.start + at].cleared, lost) }
+    )
+  }
+
+  all
+}
+
+// Also returns the evidence for each second that has a loss.
+fn losses_by_second(
+  flows: [Flow],
+  whereabouts: Whereabouts,
+  period: Span,
+) -> (List<List<Loss>>, Map<Int, Evidence>) {
+  claim result.0.size == period.seconds() and are_losses(result.0, flows, whereabouts, period)
+  claim every flow in flows {
+    if is_lossy_within(flow, period) { is_placed(flow, result.0, whereabouts, period) }
+  }
+
+  claim is_evidence(result.1, flows, whereabouts)
+
+  var losses = List.filled(period.seconds(), List<Loss>())
+  var evidence = Map<Int, Evidence>()
+  for done, flow in flows {
+    invariant losses.size == period.seconds() and are_losses(losses, flows, whereabouts, period)
+    invariant every earlier in flows[..done] {
+      if is_lossy_within(earlier, period) { is_placed(earlier, losses, whereabouts, period) }
+    }
+
+    invariant is_evidence(evidence, flows, whereabouts)
+
+    :lossy(percent) = flow.verdict else continue
+    if flow.span.overlap(period) == 0 { continue }
+    for second in flow.span.start..flow.span.end {
+      invariant is_evidence(evidence, flows, whereabouts)
+
+      if not evidence.has(second) { evidence[second] = evidence_at(flows, whereabouts, second) }
+    }
+
+    likely = likely_seconds(flow, whereabouts, evidence)
+    add_losses(edit losses, likely, percent, period)
+    prove if is_lossy_within(flow, period) { is_placed(flow, losses, whereabouts, period) } by {
+      prove losses[likely[0].0 - period.start].has(Loss { route: likely[0].1, percent })
+    }
+  }
+
+  (losses, evidence)
+}
+
+fn add_losses(edit losses: List<List<Loss>>, likely: [(Int, Route)], percent: Int, period: Span) {
+  claim has_added(old losses, losses, likely, percent, period)
+  proved require losses.size == period.seconds()
+
+  for done, (second, route) in likely {
+    invariant has_added(old losses, losses, likely[..done], percent, period)
+
+    if period.has(second) { losses[second - period.start].push(Loss { route, percent }) }
+  }
 }
 
 fn evidence_at(flows: [Flow], whereabouts: Whereabouts, second: Int) -> Evidence {
+  claim is_cleared_by(result.cleared, flows, whereabouts, second)
+
   var cleared = Cleared(), lossy = List<Route>(), support = Map<Place, Int>()
-  for flow in flows {
+  for done, flow in flows {
+    invariant is_cleared_by(cleared, flows[..done], whereabouts, second)
+
     if not flow.span.has(second) { continue }
     match flow.verdict {
       :clean => cleared.add(whereabouts.route(flow, second))
@@ -79,12 +159,30 @@ fn likely_seconds(
   whereabouts: Whereabouts,
   evidence: Map<Int, Evidence>,
 ) -> List<(Int, Route)> {
+  claim not result.is_empty()
+  claim every (second, route) in result {
+    flow.span.has(second) and route == whereabouts.route(flow, second)
+  }
+
   var options = List<(Int, Route, List<Place>)>(), likeliest = List<Place>(), most = 0
   for second in flow.span.start..flow.span.end {
+    invariant options.size == second - flow.span.start
+    invariant every (when, how, _) in options {
+      flow.span.has(when) and how == whereabouts.route(flow, when)
+    }
+
+    invariant every place in likeliest {
+      any option in options { option.2.has(place) }
+    }
+
     route = whereabouts.route(flow, second)
     seen = evidence[second]
     places = seen.cleared.suspects(route).map(link => link.place())
     for place in places {
+      invariant every one in likeliest {
+        places.has(one) or any option in options { option.2.has(one) }
+      }
+
       support = seen.support[place]
       if support > most {
         most = support
@@ -97,8 +195,70 @@ fn likely_seconds(
     options.push((second, route, places))
   }
 
+  prove if likeliest.is_empty() {
+    options.has(options[0])
+  } else {
+    any option in options { option.2.has(likeliest[0]) }
+  }
+
   options.filter_map(((second, route, places)) => {
     fits = likeliest.is_empty() or route.relays is none or places.any(place => likeliest.has(place))
     if fits { (second, route) } else { none }
   })
+}
+
+// Whether the finding's losses are those of lossy flows in this second, and it's right about them,
+// given just the links that this second's clean flows crossed.
+pub spec fn is_supported(
+  finding: Finding,
+  flows: [Flow],
+  whereabouts: Whereabouts,
+  second: Int,
+) -> Bool {
+  every loss in finding.losses {
+    any flow in flows { is_loss_of(loss, flow, whereabouts, second) }
+  }
+    and any cleared: Cleared {
+      is_cleared_by(cleared, flows, whereabouts, second) and is_right(finding, cleared)
+    }
+}
+
+spec fn spares_clean(
+  finding: Finding,
+  flows: [Flow],
+  whereabouts: Whereabouts,
+  second: Int,
+) -> Bool {
+  every links in finding.explanations {
+    every link in links {
+      not any flow in flows { clears(flow, link, whereabouts, second) }
+    }
+  }
+}
+
+pub spec fn is_loss_of(loss: Loss, flow: Flow, whereabouts: Whereabouts, second: Int) -> Bool {
+  flow.span.start <= second < flow.span.end
+    and flow.verdict == :lossy(loss.percent)
+    and loss.route == whereabouts.route(flow, second)
+}
+
+spec fn is_cleared_by(
+  cleared: Cleared,
+  flows: [Flow],
+  whereabouts: Whereabouts,
+  second: Int,
+) -> Bool {
+  every link: Link {
+    cleared.links.has(link) == any flow in flows { clears(flow, link, whereabouts, second) }
+  }
+}
+
+spec fn clears(flow: Flow, link: Link, whereabouts: Whereabouts, second: Int) -> Bool {
+  flow.span.start <= second < flow.span.end
+    and flow.verdict == :clean
+    and whereabouts.route(flow, second).crosses(link)
+}
+
+spec fn is_lossy_within(flow: Flow, period: Span) -> Bool {
+  flow.verdict is :lossy(_) and period.start <= flow.span.start and flow.span.end <= period.end
 }

@@ -1,0 +1,47 @@
+// What the proof of `findings` keeps track of.
+part of seconds
+
+spec fn are_losses(
+  losses: [List<Loss>],
+  flows: [Flow],
+  whereabouts: Whereabouts,
+  period: Span,
+) -> Bool {
+  every at, lost in losses {
+    every loss in lost {
+      any flow in flows { is_loss_of(loss, flow, whereabouts, period.start + at) }
+    }
+  }
+}
+
+spec fn is_placed(
+  flow: Flow,
+  losses: [List<Loss>],
+  whereabouts: Whereabouts,
+  period: Span,
+) -> Bool {
+  any at, lost in losses {
+    any loss in lost { is_loss_of(loss, flow, whereabouts, period.start + at) }
+  }
+}
+
+spec fn is_evidence(evidence: Map<Int, Evidence>, flows: [Flow], whereabouts: Whereabouts) -> Bool {
+  every second, seen in evidence { is_cleared_by(seen.cleared, flows, whereabouts, second) }
+}
+
+spec fn has_added(
+  before: [List<Loss>],
+  after: [List<Loss>],
+  likely: [(Int, Route)],
+  percent: Int,
+  period: Span,
+) -> Bool {
+  after.size == before.size and every at, lost in after {
+    every loss: Loss {
+      lost.has(loss)
+        == (before[at].has(loss) or any (second, route) in likely {
+          second == period.start + at and loss.route == route and loss.percent == percent
+        })
+    }
+  }
+}
