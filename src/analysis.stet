@@ -1,6 +1,6 @@
 // Works out one minute of one call from its saved reports.
 import ./causes { Cause }
-import ./episodes { Episode, Names, Timeline }
+import ./episodes { Episode, Names }
 import ./flows { Flow, Outputs }
 import ./reports { Report, Span }
 import ./seconds { Whereabouts }
@@ -38,12 +38,7 @@ pub fn analyze(state: State, call: Str, period: Span) -> Analysis {
   }
 
   names = Names { participants, relays }
-  var timeline = Timeline()
-  for at, findings in found {
-    for finding in findings { timeline.add(names.episode(finding, period.start + at)) }
-  }
-
-  Analysis { episodes: timeline.episodes, degraded }
+  Analysis { episodes: names.episodes(found, period.start), degraded }
 }
 
 // Each participant's reports are read twice, so that only one's are ever in memory.

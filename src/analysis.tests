@@ -1,6 +1,6 @@
 // These tests play out a call second by second, and let each client count it in its own intervals.
 import random
-import ./episodes { OfParticipant, Suspect }
+import ./episodes { OfParticipant, Suspect, Timeline }
 import ./reports { Received, Sent, StreamState }
 import ./state { Call, Participant }
 

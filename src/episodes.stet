@@ -29,12 +29,95 @@ pub data Episode {
 // The names that participants' and relays' numbers stand for.
 pub data Names { participants: List<Text>, relays: List<Text> }
 
-// One second's finding. Everything in it is sorted, so that equal findings make equal episodes.
-pub fn Names.episode(self, finding: Finding, second: Int) -> Episode {
-  explanations = finding.explanations.map(links => {
-    links.map(link => @suspect(link)).sorted_by(suspect => suspect.order())
-  })
+// The episodes of `found`, which has the findings for each second from `start`.
+pub fn Names.episodes(self, found: [List<Finding>], start: Int) -> List<Episode> {
+  // Each finding is told in full by an episode that has its second, and an episode has no others.
+  claim every at, findings in found {
+    every finding in findings { @is_told(finding, start + at, result) }
+  }
 
+  claim every episode in result { is_troubled(episode.span, found, start) }
+
+  var timeline = Timeline()
+  for at, findings in found {
+    invariant every i in 0..at {
+      every finding in found[i] { @is_told(finding, start + i, timeline.episodes) }
+    }
+
+    invariant every episode in timeline.episodes {
+      episode.span.start <= start + at and is_troubled(episode.span, found, start)
+    }
+
+    for done, finding in findings {
+      invariant every i in 0..at {
+        every one in found[i] { @is_told(one, start + i, timeline.episodes) }
+      }
+
+      invariant every one in findings[..done] { @is_told(one, start + at, timeline.episodes) }
+      invariant every episode in timeline.episodes {
+        episode.span.start <= start + at and is_troubled(episode.span, found, start)
+      }
+
+      timeline.add(@episode(finding, start + at))
+    }
+  }
+
+  timeline.episodes
+}
+
+spec fn Names.is_told(self, finding: Finding, second: Int, episodes: [Episode]) -> Bool {
+  any episode in episodes {
+    episode.span.start <= second < episode.span.end
+      and episode.outcome == finding.outcome
+      and @names_all(episode.explanations, finding.explanations)
+  }
+}
+
+// Whether `named` has each of the explanations, and no other.
+spec fn Names.names_all(self, named: [List<Suspect>], explanations: [List<Link>]) -> Bool {
+  opaque
+  named.size == explanations.size
+    and every links in explanations {
+      any suspects in named { @names_links(suspects, links) }
+    }
+    and every suspects in named {
+      any links in explanations { @names_links(suspects, links) }
+    }
+}
+
+spec fn Names.names_links(self, suspects: [Suspect], links: [Link]) -> Bool {
+  every link in links {
+    any suspect in suspects { @is_name_of(suspect, link) }
+  }
+    and every suspect in suspects {
+      any link in links { @is_name_of(suspect, link) }
+    }
+}
+
+spec fn Names.is_name_of(self, suspect: Suspect, link: Link) -> Bool {
+  match (suspect, link) {
+    (:uplink(named), :uplink(who)) | (:downlink(named), :downlink(who)) =>
+      @participants.get(who) == named.participant
+    (:relay(named), :relay(which)) => @relays.get(which) == named.relay
+    (:relay_link(named), :between(from, to)) =>
+      @relays.get(from) == named.from and @relays.get(to) == named.to
+    else => false
+  }
+}
+
+// Whether each second of the span has a finding.
+pub spec fn is_troubled(span: Span, found: [List<Finding>], start: Int) -> Bool {
+  every second in span.start..span.end {
+    found.get(second - start) is some(findings) and not findings.is_empty()
+  }
+}
+
+// One second's finding. Everything in it is sorted, so that equal findings make equal episodes.
+fn Names.episode(self, finding: Finding, second: Int) -> Episode {
+  claim result.span.start == second and result.span.end == second + 1
+  claim result.outcome == finding.outcome and @names_all(result.explanations, finding.explanations)
+
+  explanations = finding.explanations.map(links => @suspects(links))
   Episode {
     span: Span { start: second, end: second + 1 },
     outcome: finding.outcome,
@@ -48,6 +131,12 @@ pub fn Names.episode(self, finding: Finding, second: Int) -> Episode {
 
 fn Names.people(self, numbers: [Int]) -> List<Text> {
   Set.of(numbers).map(number => copy @participants[number]).sorted()
+}
+
+fn Names.suspects(self, links: [Link]) -> List<Suspect> {
+  claim @names_links(result, links)
+
+  links.map(link => @suspect(link)).sorted_by(suspect => suspect.order())
 }
 
 fn Names.suspect(self, link: Link) -> Suspect {
@@ -74,6 +163,11 @@ pub type Timeline {
   pub readonly episodes: List<Episode> = [],
   latest: Map<(Outcome, List<List<Suspect>>), Int> = Map(),
 }
+  claim every diagnosis, at in @latest {
+    @episodes.get(at) is some(episode)
+      and episode.outcome == diagnosis.0
+      and episode.explanations == diagnosis.1
+  }
 
 pub fn Timeline.new() -> Timeline { Timeline {} }
 
