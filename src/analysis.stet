@@ -1,7 +1,12 @@
 // Works out one minute of one call from its saved reports.
+part proofs/analysis
+
+import ./analysis_rule { is_saved, seconds_of, was_owed_packets }
 import ./causes { Cause }
 import ./episodes { Episode, Names }
-import ./flows { Flow, Outputs }
+import ./faults { Finding }
+import ./flow_rule
+import ./flows { Flow, Output, Outputs }
 import ./reports { Report, Span }
 import ./seconds { Whereabouts }
 import ./state { State }
@@ -22,23 +27,80 @@ pub fn longest_interval(state: State, call: Str) -> Size {
 }
 
 pub fn analyze(state: State, call: Str, period: Span) -> Analysis {
-  participants = state.participants.all().under(call).keys().map(((_, name)) => copy name)
+  // A participant's second counts once at most, and only if both ends reported a stream to them as
+  // active in it. So mutes, pauses and missing reports add nothing, here or to the episodes.
+  claim every name: Text {
+    seconds_of(name, result.degraded) <= range_list(period.start, period.end)
+      .count(second => was_owed_packets(state, call, name, second))
+  }
+
+  claim every episode in result.episodes {
+    every second in episode.span.start..episode.span.end {
+      any name: Text { was_owed_packets(state, call, name, second) }
+    }
+  }
+
+  participants = participants_of(state, call)
 
   // A loss that overlaps the period lies within this.
   window = period.widened(longest_interval(state, call))
   flows = read_flows(state, call, participants, window, reach(state, call, period))
   (whereabouts, relays) = read_attachments(state, call, participants, window)
   found = seconds.findings(flows, whereabouts, period)
+  prove are_owed(found, state, call, participants, period)
+  prove every findings in found {
+    every finding in findings { not finding.losses.is_empty() }
+  }
 
-  var degraded = List<Degraded>()
-  for number, participant in participants {
-    for cause, count in causes.degraded_seconds(found, number) {
-      degraded.push(Degraded { participant, cause, seconds: count })
+  degraded = degraded_in(found, participants)
+  prove every name: Text {
+    seconds_of(name, degraded) <= range_list(period.start, period.end)
+      .count(second => was_owed_packets(state, call, name, second))
+  } by {
+    if participants.find_where(one => one == name) is some(number) {
+      only_owed_seconds_count(number, found, state, call, participants, period)
     }
   }
 
-  names = Names { participants, relays }
-  Analysis { episodes: names.episodes(found, period.start), degraded }
+  prove every second in period.start..period.end {
+    if not found[second - period.start].is_empty() {
+      any name: Text { was_owed_packets(state, call, name, second) }
+    }
+  } by {
+    prove participants.get(found[second - period.start][0].losses[0].route.receiver) is some(name)
+      and was_owed_packets(state, call, name, second)
+  }
+
+  Analysis { episodes: Names { participants, relays }.episodes(found, period.start), degraded }
+}
+
+fn participants_of(state: State, call: Str) -> List<Text> {
+  claim are_distinct(result)
+
+  state.participants.all().under(call).keys().map(((_, name)) => copy name)
+}
+
+fn degraded_in(found: [List<Finding>], participants: [Text]) -> List<Degraded> {
+  proved require are_distinct(participants)
+
+  // Each participant has just the seconds in which they lost anything.
+  claim counts_each(result, found, participants)
+
+  var degraded = List<Degraded>()
+  for number, participant in participants {
+    invariant counts_each(degraded, found, participants[..number])
+
+    by_cause = causes.degraded_seconds(found, number)
+    theirs = by_cause.entry_list()
+      .map(entry => Degraded { participant, cause: entry.key, seconds: entry.value })
+    prove every name: Text {
+      seconds_of(name, theirs) == if name == participant { by_cause.values().sum() } else { 0 }
+    }
+
+    degraded.append(theirs)
+  }
+
+  degraded
 }
 
 // Each participant's reports are read twice, so that only one's are ever in memory.
@@ -49,21 +111,42 @@ fn read_flows(
   window: Span,
   needed: Span,
 ) -> List<Flow> {
+  claim every flow in result { is_owed(flow, state, call, participants) }
+
   var outputs = Outputs(), flows = List<Flow>()
   for number, name in participants {
-    for report in read_reports(state, call, name, needed) { outputs.add(name, number, report) }
+    invariant are_saved(outputs.added, state, call)
+
+    for report in read_reports(state, call, name, needed) {
+      invariant are_saved(outputs.added, state, call)
+
+      outputs.add(name, number, report)
+    }
   }
 
   for number, name in participants {
-    flows.append(outputs.flows_to(number, read_reports(state, call, name, needed), window))
+    invariant every flow in flows { is_owed(flow, state, call, participants) }
+
+    heard = read_reports(state, call, name, needed)
+    theirs = outputs.flows_to(number, heard, window)
+    prove every flow in theirs { is_owed(flow, state, call, participants) } by {
+      if flow.verdict != :unknown {
+        active_is_owed(flow, outputs.added, heard, state, call, name)
+      }
+    }
+
+    flows.append(theirs)
   }
 
   flows
 }
 
 fn read_reports(state: State, call: Str, name: Str, span: Span) -> List<Report> {
+  claim every report in result { is_saved(state, call, name, report) }
+
   earliest = span.start - longest_interval(state, call)
-  state.reports.all().after((call, name, earliest)).before((call, name, span.end)).values()
+  theirs = state.reports.all().under((call, name))
+  theirs.after((call, name, earliest)).before((call, name, span.end)).values()
 }
 
 // Also returns the relays' names, by number.

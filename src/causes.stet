@@ -25,7 +25,7 @@ pub fn degraded_seconds(seconds: [List<Finding>], receiver: Int) -> Map<Cause, I
   counts
 }
 
-spec fn is_degraded(findings: [Finding], receiver: Int) -> Bool {
+pub spec fn is_degraded(findings: [Finding], receiver: Int) -> Bool {
   any finding in findings {
     any loss in finding.losses { loss.route.receiver == receiver }
   }

@@ -1,0 +1,36 @@
+// What an analysis has to be, given the saved reports. None of this runs.
+import ./analysis { Degraded }
+import ./reports { Report }
+import ./state { State }
+
+pub spec fn seconds_of(name: Str, degraded: [Degraded]) -> Int {
+  degraded.sum(one => if one.participant == name { one.seconds } else { 0 })
+}
+
+// Whether the receiver and a sender have each saved a report of this second, in which the same
+// stream is active.
+pub spec fn was_owed_packets(state: State, call: Str, receiver: Str, second: Int) -> Bool {
+  opaque
+  any heard: Report {
+    is_saved(state, call, receiver, heard)
+      and heard.span.meets(second, second + 1)
+      and any got in heard.received {
+        got.state == :active and was_sending(state, call, got.sender, got.stream, second)
+      }
+  }
+}
+
+pub spec fn was_sending(state: State, call: Str, sender: Str, stream: Str, second: Int) -> Bool {
+  any report: Report {
+    is_saved(state, call, sender, report)
+      and report.span.meets(second, second + 1)
+      and any sent in report.sent { sent.stream == stream and sent.state == :active }
+  }
+}
+
+pub spec fn is_saved(state: State, call: Str, name: Str, report: Report) -> Bool {
+  opaque
+  any key: (Text, Text, Int) {
+    key.0 == call and key.1 == name and state.reports.row(key) == report
+  }
+}
