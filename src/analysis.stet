@@ -7,6 +7,7 @@ import ./episodes { Episode, Names }
 import ./faults { Finding }
 import ./flow_rule
 import ./flows { Flow, Output, Outputs }
+import ./reach_rule { bears_on, is_in_reach, longest_of }
 import ./reports { Report, Span }
 import ./seconds { Whereabouts }
 import ./state { State }
@@ -19,10 +20,16 @@ pub data Analysis { episodes: List<Episode>, degraded: List<Degraded> }
 // round. It takes a loss's own interval, those that clear or accuse its links, the seconds in which
 // a surplus can make up for those, and the interval at the end of such a run.
 pub fn reach(state: State, call: Str, span: Span) -> Span {
+  claim every other: Span {
+    if is_in_reach(other, span, longest_of(state, call)) { other.meets(result.start, result.end) }
+  }
+
   span.widened(3 * longest_interval(state, call) + streams.surplus_reach)
 }
 
 pub fn longest_interval(state: State, call: Str) -> Size {
+  claim result == longest_of(state, call)
+
   state.calls.get(call)?.longest_interval else 0
 }
 
@@ -37,6 +44,19 @@ pub fn analyze(state: State, call: Str, period: Span) -> Analysis {
   claim every episode in result.episodes {
     every second in episode.span.start..episode.span.end {
       any name: Text { was_owed_packets(state, call, name, second) }
+    }
+  }
+
+  // It asks for every report in reach, and for every flow that bears on the period.
+  claim before read_reports(_, _, _, asked) {
+    every span: Span {
+      if is_in_reach(span, period, longest_of(state, call)) { span.meets(asked.start, asked.end) }
+    }
+  }
+
+  claim before Outputs.flows_to(_, _, _, asked) {
+    every span: Span {
+      if bears_on(span, period, longest_of(state, call)) { span.meets(asked.start, asked.end) }
     }
   }
 

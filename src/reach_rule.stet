@@ -1,0 +1,93 @@
+// How far away a report can change a minute's verdicts. None of this runs.
+part proofs/reach
+
+import ./flow_rule { heard_counts, is_verdict_on, sent_counts }
+import ./flows { Flow, Output, StreamId }
+import ./loss_rule { during, is_run, is_verdict, run_shortfall, shortfall, smallest_shortfall }
+import ./reports { Report, Span }
+import ./state { State }
+import ./streams { Count, is_in_order, Verdict }
+
+// `longest` is the call's longest interval.
+pub spec fn is_in_reach(span: Span, period: Span, longest: Int) -> Bool {
+  span.meets(period.start - 3 * longest - 30, period.end + 3 * longest + 30)
+}
+
+// Whether a flow in `span` could share a second with a loss that overlaps the period.
+pub spec fn bears_on(span: Span, period: Span, longest: Int) -> Bool {
+  any loss: Span {
+    loss.end - loss.start <= longest
+      and loss.meets(period.start, period.end)
+      and loss.meets(span.start, span.end)
+  }
+}
+
+pub spec fn longest_of(state: State, call: Str) -> Int {
+  if state.calls.row(call) is some(row) { row.longest_interval } else { 0 }
+}
+
+// The senders' reports, and one receiver's.
+pub data History { outputs: List<Output>, heard: List<Report> }
+
+// Adding or leaving out reports that are out of a period's reach changes no verdict that bears on
+// it.
+pub proof fn reach_is_enough(
+  a: History,
+  b: History,
+  period: Span,
+  longest: Size,
+  flow: Flow,
+  id: StreamId,
+  at: Int,
+) {
+  require is_orderly(a, id, longest),
+    is_orderly(b, id, longest),
+    agree_in_reach(a, b, period, longest)
+  require bears_on(flow.span, period, longest), flow.verdict != :unknown
+  require is_verdict_on(flow, a.outputs, a.heard, id, at)
+  claim any other in 0..heard_counts(b.heard, id).size {
+    is_verdict_on(flow, b.outputs, b.heard, id, other)
+  }
+
+  spec (start, end) = (period.start - 3 * longest - 30, period.end + 3 * longest + 30)
+  spec (sent_a, sent_b) = (sent_counts(a.outputs, id), sent_counts(b.outputs, id))
+  spec (heard_a, heard_b) = (heard_counts(a.heard, id), heard_counts(b.heard, id))
+  counts_are_kept(a, b, id, start, end)
+  counts_are_kept(b, a, id, start, end)
+  prove heard_b.has(heard_a[at])
+  if heard_b.find_where(got => got == heard_a[at]) is some(other) {
+    verdict_is_local(
+      Site { sent: sent_a, received: heard_a, at },
+      Site { sent: sent_b, received: heard_b, at: other },
+      longest,
+      flow.verdict,
+    )
+    prove loss_rule.has_second(sent_b, flow.span.start)
+    prove flow_rule.is_sender(b.outputs, id.0, flow.sender)
+    prove is_verdict_on(flow, b.outputs, b.heard, id, other)
+  }
+}
+
+// Whether the stream's intervals don't overlap, and none that was heard is longer than `longest`.
+pub spec fn is_orderly(history: History, id: StreamId, longest: Int) -> Bool {
+  is_in_order(sent_counts(history.outputs, id))
+    and is_in_order(heard_counts(history.heard, id))
+    and every got in heard_counts(history.heard, id) { got.span.end - got.span.start <= longest }
+}
+
+// Whether both have the same reports within reach, and give each sender the same number.
+pub spec fn agree_in_reach(a: History, b: History, period: Span, longest: Int) -> Bool {
+  every report: Report {
+    if is_in_reach(report.span, period, longest) { a.heard.has(report) == b.heard.has(report) }
+  }
+    and every output: Output {
+      if is_in_reach(output.report.span, period, longest) {
+        a.outputs.has(output) == b.outputs.has(output)
+      }
+    }
+    and every one in a.outputs {
+      every other in b.outputs {
+        if one.name == other.name { one.sender == other.sender }
+      }
+    }
+}
