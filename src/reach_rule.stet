@@ -4,7 +4,7 @@ part proofs/reach
 import ./flow_rule { heard_counts, is_verdict_on, sent_counts }
 import ./flows { Flow, Output, StreamId }
 import ./loss_rule { during, is_run, is_verdict, run_shortfall, shortfall, smallest_shortfall }
-import ./reports { Report, Span }
+import ./reports { Report, Second, Span }
 import ./state { State }
 import ./streams { Count, is_in_order, Verdict }
 
@@ -90,4 +90,62 @@ pub spec fn agree_in_reach(a: History, b: History, period: Span, longest: Int) -
         if one.name == other.name { one.sender == other.sender }
       }
     }
+}
+
+// Whether a change leaves each call's longest interval no shorter than it was, or than a new
+// report.
+pub spec fn keeps_longest(before: State, after: State) -> Bool {
+  every call: Text { longest_of(after, call) >= longest_of(before, call) }
+    and every key: (Text, Text, Int) {
+      if before.reports.row(key) is none and after.reports.row(key) is some(report) {
+        report.span.start == key.2
+          and report.span.end - report.span.start <= longest_of(after, key.0)
+      }
+    }
+}
+
+// Whether a change marks every minute that's in reach of a report or an attachment that it saves.
+pub spec fn marks_stale(before: State, after: State) -> Bool {
+  every key: (Text, Text, Int) {
+    if before.reports.row(key) is none and after.reports.row(key) is some(report) {
+      is_marked(
+        before,
+        after,
+        key.0,
+        report.span,
+        max(longest_of(before, key.0), report.span.end - report.span.start),
+      )
+    }
+  }
+    and every key: (Text, Int, Text, Text) {
+      every span: Span {
+        if after.attachments.row(key) != before.attachments.row(key)
+            and span.start == key.1
+            and after.attachments.row(key) == span.end {
+          is_marked(before, after, key.0, span, longest_of(before, key.0))
+        }
+      }
+    }
+}
+
+pub spec fn is_marked(before: State, after: State, call: Str, span: Span, longest: Int) -> Bool {
+  every minute: Span {
+    if minute.is_minute() and is_in_reach(span, minute, longest) {
+      revision_of(after, call, minute.start) is some(now)
+        and if revision_of(before, call, minute.start) is some(was) { now > was }
+    }
+  }
+}
+
+pub spec fn revision_of(state: State, call: Str, minute: Second) -> Int? {
+  state.stale.row((call, minute))?.revision
+}
+
+// Whether every minute that was stale still is, at no earlier a revision.
+pub spec fn stays_stale(before: State, after: State) -> Bool {
+  every key: (Text, Int) {
+    if before.stale.row(key) is some(was) {
+      after.stale.row(key) is some(now) and now.revision >= was.revision
+    }
+  }
 }

@@ -5,6 +5,8 @@ import server/http { Request, Response }
 import server/verbs { Verbs }
 import ./access { Client, Identity }
 import ./analysis
+import ./analysis_rule { is_saved }
+import ./reach_rule { keeps_longest, marks_stale, stays_stale }
 import ./reports { max_interval, Received, Report, Sent }
 import ./results
 import ./state { Call, database, State }
@@ -32,18 +34,38 @@ fn post(by: Client, request: Request, batch: Batch) -> Response {
   database.write(request, by.caller, (state, tx) => {
     (call, participant) = access.client_of(tx)
     check_senders(state, call, participant, checked)
-    var receipt = Receipt {}
-    for report in checked {
-      if add(edit state, call, participant, report) {
-        results.mark_stale(edit state, call, report.span, tx.now)
-        receipt.added += 1
-      } else {
-        receipt.repeated += 1
-      }
-    }
-
-    http.json_of(200, receipt)
+    http.json_of(200, add_all(edit state, call, participant, checked, tx.now))
   })
+}
+
+fn add_all(edit state: State, call: Str, name: Str, batch: [Report], now: Moment) -> Receipt {
+  // Each report of a batch that's accepted is saved, whether it's new or a repeat.
+  claim if succeeds {
+    every report in batch { is_saved(state, call, name, report) }
+  }
+
+  // The proofs of `State.rules` rest on this.
+  claim if succeeds {
+    only_adds_own(old state, state, call, name)
+      and keeps_longest(old state, state)
+      and marks_stale(old state, state)
+  }
+
+  var receipt = Receipt {}
+  for at, report in batch {
+    invariant every done in batch[..at] { is_saved(state, call, name, done) }
+    invariant keeps_longest(old state, state) and stays_stale(old state, state)
+    invariant marks_stale(old state, state) and only_adds_own(old state, state, call, name)
+
+    if add(edit state, call, name, report) {
+      results.mark_stale(edit state, call, report.span, now)
+      receipt.added += 1
+    } else {
+      receipt.repeated += 1
+    }
+  }
+
+  receipt
 }
 
 fn NewReport.checked(self, now: Moment) -> Report {
@@ -97,4 +119,18 @@ fn add(edit state: State, call: Str, name: Str, report: Report) -> Bool {
   }
 
   true
+}
+
+spec fn only_adds_own(before: State, after: State, call: Str, name: Str) -> Bool {
+  every key: (Text, Text, Int) {
+    identical(after.reports.row(key), before.reports.row(key))
+      or (before.reports.row(key) is none and key.0 == call and key.1 == name)
+  }
+    and every key: (Text, Text) {
+      if before.participants.row(key) is some(was) {
+        after.participants.row(key) is some(now)
+          and now.region == was.region
+          and now.client_version == was.client_version
+      }
+    }
 }

@@ -24,8 +24,14 @@ pub fn Span.overlap(self, other: Span) -> Int {
 
 pub fn Span.widened(self, by: Size) -> Span { Span { start: max(@start - by, 0), end: @end + by } }
 
+pub spec fn Span.is_minute(self) -> Bool { @start % 60 == 0 and @end == @start + 60 }
+
 // The whole minutes that this span touches.
 pub fn Span.minutes(self) -> List<Span> {
+  claim every minute: Span {
+    if minute.is_minute() and minute.meets(@start, @end) { result.has(minute) }
+  }
+
   var minutes = List<Span>()
   for start in @start / 60 * 60..@end by 60 { minutes.push(Span { start, end: start + 60 }) }
   minutes

@@ -11,6 +11,7 @@ import server/saved_state { Tx }
 import server/store
 import ./access { Identity }
 import ./analysis { Analysis, Degraded }
+import ./reach_rule { is_marked, longest_of, revision_of, stays_stale }
 import ./reports { Second, Span }
 import ./state { database, Group, Stale, State, Tally }
 
@@ -42,7 +43,17 @@ pub fn add_jobs(edit router: http.Router<Identity>) {
 
 // Call this in the change that saves a report or an attachment for `span`.
 pub fn mark_stale(edit state: State, call: Str, span: Span, now: Moment) {
-  for minute in analysis.reach(state, call, span).minutes() {
+  claim is_marked(old state, state, call, span, longest_of(state, call))
+    and stays_stale(old state, state)
+
+  minutes = analysis.reach(state, call, span).minutes()
+  for at, minute in minutes {
+    invariant stays_stale(old state, state)
+    invariant every done in minutes[..at] {
+      revision_of(state, call, done.start) is some(new)
+        and if revision_of(old state, call, done.start) is some(was) { new > was }
+    }
+
     key = (call, minute.start)
     if not state.stale.update(key, stale => stale.revision += 1) {
       state.stale.insert(key, Stale { revision: 0, due: now + delay })
@@ -68,6 +79,14 @@ fn analyze(job: jobs.Job<Minute>) -> Analyzed {
 }
 
 fn save(edit state: State, edit tx: Tx, minute: Minute, analyzed: Analyzed) {
+  // A minute that was marked again during its analysis is due for another.
+  claim if revision_of(old state, minute.call, minute.start) is some(revision)
+      and revision != analyzed.revision {
+    state.stale.row((minute.call, minute.start)) is some(stale)
+      and stale.revision == revision
+      and stale.due is not none
+  }
+
   key = (minute.call, Int(minute.start))
   replace_results(edit state, minute, analyzed.analysis)
 

@@ -5,6 +5,7 @@ import server/saved_state { Tx }
 import server/store { InMemory, OnDisk, Table }
 import ./episodes { Episode }
 import ./names { Label }
+import ./reach_rule
 import ./reports { Report }
 
 pub const max_participants = 100
@@ -149,5 +150,11 @@ pub State is saved_state.Stored {
     kept_totals_add_up =
       tx.keeps_rule("the engineers' totals are the sum of the calls' tallies", totals_add_up)
     proved require kept_totals_add_up
+
+    // Late reports depend on these two. They're proved for every route and job, and never run.
+    if not tx.skips_proof {
+      proved require reach_rule.keeps_longest(before, after)
+      proved require reach_rule.marks_stale(before, after)
+    }
   }
 }
