@@ -1,5 +1,6 @@
 // What an analysis has to be, given the saved reports. None of this runs.
 import ./analysis { Degraded }
+import ./causes { Cause }
 import ./reports { Report }
 import ./state { State }
 
@@ -33,4 +34,27 @@ pub spec fn is_saved(state: State, call: Str, name: Str, report: Report) -> Bool
   any key: (Text, Text, Int) {
     key.0 == call and key.1 == name and state.reports.row(key) == report
   }
+}
+
+// Whether the minute's saved seconds are now just `degraded`, and no other minute's have changed.
+pub spec fn has_replaced(
+  before: State,
+  after: State,
+  call: Str,
+  minute: Int,
+  degraded: [Degraded],
+) -> Bool {
+  every whose: (Text, Int, Text) {
+    tallied(after, whose)
+      == if whose.0 == call and whose.1 == minute {
+        seconds_of(whose.2, degraded)
+      } else {
+        tallied(before, whose)
+      }
+  }
+}
+
+// The seconds that are saved for a call, a minute and a participant, over all causes.
+pub spec fn tallied(state: State, whose: (Text, Int, Text)) -> Int {
+  Cause.all.sum(cause => state.tallies.row((whose.0, whose.1, whose.2, cause.name))?.seconds else 0)
 }

@@ -11,6 +11,8 @@ import server/saved_state { Tx }
 import server/store
 import ./access { Identity }
 import ./analysis { Analysis, Degraded }
+import ./analysis_rule { has_replaced, seconds_of, tallied }
+import ./episodes { Episode }
 import ./reach_rule { is_marked, longest_of, revision_of, stays_stale }
 import ./reports { Second, Span }
 import ./state { database, Group, Stale, State, Tally }
@@ -67,7 +69,8 @@ fn enqueue(edit state: State, edit tx: Tx, key: (Text, Int)) {
   Analyses {}.add(edit tx, key.0, Minute { call: key.0, start: key.1 })
 }
 
-data Analyzed { revision: Int, analysis: Analysis }
+type Analyzed { revision: Int, analysis: Analysis }
+  claim every name: Text { seconds_of(name, @analysis.degraded) <= 60 }
 
 fn analyze(job: jobs.Job<Minute>) -> Analyzed {
   Minute { call, start } = copy job.value
@@ -99,20 +102,47 @@ fn save(edit state: State, edit tx: Tx, minute: Minute, analyzed: Analyzed) {
 }
 
 fn replace_results(edit state: State, minute: Minute, found: Analysis) {
+  // The minute's saved episodes are this analysis's, and no others.
+  claim has_episodes(state, minute, found.episodes)
+
   key = (minute.call, Int(minute.start))
   _ = state.episodes.remove_range(:under(key))
   for at, episode in found.episodes {
+    invariant has_episodes(state, minute, found.episodes[..at])
+
     state.episodes.insert((minute.call, minute.start, at), episode)
   }
 
-  for old_key in state.tallies.keys_in(:under(key)) {
+  old_keys = state.tallies.keys_in(:under(key))
+  for done, old_key in old_keys {
+    invariant every one: (Text, Int, Text, Text) {
+      identical(
+        state.tallies.row(one),
+        if old_keys[..done].has(one) { none } else { (old state).tallies.row(one) },
+      )
+    }
+
     tally = state.tallies.get(old_key) else panic("it was just listed")
     state.tallies.remove(old_key)
     add_to_total(edit state, tally.group, -tally.seconds)
   }
 
+  prove every one in old_keys { one.0 == minute.call and one.1 == minute.start }
+  prove every one: (Text, Int, Text, Text) {
+    identical(
+      state.tallies.row(one),
+      if one.0 == minute.call and one.1 == minute.start {
+        none
+      } else {
+        (old state).tallies.row(one)
+      },
+    )
+  }
+
   hour = minute.start / 3_600 * 3_600
-  for Degraded { participant, cause, seconds } in found.degraded {
+  for done, Degraded { participant, cause, seconds } in found.degraded {
+    invariant has_replaced(old state, state, minute.call, minute.start, found.degraded[..done])
+
     labels = state.participants.get((minute.call, participant)) else panic("nobody is ever removed")
     group: Group = (hour, cause.name, labels.region, labels.client_version)
     state.tallies.insert((minute.call, minute.start, participant, cause.name), Tally {
@@ -127,4 +157,12 @@ fn replace_results(edit state: State, minute: Minute, found: Analysis) {
 fn add_to_total(edit state: State, group: Group, seconds: Int) {
   total = (state.totals.get(group) else 0) + seconds
   if total == 0 { state.totals.remove(group) } else { state.totals.put(group, total) }
+}
+
+spec fn has_episodes(state: State, minute: Minute, episodes: [Episode]) -> Bool {
+  every key: (Text, Int, Int) {
+    if key.0 == minute.call and key.1 == minute.start {
+      state.episodes.row(key) == episodes.get(key.2)
+    }
+  }
 }

@@ -3,6 +3,7 @@
 import error
 import server/saved_state { Tx }
 import server/store { InMemory, OnDisk, Table }
+import ./analysis_rule { tallied }
 import ./episodes { Episode }
 import ./names { Label }
 import ./reach_rule
@@ -151,8 +152,14 @@ pub State is saved_state.Stored {
       tx.keeps_rule("the engineers' totals are the sum of the calls' tallies", totals_add_up)
     proved require kept_totals_add_up
 
-    // Late reports depend on these two. They're proved for every route and job, and never run.
+    // These are proved for every route and job, and never run.
     if not tx.skips_proof {
+      // The limit of 60 seconds again, in a form that a proof can follow.
+      proved require every whose: (Text, Int, Text) {
+        tallied(after, whose) <= 60 or tallied(after, whose) == tallied(before, whose)
+      }
+
+      // Late reports depend on these two.
       proved require reach_rule.keeps_longest(before, after)
       proved require reach_rule.marks_stale(before, after)
     }
