@@ -7,3 +7,6 @@ limits src/main.stet
   // `including` lets an operator link a subfolder to another disk, which they name in MORE_DATA.
   may edit ($DATA or data) including $MORE_DATA
   nobody may use saved_state.Tx.skip_proof
+
+  // Every route names one kind of caller from src/access.stet.
+  nobody may use http.SignedIn.admit, http.Anyone.admit

@@ -83,6 +83,8 @@ pub check Client { pub caller: SignedIn<Identity> }
 pub Client is verbs.Caller<Identity> {
   checks = ["client"]
   fn admit(take by: SignedIn<Identity>, _given: (), edit _tx: NoDatabase) -> Client {
+    claim succeeds == (by.id is :client(_, _))
+
     if by.id is not :client(_, _) { fail error.forbidden() }
     Client { caller: by }
   }
@@ -94,6 +96,8 @@ pub check Signaling { pub caller: SignedIn<Identity> }
 pub Signaling is verbs.Caller<Identity> {
   checks = ["signaling"]
   fn admit(take by: SignedIn<Identity>, _given: (), edit _tx: NoDatabase) -> Signaling {
+    claim succeeds == (by.id is :listed(:signaling, _))
+
     if by.id is not :listed(:signaling, _) { fail error.forbidden() }
     Signaling { caller: by }
   }
@@ -105,6 +109,8 @@ pub check Relay { pub caller: SignedIn<Identity> }
 pub Relay is verbs.Caller<Identity> {
   checks = ["relay"]
   fn admit(take by: SignedIn<Identity>, _given: (), edit _tx: NoDatabase) -> Relay {
+    claim succeeds == (by.id is :listed(:relay, _))
+
     if by.id is not :listed(:relay, _) { fail error.forbidden() }
     Relay { caller: by }
   }
@@ -117,6 +123,8 @@ pub Support is verbs.Caller<Identity> {
   checks = ["support"]
   may_write = false
   fn admit(take by: SignedIn<Identity>, _given: (), edit _tx: NoDatabase) -> Support {
+    claim succeeds == (by.id is :listed(:support, _))
+
     if by.id is not :listed(:support, _) { fail error.forbidden() }
     Support {}
   }
@@ -129,6 +137,8 @@ pub Engineer is verbs.Caller<Identity> {
   checks = ["engineer"]
   may_write = false
   fn admit(take by: SignedIn<Identity>, _given: (), edit _tx: NoDatabase) -> Engineer {
+    claim succeeds == (by.id is :listed(:engineer, _))
+
     if by.id is not :listed(:engineer, _) { fail error.forbidden() }
     Engineer {}
   }

@@ -8,6 +8,7 @@ import server/request_search
 import server/scenarios {
   Reply, TestClient, anonymous, as_user, becomes_true, day, kill, start, wait,
 }
+import server/two_worlds
 
 with scenarios
 
@@ -317,6 +318,27 @@ fn set_up_call(call: Str) -> Customer {
 test "one call's clients can't see or change another call" {
   set_time_limit(5m)
   access_test.run(with_server, set_up_call)
+}
+
+test "only support staff can tell who lost packets" {
+  set_time_limit(5m)
+  two_worlds.run(with_server, worlds => {
+    [ann, bo, cy] = trio.map(name => join("standup", name)) else panic("there are three")
+    _ = attach("fra", "standup", 0, 10, trio)
+    _ = post_reports(ann, [
+      report(0, 10, [sent("mic", 500)], [got("bo", "mic", 0), got("cy", "mic", 0)]),
+    ])
+    lossy = report(0, 10, [], [got("ann", "mic", 100)])
+    _ = worlds.secretly_either(
+      owner: caller("sue"),
+      outsiders: [ann, caller("hub"), caller("fra"), caller("eve"), anonymous()],
+      () => post_reports(bo, [lossy]),
+      () => post_reports(cy, [lossy]),
+    )
+
+    expect totals().int_at("degraded_seconds") == 10
+    worlds.also_get(["/calls/standup/timeline"])
+  })
 }
 
 test "no sequence of requests breaks a rule" (seed: request_search.Seed) {
