@@ -190,3 +190,14 @@ test "the reports within a minute's reach give just what the whole call does" (
   whole.calls.put("c", Call { longest_interval: 300 })
   expect analyze(near, "c", minute) == analyze(whole, "c", minute)
 }
+
+// A proof doesn't know the order of a table's keys, so it can't say this.
+test "reading a span misses no report that overlaps it" (seed: u64, longest: Length, start: Time) {
+  var rng = random.new(seed)
+  (state, span) = (ragged_call(edit rng, longest), Span { start, end: start + 60 })
+  expect read_reports(state, "c", "p1", span).filter(report => report.span.overlap(span) > 0)
+    == state.reports.all()
+      .under(("c", "p1"))
+      .values()
+      .filter(report => report.span.overlap(span) > 0)
+}

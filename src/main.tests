@@ -1,5 +1,6 @@
 // These tests run the real server on a simulated network, disk and clock.
 import json
+import random
 import sim
 import tasks
 import time
@@ -576,5 +577,68 @@ test "episodes that begin together are in the same order, whichever report came 
 
     expect shown[0].int_at("episodes.size") == 2
     expect shown[0].json_at("episodes") == shown[1].json_at("episodes")
+  })
+}
+
+type Post = report(who: Int, body: Text) | attachment(relay: Text, body: Text)
+
+// About two minutes of the trio's reports, with loss and surplus, and of attachments that overlap.
+fn ragged_posts(edit rng: random.Rng) -> List<Post> {
+  var posts = List<Post>()
+  for who, name in trio {
+    var from = 30
+    while from < 150 {
+      length = if rng.chance(0.9) { rng.between(5, 10) } else { 30 }
+      var heard = List<Text>()
+      for other in trio.filter(other => other != name) {
+        if rng.chance(0.9) {
+          heard.push(got(other, "mic", length * [100, 100, 60, 130][rng.below(4)]))
+        }
+      }
+
+      posts.push(:report(who, report(from, from + length, [sent("mic", length * 100)], heard)))
+      from += length
+    }
+
+    handover = rng.between(40, 170)
+    for (relay, start, end) in [
+      ("fra", 30, 35),
+      ("fra", 30, handover + 3),
+      ("nyc", handover, 180),
+    ] {
+      posts.push(:attachment(relay, attachment(start, end, [name])))
+    }
+  }
+
+  posts
+}
+
+// Returns the call's timeline. With `is_slow`, each post is analyzed before the next.
+fn play_posts(call: Str, posts: [Post], is_slow: Bool) -> Text {
+  clients = trio.map(name => join(call, name))
+  for post in posts {
+    match post {
+      :report(who, body) => expect post_reports(clients[who], [body]).status() == 200
+      :attachment(relay, body) =>
+        expect caller(relay).post("/calls/{call}/attachments", body).status() == 204
+    }
+
+    if is_slow { wait(6s) }
+  }
+
+  timeline_of(call).body
+}
+
+test "a whole call gives the same timeline when its posts are late, shuffled and repeated" (
+  seed: u64,
+) {
+  set_time_limit(5m)
+  var rng = random.new(seed)
+  posts = ragged_posts(edit rng)
+  var shuffled = posts + posts[..5]
+  rng.shuffle(edit shuffled)
+  with_server(() => {
+    expect play_posts("late", shuffled, is_slow: true)
+      == play_posts("prompt", posts, is_slow: false)
   })
 }
