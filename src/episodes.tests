@@ -27,3 +27,17 @@ test "seconds in a row with the same explanations make one episode" {
   expect first.senders == ["ann"] and first.receivers == ["bo", "cy"]
   expect first.worst_loss_percent == 40
 }
+
+test "an episode has every sender, and the worst of all its losses" {
+  found = [[(0, 10), (1, 30)], [(2, 20), (2, 5)]].map(lost => {
+    losses = lost.map(((sender, percent)) => Loss {
+      route: Route { sender, receiver: (sender + 1) % 3, relays: (0, 0) },
+      percent,
+    })
+
+    List.filled(1, Finding { losses, outcome: :explained, explanations: [[:relay(0)]] })
+  })
+
+  [only] = names.episodes(found, 0) else panic("there's one episode")
+  expect only.senders == ["ann", "bo", "cy"] and only.worst_loss_percent == 30
+}

@@ -116,6 +116,14 @@ test "a repeated report is kept once, and a different one for the same seconds i
   })
 }
 
+test "a report that differs only in what was received isn't taken for a repeat" {
+  with_server(() => {
+    (ann, _) = (join("standup", "ann"), join("standup", "bo"))
+    expect post_reports(ann, [report(0, 5, [], [got("bo", "mic", 250)])]).status() == 200
+    expect post_reports(ann, [report(0, 5, [], [got("bo", "mic", 249)])]).status() == 409
+  })
+}
+
 test "a report that makes no sense is refused" {
   with_server(() => {
     (ann, _, _) = (join("standup", "ann"), join("standup", "bo"), join("retro", "cy"))
@@ -219,6 +227,29 @@ test "the timeline has one episode for a bad uplink that spans two minutes" {
     expect caller("sue").get("/calls/standup/timeline?from={at(60)}").text_at("episodes.0.start")
       == at(60)
     expect caller("sue").get("/calls/retro/timeline").status() == 404
+  })
+}
+
+test "the timeline shows all five places that fit a loss between two relays" {
+  with_server(() => {
+    (ann, bo) = (join("standup", "ann"), join("standup", "bo"))
+    _ = attach("fra", "standup", 0, 10, ["ann"])
+    _ = attach("nyc", "standup", 0, 10, ["bo"])
+    _ = post_reports(ann, [report(0, 10, [sent("mic", 500)])])
+    _ = post_reports(bo, [report(0, 10, [], [got("ann", "mic", 100)])])
+    expect timeline_of("standup").json_at("episodes.0.explanations")
+      == `[[{"kind":"uplink","participant":"ann"}],[{"kind":"relay","relay":"fra"}],`
+        + `[{"kind":"relay","relay":"nyc"}],[{"kind":"relay_link","from":"fra","to":"nyc"}],`
+        + `[{"kind":"downlink","participant":"bo"}]]`
+  })
+}
+
+test "a timeline counts only its own call's pending minutes" {
+  with_server(() => {
+    (ann, _) = (join("standup", "ann"), join("retro", "bo"))
+    _ = post_reports(ann, [report(0, 5)])
+    expect caller("sue").get("/calls/standup/timeline").int_at("pending_minutes") == 2
+    expect caller("sue").get("/calls/retro/timeline").int_at("pending_minutes") == 0
   })
 }
 

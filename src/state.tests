@@ -56,3 +56,11 @@ test "the engineers' totals are the sum of the calls' tallies" {
   expect not is_allowed("", s => tally(edit s, [40], extra: 1))
   expect not is_allowed("", s => s.totals.put((0, "uplink", "eu", "1"), 1))
 }
+
+test "a key stops working when it expires, even if it hasn't been removed yet" {
+  var state = State {}
+  expires = Moment.epoch() + 1h
+  state.keys.put(("standup", "ann"), ClientKey { hash: "abc", expires })
+  expect state.key_holder("abc", expires - 1ms) is not none
+  expect state.key_holder("abc", expires) is none
+}
