@@ -5,7 +5,6 @@ import ./analysis_rule { is_saved, seconds_of, was_owed_packets }
 import ./causes { Cause }
 import ./episodes { Episode, Names }
 import ./faults { Finding }
-import ./flow_rule
 import ./flows { Flow, Output, Outputs }
 import ./reach_rule { bears_on, is_in_reach, longest_of }
 import ./reports { Report, Span }
@@ -86,9 +85,6 @@ pub fn analyze(state: State, call: Str, period: Span) -> Analysis {
     if not found[second - period.start].is_empty() {
       any name: Text { was_owed_packets(state, call, name, second) }
     }
-  } by {
-    prove participants.get(found[second - period.start][0].losses[0].route.receiver) is some(name)
-      and was_owed_packets(state, call, name, second)
   }
 
   Analysis { episodes: Names { participants, relays }.episodes(found, period.start), degraded }
@@ -108,8 +104,6 @@ fn degraded_in(found: [List<Finding>], participants: [Text]) -> List<Degraded> {
 
   var degraded = List<Degraded>()
   for number, participant in participants {
-    invariant counts_each(degraded, found, participants[..number])
-
     by_cause = causes.degraded_seconds(found, number)
     theirs = by_cause.entry_list()
       .map(entry => Degraded { participant, cause: entry.key, seconds: entry.value })
@@ -137,25 +131,11 @@ fn read_flows(
   for number, name in participants {
     invariant are_saved(outputs.added, state, call)
 
-    for report in read_reports(state, call, name, needed) {
-      invariant are_saved(outputs.added, state, call)
-
-      outputs.add(name, number, report)
-    }
+    for report in read_reports(state, call, name, needed) { outputs.add(name, number, report) }
   }
 
   for number, name in participants {
-    invariant every flow in flows { is_owed(flow, state, call, participants) }
-
-    heard = read_reports(state, call, name, needed)
-    theirs = outputs.flows_to(number, heard, window)
-    prove every flow in theirs { is_owed(flow, state, call, participants) } by {
-      if flow.verdict != :unknown {
-        active_is_owed(flow, outputs.added, heard, state, call, name)
-      }
-    }
-
-    flows.append(theirs)
+    flows.append(outputs.flows_to(number, read_reports(state, call, name, needed), window))
   }
 
   flows

@@ -48,8 +48,6 @@ fn attach(edit state: State, call: Str, participant: Str, relay: Str, span: Span
   claim only_changes_within(old state, state, call, span)
 
   for minute in span.minutes() {
-    invariant only_changes_within(old state, state, call, span)
-
     key = (call, max(span.start, minute.start), participant, relay)
     end = min(span.end, minute.end)
     if state.attachments.get(key) is some(saved_end) and saved_end >= end { continue }

@@ -40,14 +40,6 @@ pub fn Names.episodes(self, found: [List<Finding>], start: Int) -> List<Episode>
 
   var timeline = Timeline()
   for at, findings in found {
-    invariant every i in 0..at {
-      every finding in found[i] { @is_told(finding, start + i, timeline.episodes) }
-    }
-
-    invariant every episode in timeline.episodes {
-      episode.span.start <= start + at and is_troubled(episode.span, found, start)
-    }
-
     for done, finding in findings {
       invariant every i in 0..at {
         every one in found[i] { @is_told(one, start + i, timeline.episodes) }

@@ -4,8 +4,8 @@ part proofs/faults, proofs/ties
 import graph
 import ./covers
 import ./fault_rule {
-  could_cause, could_cause_any, offers, explains, has_suspect, is_best, is_found, is_right,
-  is_suspect, shows, spares,
+  could_cause, could_cause_any, explains, has_suspect, is_best, is_found, is_right, is_suspect,
+  offers, shows, spares,
 }
 import ./network { Cleared, Link, Place, Route }
 
@@ -50,6 +50,8 @@ pub fn diagnose(cleared: Cleared, losses: [Loss]) -> List<Finding> {
 
   var numbers = Map<Place, Int>()
   cases = cases_of(cleared, losses, edit numbers)
+
+  // The places, by number. The helpers take this and `cleared` only for their claims.
   spec known = numbers.keys()
   var findings = without_suspects(cases, proof_only(known), proof_only(cleared))
 
@@ -93,10 +95,7 @@ fn cases_of(cleared: Cleared, losses: [Loss], edit numbers: Map<Place, Int>) -> 
   claim losses_of(result) == losses and are_cases(result, numbers.keys(), cleared)
 
   var cases = List<Case>()
-  for done, loss in losses {
-    invariant is_numbering(numbers) and losses_of(cases) == losses[..done]
-    invariant every case in cases { is_case(case, numbers.keys(), cleared) }
-
+  for loss in losses {
     suspects = cleared.suspects(loss.route)
     places = number_places(suspects, edit numbers)
     cases.push(Case { loss, suspects, places })
@@ -177,16 +176,11 @@ fn search(cases: [Case], known: ProofOnly<List<Place>>, cleared: ProofOnly<Clear
 
   suspected = cases.map(case => case.places)
   best = covers.smallest(suspected, max_places)
-  prove every case in cases {
-    every number in case.places { 0 <= number < known.size }
-  }
 
   prove every places: List<Place> {
     if explains(places, losses_of(cases), cleared) and places.size <= 4 { not best.is_empty() }
   } by {
     both_explain(numbers_for(places, known), places, cases, known, cleared)
-    prove covers.explains(numbers_for(places, known), suspected)
-      and numbers_for(places, known).size <= 4
   }
 
   if best.is_empty() {
@@ -221,9 +215,7 @@ fn suspects_at(cases: [Case], places: [Int]) -> List<Link> {
   claim are_suspects_at(result, cases, places)
 
   var links = List<Link>()
-  for done, case in cases {
-    invariant are_suspects_at(links, cases[..done], places)
-
+  for case in cases {
     spec before = links
     for at, link in case.suspects {
       invariant every one: Link {
@@ -270,11 +262,5 @@ fn related(cases: [Case], place_count: Size) -> List<List<Case>> {
   }
 
   group_of = groups.labels(place_count)
-  prove every a in cases {
-    every b in cases {
-      if share_a_place(a, b) { group_of[a.places[0]] == group_of[b.places[0]] }
-    }
-  }
-
   cases.group_by(case => group_of[case.places[0]]).values()
 }

@@ -100,18 +100,15 @@ pub fn Outputs.flows_to(self, receiver: Int, heard: [Report], window: Span) -> L
   var flows = Map<(Int, Span), Flow>()
   inputs = inputs_of(heard)
   for id, received in inputs {
-    invariant is_keyed(flows, receiver)
     invariant every _, flow in flows { is_founded(flow, @added, heard) }
     invariant every done: StreamId {
       if inputs.has(done) and not _rest.has(done) { @has_judged(flows, heard, window, done) }
     }
 
     prove counts_of(inputs, id) == received.counts
-    prove counts_of(@tracks, id) == sent_counts(@added, id)
     sent = @tracks.get(id) else continue
     spec before = flows
     add_stream(edit flows, @senders[id.0], receiver, Comparison(sent, received), window)
-    prove @has_judged(flows, heard, window, id)
     prove every done: StreamId {
       if @has_judged(before, heard, window, done) { @has_judged(flows, heard, window, done) }
     }

@@ -54,7 +54,6 @@ pub proof fn reach_is_enough(
   spec (heard_a, heard_b) = (heard_counts(a.heard, id), heard_counts(b.heard, id))
   counts_are_kept(a, b, id, start, end)
   counts_are_kept(b, a, id, start, end)
-  prove heard_b.has(heard_a[at])
   if heard_b.find_where(got => got == heard_a[at]) is some(other) {
     verdict_is_local(
       Site { sent: sent_a, received: heard_a, at },
@@ -64,7 +63,6 @@ pub proof fn reach_is_enough(
     )
     prove loss_rule.has_second(sent_b, flow.span.start)
     prove flow_rule.is_sender(b.outputs, id.0, flow.sender)
-    prove is_verdict_on(flow, b.outputs, b.heard, id, other)
   }
 }
 

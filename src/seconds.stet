@@ -61,9 +61,6 @@ pub fn findings(flows: [Flow], whereabouts: Whereabouts, period: Span) -> List<L
   var all = List<List<Finding>>()
   for at, lost in losses {
     invariant all.size == at
-    invariant every i, found in all {
-      every finding in found { is_supported(finding, flows, whereabouts, period.start + i) }
-    }
 
     invariant every i, found in all {
       every loss in losses[i] { is_found(loss, found) }
@@ -98,13 +95,9 @@ fn losses_by_second(
       if is_lossy_within(earlier, period) { is_placed(earlier, losses, whereabouts, period) }
     }
 
-    invariant is_evidence(evidence, flows, whereabouts)
-
     :lossy(percent) = flow.verdict else continue
     if flow.span.overlap(period) == 0 { continue }
     for second in flow.span.start..flow.span.end {
-      invariant is_evidence(evidence, flows, whereabouts)
-
       if not evidence.has(second) { evidence[second] = evidence_at(flows, whereabouts, second) }
     }
 
@@ -122,9 +115,7 @@ fn add_losses(edit losses: List<List<Loss>>, likely: [(Int, Route)], percent: In
   claim has_added(old losses, losses, likely, percent, period)
   proved require losses.size == period.seconds()
 
-  for done, (second, route) in likely {
-    invariant has_added(old losses, losses, likely[..done], percent, period)
-
+  for (second, route) in likely {
     if period.has(second) { losses[second - period.start].push(Loss { route, percent }) }
   }
 }
@@ -133,9 +124,7 @@ fn evidence_at(flows: [Flow], whereabouts: Whereabouts, second: Int) -> Evidence
   claim is_cleared_by(result.cleared, flows, whereabouts, second)
 
   var cleared = Cleared(), lossy = List<Route>(), support = Map<Place, Int>()
-  for done, flow in flows {
-    invariant is_cleared_by(cleared, flows[..done], whereabouts, second)
-
+  for flow in flows {
     if not flow.span.has(second) { continue }
     match flow.verdict {
       :clean => cleared.add(whereabouts.route(flow, second))
@@ -166,13 +155,8 @@ fn likely_seconds(
 
   var options = List<(Int, Route, List<Place>)>(), likeliest = List<Place>(), most = 0
   for second in flow.span.start..flow.span.end {
-    invariant options.size == second - flow.span.start
     invariant every (when, how, _) in options {
       flow.span.has(when) and how == whereabouts.route(flow, when)
-    }
-
-    invariant every place in likeliest {
-      any option in options { option.2.has(place) }
     }
 
     route = whereabouts.route(flow, second)

@@ -62,19 +62,11 @@ fn covers(counts: [Count], span: Span) -> Bool {
   claim result == every second in span.start..span.end { has_second(counts, second) }
 
   var next = span.start
-  for at, count in counts {
-    invariant next == if at == 0 { span.start } else { counts[at - 1].span.end }
-    invariant every second in span.start..next { has_second(counts, second) }
-
-    if count.span.start > next {
-      prove not has_second(counts, next)
-      return false
-    }
-
+  for count in counts {
+    if count.span.start > next { return false }
     next = count.span.end
   }
 
-  prove not has_second(counts, next)
   next >= span.end
 }
 

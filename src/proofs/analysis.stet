@@ -42,21 +42,6 @@ spec fn are_owed(
   }
 }
 
-proof fn active_is_owed(
-  flow: Flow,
-  outputs: [Output],
-  heard: [Report],
-  state: State,
-  call: Str,
-  name: Str,
-) {
-  require flow_rule.was_active(flow, outputs, heard), are_saved(outputs, state, call)
-  require every report in heard { is_saved(state, call, name, report) }
-  claim every second in flow.span.start..flow.span.end {
-    was_owed_packets(state, call, name, second)
-  }
-}
-
 proof fn only_owed_seconds_count(
   number: Int,
   found: [List<Finding>],
@@ -70,10 +55,4 @@ proof fn only_owed_seconds_count(
   claim found.count(findings => causes.is_degraded(findings, number))
     <= range_list(period.start, period.end)
       .count(second => was_owed_packets(state, call, participants[number], second))
-
-  prove every n in 0..=found.size {
-    found[..n].count(findings => causes.is_degraded(findings, number))
-      <= range_list(period.start, period.start + n)
-        .count(second => was_owed_packets(state, call, participants[number], second))
-  }
 }

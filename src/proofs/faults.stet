@@ -75,14 +75,6 @@ proof fn both_explain(
   require every case in cases { not case.places.is_empty() }
   claim covers.explains(numbers, cases.map(case => case.places))
     == explains(places, losses_of(cases), cleared)
-
-  prove every case in cases {
-    has_suspect(case.loss, cleared)
-      and (any number in case.places { numbers.has(number) })
-        == any place in places { could_cause(place, case.loss, cleared) }
-  } by {
-    numbers_are_causes(case, known, cleared)
-  }
 }
 
 // Whether `best` has every smallest set of numbers that explains the cases, and no other.
@@ -126,13 +118,6 @@ proof fn suspects_are_shown(
     are_same(numbers, places, known),
     are_suspects_at(links, cases, numbers)
   claim shows(links, places, losses_of(cases), cleared)
-
-  prove every case in cases {
-    every link: Link {
-      is_at(link, case, case.suspects.size, numbers)
-        == (places.has(link.place()) and is_suspect(link, case.loss, cleared))
-    }
-  }
 }
 
 proof fn smallest_is_best(
@@ -240,7 +225,6 @@ proof fn smallest_are_right(
     )
   }
 
-  prove fault_rule.shows_only_best(finding, cleared)
   prove every places: List<Place> {
     if is_best(places, losses, cleared) {
       any links in finding.explanations { shows(links, places, losses, cleared) }
@@ -248,11 +232,7 @@ proof fn smallest_are_right(
   } by {
     spec numbers = numbers_for(places, known)
     both_explain(numbers, places, cases, known, cleared)
-    prove every found in best { places.size == found.size } by {
-      prove explains(places_for(found, known), losses, cleared)
-    }
 
-    prove any found in best { covers.is_subset(found, numbers) }
     prove every at, found in best {
       if covers.is_subset(found, numbers) {
         shows(finding.explanations[at], places, losses, cleared)

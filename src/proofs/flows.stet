@@ -78,7 +78,6 @@ proof fn judged_misses_nothing(
   prove every id: StreamId {
     flow_rule.takes_in(listed, receiver, outputs.added, heard, window, id)
   } by {
-    prove outputs.has_judged(flows, heard, window, id)
     if sent_counts(outputs.added, id).is_empty() {
       unsent_is_unknown(sent_counts(outputs.added, id), heard_counts(heard, id))
     }
@@ -91,10 +90,6 @@ proof fn unsent_is_unknown(sent: [Count], received: [Count]) {
     every verdict: Verdict {
       if loss_rule.is_verdict(sent, received, at, verdict) { verdict == :unknown }
     }
-  }
-
-  prove every got in received { not loss_rule.is_reported(sent, got) } by {
-    prove not loss_rule.has_second(sent, got.span.start)
   }
 }
 
@@ -124,7 +119,6 @@ proof fn active_in_reports(
 
   heard_was_listed(heard, id, count)
   sent_is_as_listed(outputs, id)
-  prove flow_rule.was_sent(id.0, id.1, flow.span, outputs)
 }
 
 proof fn heard_was_listed(heard: [Report], id: StreamId, count: Count) {

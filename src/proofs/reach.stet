@@ -59,17 +59,6 @@ proof fn same_shortfall(a: [Count], b: [Count], got: Count) {
   same_during(a, b, got.span.start, got.span.end)
 }
 
-// An interval that ends where another starts is the one just before it.
-proof fn are_neighbors(counts: [Count], earlier: Int, later: Int) {
-  require is_in_order(counts), 0 <= earlier < counts.size, 0 <= later < counts.size
-  require counts[earlier].span.end == counts[later].span.start
-  claim later == earlier + 1
-
-  if earlier + 1 < later {
-    prove counts[earlier + 1].span.start < counts[earlier + 1].span.end
-  }
-}
-
 proof fn same_interval(a: Site, b: Site, longest: Int, first: Int, last: Int, i: Int) {
   require are_alike(a, b, longest),
     is_run(a.sent, a.received, a.at, first, last),
@@ -80,15 +69,6 @@ proof fn same_interval(a: Site, b: Site, longest: Int, first: Int, last: Int, i:
   if i == a.at { return }
   spec nearer = if i < a.at { i + 1 } else { i - 1 }
   same_interval(a, b, longest, first, last, nearer)
-  prove b.received.has(a.received[i])
-  if b.received.find_where(one => one == a.received[i]) is some(found) {
-    spec beside = nearer - a.at + b.at
-    if i < a.at {
-      are_neighbors(b.received, found, beside)
-    } else {
-      are_neighbors(b.received, beside, found)
-    }
-  }
 }
 
 proof fn same_run(a: Site, b: Site, longest: Int, first: Int, last: Int) {
@@ -110,7 +90,6 @@ proof fn same_run(a: Site, b: Site, longest: Int, first: Int, last: Int) {
 
   prove b.received.get(first + shift) == a.received[first]
     and b.received.get(last + shift) == a.received[last]
-  prove every i in first + shift..=last + shift { b.received[i] == a.received[i - shift] }
   prove every i in first..=last {
     run_shortfall(a.sent, a.received, first, i)
       == run_shortfall(b.sent, b.received, first + shift, i + shift)
@@ -139,7 +118,6 @@ proof fn verdict_is_local(a: Site, b: Site, longest: Int, verdict: Verdict) {
     == is_verdict(b.sent, b.received, b.at, verdict)
 
   spec got = a.received[a.at]
-  no_larger(a, b, longest)
   no_larger(b, a, longest)
   same_shortfall(a.sent, b.sent, got)
   same_during(a.sent, b.sent, got.span.start, got.span.end)

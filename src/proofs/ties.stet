@@ -53,10 +53,6 @@ proof fn only_suspect_is_certain(number: Int, cases: [Case], known: [Place], cle
     case.places.has(number) == could_cause(known[number], case.loss, cleared)
   }
 
-  if cases.first_where(case => case.places == [number]) is some(only) {
-    numbers_are_causes(only, known, cleared)
-  }
-
   prove every case in cases {
     case.places.has(number) == could_cause(known[number], case.loss, cleared)
   } by {
@@ -114,7 +110,6 @@ proof fn group_is_closed(
       }
     }
   } by {
-    numbers_are_causes(case, known, cleared)
     numbers_are_causes(member, known, cleared)
   }
 }
@@ -135,10 +130,6 @@ proof fn share_is_best(
 
   spec rest = places.filter(place => not could_cause_any(place, group, cleared))
   prove share.size + rest.size == places.size
-  prove explains(share, group, cleared)
-  prove every place: Place {
-    if is_certain(place, losses, cleared) { places.has(place) }
-  }
 
   prove every loss in losses {
     if has_suspect(loss, cleared) and not group.has(loss) {
@@ -194,10 +185,6 @@ proof fn finding_offers(
 
   if finding.outcome != :explained { return }
   if has_certain_cause(finding.losses, losses, cleared) {
-    prove every other: Place {
-      if is_certain(other, losses, cleared) { places.has(other) }
-    }
-
     prove is_best([place], finding.losses, cleared)
     prove any links in finding.explanations { shows(links, [place], finding.losses, cleared) }
   } else {
