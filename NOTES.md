@@ -5,6 +5,9 @@
   surplus doesn't show until the speaker stops. If that's over 30 seconds later, the rule in README.md
   counts them as lost, though rule 7 says that they shouldn't be. We follow README.md's rule, since
   the counts look just like real loss with a surplus further off.
+- **Does a clean stream clear a route on which another stream is lossy?** Read strictly, rule 4 says
+  so. We take a link to have carried a stream cleanly only if that stream's whole route was clean.
+  Otherwise nothing could be blamed when someone's video stutters and their audio doesn't.
 
 ## Rules that must always hold
 1. A muted or deliberately paused stream never counts as loss.
@@ -32,7 +35,8 @@ Judging streams:
 - A receiver's whole interval is skipped for a stream if any second of it was muted, paused or not
   reported by the sender. So real loss right beside a mute can be missed.
 - An interval that only touches a mute or a pause is forgiven one second's packets at that end.
-- A route is lossy if any of its streams is. It's clean only if none is over 1% short.
+- A route is lossy if any of its streams is. It's clean if one is, and none that should have had 20
+  packets or more is over 1% short.
 - An episode's edges are only as exact as the receivers' intervals.
 
 Explaining losses:
