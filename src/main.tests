@@ -584,6 +584,29 @@ test "the furthest report that can change a minute does so when it comes late" {
   })
 }
 
+test "half a minute of silence isn't put down to one second's trouble elsewhere" {
+  with_server(() => {
+    var packets = [50; 30]
+    ann = intervals(packets, length: 1)
+    packets[10] = 45
+    _ = play_mic("standup", [ann, [(0, 30, 0)], intervals(packets, length: 1)])
+    shown = timeline_of("standup")
+    expect shown.int_at("participants.1.degraded_seconds") == 30
+    expect shown.json_at("episodes.0.explanations") == `[[{"kind":"downlink","participant":"bo"}]]`
+  })
+}
+
+test "one missing report doesn't move two bad downlinks' loss to the sender" {
+  with_server(() => {
+    _ = play_mic("standup", [[(0, 30, 1500)], [(0, 30, 750)], [(0, 30, 750)]])
+    di = join("standup", "di")
+    expect attach("fra", "standup", 0, 30, ["di"]).status() == 204
+    expect post_reports(di, mic_reports("di", [(0, 10, 500), (11, 30, 950)])).status() == 200
+    expect totals("?by=cause").json_at("rows.0")
+      == `{"cause":"downlink","degraded_seconds":58,"degraded_minutes":0.97}`
+  })
+}
+
 test "episodes that begin together are in the same order, whichever report came first" {
   with_server(() => {
     shown = ["long-first", "long-last"].map(call => {
