@@ -1,4 +1,5 @@
 // These tests play out a call second by second, and let each client count it in its own intervals.
+import arrays
 import random
 import ./episodes { OfParticipant, Suspect, Timeline }
 import ./reports { Received, Sent, StreamState }
@@ -112,6 +113,44 @@ test "a bad downlink degrades one participant, once for each second" (clocks: Cl
   // It's exact to within an interval at each end.
   length = clocks.of[who].1
   expect 30 - 2 * (length - 1) <= degraded.seconds <= 30 + 2 * (length - 1)
+}
+
+// The same call, in which only the first `speakers` are heard.
+fn with_speakers(take state: State, speakers: Int) -> State {
+  heard = List.filled_by(speakers, who => "p{who}")
+  for key in state.reports.all().keys() {
+    _ = state.reports.update(key, report => report.received.retain(got => heard.has(got.sender)))
+  }
+
+  state
+}
+
+test "someone who was cut off is degraded for that long, whatever else went wrong" (seed: u64) {
+  var rng = random.new(seed)
+  clocks = Clocks { of: arrays.map([0; 4], _ => (rng.below(30), [1, 5, 10, 30][rng.below(4)])) }
+  speakers = rng.between(1, 4)
+  spells = List.filled_by(4, _ => {
+    (event, longest) = if rng.chance(0.5) {
+      (Event.bad_uplink(rng.below(speakers)), 5)
+    } else {
+      (Event.bad_downlink(rng.below(4)), 30)
+    }
+
+    Spell { event, start: rng.between(100, 130), length: rng.between(1, longest) }
+  })
+
+  state = with_speakers(played(clocks, spells), speakers)
+  for who in 0..4 {
+    for report in read_reports(state, "c", "p{who}", Span { start: 100, end: 160 }) {
+      fewest_packets = report.received.map(got => got.packets).min() else continue
+      cut_off = report.span.seconds() - fewest_packets / 100
+      if cut_off < 2 { continue }
+      theirs = analyze(state, "c", report.span).degraded.filter(one => one.participant == "p{who}")
+
+      // A loss's percentage is rounded down, which can cost a second.
+      expect theirs.sum(one => one.seconds) >= cut_off - 1
+    }
+  }
 }
 
 test "a minute at a time finds just what the whole call at once does" (
