@@ -38,6 +38,8 @@ Judging streams:
 - A route is lossy if any of its streams is. It's clean if one is, and none that should have had 20
   packets or more is over 1% short.
 - An episode's edges are only as exact as the receivers' intervals.
+- A loss lasts at least as long as its packets took to send, at the sender's fastest in that interval.
+  That's rounded down to whole seconds.
 
 Explaining losses:
 - Explanations fit equally well if they explain the same losses with the same number of places. One

@@ -9,8 +9,8 @@ import ./reports { Report, Span }
 import ./streams { Comparison, Count, is_as_bad, Track, Verdict }
 
 // How all of one sender's streams fared on their way to one receiver, in one of the receiver's
-// intervals. Participants are numbered.
-pub data Flow { sender: Int, receiver: Int, span: Span, verdict: Verdict }
+// intervals. Participants are numbered. Its losses can't have happened in under `least_seconds`.
+pub data Flow { sender: Int, receiver: Int, span: Span, verdict: Verdict, least_seconds: Int = 0 }
 
 // A sender's name, and the name of one of their streams.
 pub type StreamId = (Text, Text)
@@ -150,5 +150,6 @@ fn add_stream(
     judged = Flow { sender, receiver, span: got.span, verdict: stream.judge(at) }
     edit flow = flows.get_or_insert((sender, got.span), judged)
     flow.verdict = streams.worse(flow.verdict, judged.verdict)
+    flow.least_seconds = max(flow.least_seconds, stream.least_seconds(at, judged.verdict))
   }
 }

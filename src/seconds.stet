@@ -143,17 +143,19 @@ fn evidence_at(flows: [Flow], whereabouts: Whereabouts, second: Int) -> Evidence
 // A clean interval was clean throughout, but a lossy one only lost packets at some time. So a loss
 // is put in the seconds when its best supported suspects weren't cleared. Otherwise a receiver
 // whose interval began just before someone's uplink failed would be blamed for those first seconds.
+// If those seconds are too few to have lost so much, the next best suspects' are taken too.
 fn likely_seconds(
   flow: Flow,
   whereabouts: Whereabouts,
   evidence: Map<Int, Evidence>,
 ) -> List<(Int, Route)> {
-  claim not result.is_empty()
+  claim not result.is_empty() and result.size >= min(flow.least_seconds, flow.span.seconds())
   claim every (second, route) in result {
     flow.span.has(second) and route == whereabouts.route(flow, second)
   }
 
-  var options = List<(Int, Route, List<Place>)>(), likeliest = List<Place>(), most = 0
+  // Each suspect's support is the most that it has in any of the seconds.
+  var options = List<(Int, Route, List<Place>)>(), support = Map<Place, Int>()
   for second in flow.span.start..flow.span.end {
     invariant every (when, how, _) in options {
       flow.span.has(when) and how == whereabouts.route(flow, when)
@@ -163,32 +165,22 @@ fn likely_seconds(
     seen = evidence[second]
     places = seen.cleared.suspects(route).map(link => link.place())
     for place in places {
-      invariant every one in likeliest {
-        places.has(one) or any option in options { option.2.has(one) }
-      }
-
-      support = seen.support[place]
-      if support > most {
-        most = support
-        likeliest.clear()
-      }
-
-      if support == most { likeliest.push_unique(place) }
+      support[place] = max(support.get(place) else 0, seen.support[place])
     }
 
     options.push((second, route, places))
   }
 
-  prove if likeliest.is_empty() {
-    options.has(options[0])
-  } else {
-    any option in options { option.2.has(likeliest[0]) }
+  for needed in reverse support.values().sorted() {
+    likely = options.filter_map(((second, route, places)) => {
+      fits = route.relays is none or places.any(place => support[place] >= needed)
+      if fits { (second, route) } else { none }
+    })
+
+    if likely.size >= max(flow.least_seconds, 1) { return likely }
   }
 
-  options.filter_map(((second, route, places)) => {
-    fits = likeliest.is_empty() or route.relays is none or places.any(place => likeliest.has(place))
-    if fits { (second, route) } else { none }
-  })
+  options.map(((second, route, _)) => (second, route))
 }
 
 // Whether the finding's losses are those of lossy flows in this second, and it's right about them,

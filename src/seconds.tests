@@ -34,6 +34,26 @@ test "a loss isn't shortened just because another receiver stopped reporting" {
   expect seconds_with_findings(findings(all, on_one_relay(3), period)) == [0, 1, 2, 3]
 }
 
+test "a loss that's too large for its likeliest suspect's seconds takes the next one's too" {
+  // 0's uplink is a suspect in second 4, and the link between the relays from second 3 to 6.
+  var whereabouts = Whereabouts()
+  for participant, relay in [0, 1, 0, 0, 1] { whereabouts.add(participant, relay, period) }
+  others = [
+    flow(0, 2, 0, 4, false),
+    flow(0, 2, 4, 5, true),
+    flow(0, 2, 5, 10, false),
+    flow(3, 2, 0, 10, false),
+    flow(3, 4, 0, 3, false),
+    flow(3, 4, 6, 10, false),
+    flow(4, 1, 0, 10, false),
+  ]
+
+  (least_seconds, first, count) = each((1, 4, 1), (2, 3, 3), (3, 3, 3), (4, 0, 10))
+  found =
+    findings(others + [Flow { ..flow(0, 1, 0, 10, true), least_seconds }], whereabouts, period)
+  expect seconds_with_findings(found) == List.filled_by(count, at => first + at)
+}
+
 test "a loss that nothing explains still counts for its whole interval" {
   all = [flow(0, 1, 1, 3, true), flow(0, 2, 0, 9, false), flow(2, 1, 0, 9, false)]
   found = findings(all, on_one_relay(3), period)

@@ -149,6 +149,19 @@ pub fn Comparison.judge(self, at: Size) -> Verdict {
   if missing * 100 <= expected * clean_percent { :clean } else { :doubtful }
 }
 
+// How long it would take to lose as much as `verdict` says of the interval `at`, if nothing arrived
+// while the sender was at their fastest. It's rounded down, which allows for delay.
+pub fn Comparison.least_seconds(self, at: Size, verdict: Verdict) -> Int {
+  require at < @received.counts.size
+
+  :lossy(percent) = verdict else return 0
+  span = @received.counts[at].span
+  lost = (@sent.packets_in(span) else panic("a lossy interval was reported")) * percent / 100
+  sending = @sent.during(span.start, span.end).filter(count => count.packets > 0)
+  durations = sending.map(count => lost * count.span.seconds() / count.packets)
+  durations.min() else panic("something was sent in a lossy interval")
+}
+
 // Whether both ends say that the stream was active in every second of `got`.
 pub spec fn was_active(sent: [Count], got: Count) -> Bool {
   got.state == :active

@@ -90,6 +90,14 @@ test "an idle interval's surplus counts in a run, and its shortfall doesn't" {
   expect verdicts(track(sent), track(received, 10, idle))[0] == :lossy(8)
 }
 
+test "a loss takes at least as long as its packets took to send at the sender's fastest" {
+  (steady, burst) = (track([(0, 10, 1000)]), track([(0, 4, 0), (4, 6, 800), (6, 10, 200)]))
+  (sent, got, seconds) = each((steady, 0, 10), (steady, 610, 3), (steady, 1000, 0), (burst, 200, 2))
+  received = track([(0, 10, got)])
+  comparison = Comparison(sent, received)
+  expect comparison.least_seconds(0, comparison.judge(0)) == seconds
+}
+
 test "rounding doesn't build up along a run" {
   // 50.5 packets are sent in each second. Taking that as 50 would make up 30 of the 40 lost.
   var packets = List.filled_by(90, second => 50 + second % 2)

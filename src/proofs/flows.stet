@@ -22,7 +22,7 @@ spec fn only_worsens(
     after.get(key) is some(now) and is_as_bad(now.verdict, was.verdict)
   }
     and every key, now in after {
-      before.get(key) == now or any at, got in stream.received.counts {
+      before.get(key)?.verdict == now.verdict or any at, got in stream.received.counts {
         now.sender == sender
           and now.span == got.span
           and loss_rule.is_verdict(stream.sent.counts, stream.received.counts, at, now.verdict)
