@@ -607,6 +607,39 @@ test "one missing report doesn't move two bad downlinks' loss to the sender" {
   })
 }
 
+// Everyone sends 500 packets in ten seconds, and `heard` has each receiver, sender and count.
+fn play_four(attached: [Text], heard: [(Text, Text, Int)]) {
+  names: List<Text> = ["ann", "bo", "cy", "di"]
+  clients = names.map(name => join("standup", name))
+  expect attach("fra", "standup", 0, 10, attached).status() == 204
+  for i, client in clients {
+    receives = heard.filter(one => one.0 == names[i]).map(one => got(one.1, "mic", one.2))
+    expect post_reports(client, [report(0, 10, [sent("mic", 500)], receives)]).status() == 200
+  }
+}
+
+test "one bad downlink isn't several faults just because a sender's relay is unknown" {
+  with_server(() => {
+    play_four(trio, [("bo", "ann", 250), ("bo", "di", 250), ("cy", "ann", 500), ("cy", "di", 500)])
+    expect timeline_of("standup").json_at("participants.1.degraded_seconds_by_cause")
+      == `{"downlink":10}`
+  })
+}
+
+test "a second is ambiguous if two bad uplinks fit as well as an uplink and a downlink" {
+  with_server(() => {
+    heard: List<(Text, Text, Int)> = [
+      ("bo", "ann", 250),
+      ("bo", "di", 250),
+      ("cy", "ann", 250),
+      ("cy", "bo", 500),
+    ]
+    play_four(trio + ["di"], heard)
+    expect timeline_of("standup").json_at("participants.1.degraded_seconds_by_cause")
+      == `{"ambiguous":10}`
+  })
+}
+
 test "episodes that begin together are in the same order, whichever report came first" {
   with_server(() => {
     shown = ["long-first", "long-last"].map(call => {
