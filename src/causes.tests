@@ -1,4 +1,4 @@
-import ./network { Route }
+import ./network { Cleared, Route }
 
 // Participant 9 lost packets from each of these senders, who are on another relay.
 fn finding(senders: [Int], explanations: List<List<Link>>) -> Finding {
@@ -38,4 +38,72 @@ test "a second counts once, however many senders and faults it has" {
   seconds: List<List<Finding>> = [busy, [], busy, [finding([1], [[:uplink(1)]])]]
   expect degraded_seconds(seconds, 9) == Map.of_pairs([(Cause.multiple, 2), (Cause.uplink, 1)])
   expect degraded_seconds(seconds, 1).is_empty()
+}
+
+type Person = Int where 0 <= it < 4
+
+// Each of the four is on relay 0 or 1, or on no known relay.
+type Seat = Int where -1 <= it < 2
+
+// One second's findings, when each (sender, receiver) is heard and these links drop packets. A
+// participant on no known relay is really on relay 0.
+fn diagnosed(seats: [Seat], heard: [(Person, Person)], broken: [Link]) -> List<Finding> {
+  var cleared = Cleared(), losses = List<Loss>()
+  for (sender, receiver) in heard {
+    if sender == receiver { continue }
+    real = Route { sender, receiver, relays: (max(seats[sender], 0), max(seats[receiver], 0)) }
+    is_known = seats[sender] >= 0 and seats[receiver] >= 0
+    route = Route { ..real, relays: if is_known { real.relays } else { none } }
+    if real.links().any(link => broken.has(link)) {
+      losses.push(Loss { route, percent: 9 })
+    } else {
+      cleared.add(route)
+    }
+  }
+
+  faults.diagnose(cleared, losses)
+}
+
+const all_links: List<Link> = List.filled_by(4, who => Link.uplink(who))
+  + List.filled_by(4, who => Link.downlink(who))
+  + [:relay(0), :relay(1), :between(0, 1), :between(1, 0)]
+
+test "one broken link is given its own kind, unless that's in doubt" (
+  seats: [Seat; 4],
+  heard: [(Person, Person); 8],
+) {
+  for link in all_links {
+    findings = diagnosed(seats, heard, [link])
+    for who in 0..4 {
+      given = cause_of_second(findings, who) else continue
+      expect given == kind_of(link) or given == :ambiguous or given == :unexplained
+    }
+  }
+}
+
+// The one finding that has all of the explained losses, and every way to explain them together.
+fn joined(findings: [Finding]) -> Finding {
+  var all = Finding { losses: [], outcome: :explained, explanations: [[]] }
+  for one in findings.filter(one => one.outcome == :explained) {
+    all.losses.append(copy one.losses)
+    all.explanations =
+      all.explanations.flat_map(so_far => one.explanations.map(links => so_far + links))
+  }
+
+  all
+}
+
+test "a cause doesn't depend on how the explanations are split into findings" (
+  seats: [Seat; 4],
+  heard: [(Person, Person); 6],
+) {
+  for at, first in all_links {
+    for second in all_links[..at] {
+      findings = diagnosed(seats, heard, [first, second])
+      for who in 0..4 {
+        together = cause_of_second([joined(findings)], who) else continue
+        expect cause_of_second(findings, who) == together
+      }
+    }
+  }
 }
