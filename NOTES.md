@@ -52,6 +52,8 @@ Explaining losses:
 - A place that's the only suspect for some loss gets its own episode, and doesn't count toward the
   limit of four. Unrelated faults get separate episodes too, so episodes can overlap.
 - A loss that isn't explained still counts as degraded time.
+- A participant's cause comes from the episodes that list them as a receiver. If a certain fault
+  accounts for their losses, a tie over someone else's doesn't make it `ambiguous`.
 
 Reporting:
 - A signaling server enrolls each participant, and passes them their key.

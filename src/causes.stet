@@ -3,8 +3,8 @@ import json { Json }
 import ./faults { Finding, Loss }
 import ./network { Link }
 
-// `multiple` means that faults of different kinds hit the participant at once, and `ambiguous` that
-// explanations of different kinds fit equally well.
+// `multiple` means that every explanation has faults of different kinds hitting the participant at
+// once, and `ambiguous` that explanations which fit equally well give different causes.
 pub type Cause = uplink | downlink | relay | relay_link | multiple | ambiguous | unexplained
 pub Cause is Json
 
@@ -34,25 +34,41 @@ pub spec fn is_degraded(findings: [Finding], receiver: Int) -> Bool {
 fn cause_of_second(findings: [Finding], receiver: Int) -> Cause? {
   claim (result is not none) == is_degraded(findings, receiver)
 
-  var causes = List<Cause>()
+  var has_lost = false, readings = List<Cause>()
   for at, finding in findings {
-    invariant causes.is_empty() != is_degraded(findings[..at], receiver)
+    invariant has_lost == is_degraded(findings[..at], receiver)
 
     theirs = finding.losses.filter(loss => loss.route.receiver == receiver)
-    if not theirs.is_empty() { causes.push(cause_of_losses(theirs, finding.explanations)) }
+    if theirs.is_empty() { continue }
+    has_lost = true
+    readings = together(readings, readings_of(theirs, finding.explanations))
   }
 
-  shared(causes, :multiple)
+  if not has_lost { return none }
+  shared(readings, :ambiguous) else :unexplained
 }
 
-fn cause_of_losses(losses: [Loss], explanations: [List<Link>]) -> Cause {
+// What each explanation says the cause of these losses is.
+fn readings_of(losses: [Loss], explanations: [List<Link>]) -> List<Cause> {
   crossed = losses.flat_map(loss => loss.route.links())
-  readings = explanations.map(links => {
+  explanations.map(links => {
     kinds = links.filter(link => crossed.has(link)).map(link => kind_of(link))
     shared(kinds, :multiple) else panic("an explanation has a link on each lossy route")
   })
+}
 
-  shared(readings, :ambiguous) else :unexplained
+// Any of one finding's readings can go with any of another's. A finding with none adds nothing,
+// since its losses may well have the other's cause.
+fn together(ours: [Cause], theirs: [Cause]) -> List<Cause> {
+  if ours.is_empty() or theirs.is_empty() { return ours + theirs }
+  var both = List<Cause>()
+  for one in ours {
+    for other in theirs {
+      both.push_unique(if one == other { one } else { :multiple })
+    }
+  }
+
+  both
 }
 
 // The cause that they all are, or `otherwise` if they differ. It's none if there aren't any.

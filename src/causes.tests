@@ -81,10 +81,11 @@ test "one broken link is given its own kind, unless that's in doubt" (
   }
 }
 
-// The one finding that has all of the explained losses, and every way to explain them together.
-fn joined(findings: [Finding]) -> Finding {
+// The explained findings that name `receiver`, as one that has every way to explain them together.
+fn joined(findings: [Finding], receiver: Int) -> Finding {
   var all = Finding { losses: [], outcome: :explained, explanations: [[]] }
   for one in findings.filter(one => one.outcome == :explained) {
+    if not one.losses.any(loss => loss.route.receiver == receiver) { continue }
     all.losses.append(copy one.losses)
     all.explanations =
       all.explanations.flat_map(so_far => one.explanations.map(links => so_far + links))
@@ -101,9 +102,14 @@ test "a cause doesn't depend on how the explanations are split into findings" (
     for second in all_links[..at] {
       findings = diagnosed(seats, heard, [first, second])
       for who in 0..4 {
-        together = cause_of_second([joined(findings)], who) else continue
+        together = cause_of_second([joined(findings, who)], who) else continue
         expect cause_of_second(findings, who) == together
       }
     }
   }
+}
+
+test "a tie over someone else's loss doesn't put a certain downlink in doubt" {
+  findings = diagnosed([0, 0, 0, 0], [(0, 1), (0, 2), (2, 0), (2, 1)], [:uplink(0), :downlink(1)])
+  expect cause_of_second(findings, 1) == :downlink and cause_of_second(findings, 2) == :ambiguous
 }
