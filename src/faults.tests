@@ -57,6 +57,15 @@ test "many faults at once are each a finding" {
   expect found.size == 7 and broken.all(link => found.has([[link]]))
 }
 
+test "unrelated ties are kept apart, and don't count toward each other's limit" {
+  pairs = List.filled_by(7, i => Route { sender: 2 * i, receiver: 2 * i + 1, relays: (0, 0) })
+  found = findings_for(pairs, one => one.sender < 12)
+  expect found.size == 6
+  for i, finding in found {
+    expect finding.explanations == [[:uplink(2 * i)], [:downlink(2 * i + 1)]]
+  }
+}
+
 test "a loss whose every link is clean elsewhere blames nobody" {
   found = findings_for(routes([0, 0, 0]), one => one.sender == 0 and one.receiver == 1)
   expect found.map(finding => (finding.outcome, finding.explanations.size))

@@ -101,6 +101,19 @@ test "a key works until it's replaced or a day old" {
   })
 }
 
+test "a key that's replaced while its request is under way saves nothing" {
+  with_server(() => {
+    // The report is signed in before the new key is saved, and its change comes after.
+    ann = join("standup", "ann")
+    replies = tasks.map_index(2, i => {
+      if i == 0 { enroll("standup", "ann") } else { post_reports(ann, [report(0, 5)]) }
+    })
+
+    expect replies[1].status() == 401 and replies[1].text_at("error") == "key_revoked"
+    expect post_reports(join("standup", "ann"), [report(0, 5)]).int_at("added") == 1
+  })
+}
+
 test "a repeated report is kept once, and a different one for the same seconds is refused" {
   with_server(() => {
     ann = join("standup", "ann")
@@ -637,6 +650,27 @@ test "a second is ambiguous if two bad uplinks fit as well as an uplink and a do
     play_four(trio + ["di"], heard)
     expect timeline_of("standup").json_at("participants.1.degraded_seconds_by_cause")
       == `{"ambiguous":10}`
+  })
+}
+
+test "everyone who hears a bad uplink is degraded, and named in its episode" {
+  with_server(() => {
+    names = List.filled_by(12, i => "p{i + 10}")
+    _ = post_reports(join("town-hall", "ann"), [report(0, 10, [sent("mic", 500)])])
+    for i, name in names {
+      _ = post_reports(join("town-hall", name), [
+        report(0, 10, [], [got("ann", "mic", 450 - 5 * i)]),
+      ])
+    }
+
+    _ = attach("fra", "town-hall", 0, 10, names + ["ann"])
+    shown = timeline_of("town-hall")
+    expect shown.int_at("episodes.size") == 1 and shown.int_at("episodes.0.receivers.size") == 12
+    expect shown.int_at("episodes.0.worst_loss_percent") == 21
+    for i, name in names {
+      expect shown.text_at("episodes.0.receivers.{i}") == name
+      expect shown.int_at("participants.{i + 1}.degraded_seconds") == 10
+    }
   })
 }
 
