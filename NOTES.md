@@ -1,6 +1,17 @@
 # Notes
 
 ## Open questions about the spec
+- **Should a pause be able to make the intervals beside it lossy?** Ann reports 540 packets for seconds
+  0–30, and sent 500 of them after second 20. Bo gets 20 in 0–10, 20 in 10–20, and pauses her for 20–30.
+  He's shown 88% loss for 0–20, though he'd have had none without the pause, which goes against rule 1.
+  It follows from the even spread in README.md's rule. We could skip every interval that shares a
+  sender's interval with a paused one, and would then miss real loss for up to 29 seconds each side.
+  The same happens if Bo leaves at second 20, which goes against rule 4.
+- **Should clients' intervals be kept short, or made to line up?** The even spread gives false loss in
+  ordinary speech when they're long and don't. A simulated ten-minute call of six, with nothing dropped
+  or delayed, had no degraded seconds with 5-second intervals, 70 with 10 and 1,418 with 30. We accept
+  up to 30. We could refuse over 5, or count only the packets that must have been sent in an interval,
+  which would miss light loss.
 - **Should the start of a long remark show as loss?** Its packets may be only 100 ms late, but their
   surplus doesn't show until the speaker stops. If that's over 30 seconds later, the rule in README.md
   counts them as lost, though rule 7 says that they shouldn't be. We follow README.md's rule, since
@@ -8,6 +19,14 @@
 - **Does a clean stream clear a route on which another stream is lossy?** Read strictly, rule 4 says
   so. We take a link to have carried a stream cleanly only if that stream's whole route was clean.
   Otherwise nothing could be blamed when someone's video stutters and their audio doesn't.
+- **How much should it take to clear a link?** Any clean route does. So someone who gets only Ann's
+  audio clears her uplink while it drops her video, and so does a 30-second interval that's 1% short
+  because of one bad second. The loss is then put on another receiver's downlink alone. We could ask
+  for the same stream and an interval no longer than the lossy one, and would show more ties.
+- **Should a client's reports be limited in age or number?** They aren't. One key can post 86,400
+  one-second reports, scattered over years, in two seconds. That takes about 70 MB for good and a few
+  minutes of one core, though other calls' results still come on time. Refusing reports from long before
+  the enrollment would stop it, and would also stop old calls from being loaded.
 
 ## Rules that must always hold
 1. A muted or deliberately paused stream never counts as loss.
