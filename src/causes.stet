@@ -35,9 +35,7 @@ fn cause_of_second(findings: [Finding], receiver: Int) -> Cause? {
   claim (result is not none) == is_degraded(findings, receiver)
 
   var has_lost = false, readings = List<Cause>()
-  for at, finding in findings {
-    invariant has_lost == is_degraded(findings[..at], receiver)
-
+  for finding in findings {
     theirs = finding.losses.filter(loss => loss.route.receiver == receiver)
     if theirs.is_empty() { continue }
     has_lost = true

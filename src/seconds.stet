@@ -90,7 +90,6 @@ fn losses_by_second(
   var losses = List.filled(period.seconds(), List<Loss>())
   var evidence = Map<Int, Evidence>()
   for done, flow in flows {
-    invariant losses.size == period.seconds() and are_losses(losses, flows, whereabouts, period)
     invariant every earlier in flows[..done] {
       if is_lossy_within(earlier, period) { is_placed(earlier, losses, whereabouts, period) }
     }

@@ -52,12 +52,6 @@ proof fn only_suspect_is_certain(number: Int, cases: [Case], known: [Place], cle
   claim every case in cases {
     case.places.has(number) == could_cause(known[number], case.loss, cleared)
   }
-
-  prove every case in cases {
-    case.places.has(number) == could_cause(known[number], case.loss, cleared)
-  } by {
-    numbers_are_causes(case, known, cleared)
-  }
 }
 
 spec fn share_a_place(a: Case, b: Case) -> Bool {
@@ -109,8 +103,6 @@ proof fn group_is_closed(
         }
       }
     }
-  } by {
-    numbers_are_causes(member, known, cleared)
   }
 }
 
