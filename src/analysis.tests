@@ -1,5 +1,4 @@
 // These tests play out a call second by second, and let each client count it in its own intervals.
-import arrays
 import random
 import ./episodes { OfParticipant, Suspect, Timeline }
 import ./reports { Received, Sent, StreamState }
@@ -127,7 +126,11 @@ fn with_speakers(take state: State, speakers: Int) -> State {
 
 test "someone who was cut off is degraded for that long, whatever else went wrong" (seed: u64) {
   var rng = random.new(seed)
-  clocks = Clocks { of: arrays.map([0; 4], _ => (rng.below(30), [1, 5, 10, 30][rng.below(4)])) }
+  var clocks = Clocks { of: [(0, 1); 4] }
+  for who in 0..4 {
+    clocks.of[who] = (rng.below(30), [1, 5, 10, 30][rng.below(4)])
+  }
+
   speakers = rng.between(1, 4)
   spells = List.filled_by(4, _ => {
     (event, longest) = if rng.chance(0.5) {
