@@ -620,6 +620,85 @@ test "one missing report doesn't move two bad downlinks' loss to the sender" {
   })
 }
 
+// Plays a call like `play_mic`, in which Bo also posts the reports in `away`.
+fn play_with_absence(call: Str, counts: [List<(Int, Int, Int)>], away: [Text]) {
+  expect post_reports(play_mic(call, counts)[1], away).status() == 200
+}
+
+fn idle_report(from: Int, to: Int, state: Str = "paused") -> Text {
+  report(from, to, [], [got("ann", "mic", 0, state)])
+}
+
+test "what may have been sent while Bo wasn't listening isn't loss" {
+  with_server(() => {
+    (ann, bo) = (intervals([540], length: 30), intervals([20; 3], length: 10))
+    play_with_absence("paused", [ann, copy bo[..2], ann], [idle_report(20, 30)])
+    play_with_absence("muted", [ann, copy bo[..2], ann], [idle_report(20, 30, "muted")])
+    play_with_absence("unlisted", [ann, copy bo[..2], ann], [report(20, 30)])
+    play_with_absence("left", [ann, copy bo[..2], ann], [])
+    play_with_absence("paused-first", [ann, copy bo[1..], ann], [idle_report(0, 10)])
+    for call in ["paused", "muted", "unlisted", "left", "paused-first"] { expect_no_loss(call) }
+  })
+}
+
+test "a late report that shows Bo was listening reveals a loss in the minute before" {
+  with_server(() => {
+    clients = play_mic("standup", [[(45, 75, 540)], [(45, 55, 20), (55, 65, 20)], [(45, 75, 540)]])
+    expect_no_loss("standup")
+
+    expect post_reports(clients[1], mic_reports("bo", [(65, 75, 20)])).status() == 200
+    expect_loss_at_bo("standup", 45, 75, percent: 88)
+    expect totals().int_at("degraded_seconds") == 30
+  })
+}
+
+test "a pause excuses only the intervals that share one of the sender's with it" {
+  with_server(() => {
+    ann = intervals([500; 3], length: 10)
+    bo: List<(Int, Int, Int)> = [(0, 5, 250), (5, 15, 400), (15, 25, 400)]
+    play_with_absence("offset", [ann, bo, ann], [idle_report(25, 30)])
+    expect_loss_at_bo("offset", 5, 15, percent: 20)
+
+    lined_up = intervals([500, 400], length: 10)
+    play_with_absence("lined-up", [ann, lined_up, ann], [idle_report(20, 30)])
+    expect_loss_at_bo("lined-up", 10, 20, percent: 20)
+  })
+}
+
+// Each of `expected` is an episode's start, end and explanations.
+fn expect_episodes(call: Str, expected: [(Int, Int, Text)], percent: Int) {
+  shown = timeline_of(call)
+  expect shown.int_at("episodes.size") == expected.size
+  for i, (from, to, explanations) in expected {
+    expect shown.text_at("episodes.{i}.start") == at(from)
+    expect shown.text_at("episodes.{i}.end") == at(to)
+    expect shown.json_at("episodes.{i}.explanations") == explanations
+    expect shown.int_at("episodes.{i}.worst_loss_percent") == percent
+  }
+}
+
+fn uplink(name: Str) -> Text {
+  json.object().put("kind", "uplink").put("participant", name).finish()
+}
+
+fn downlink(name: Str) -> Text {
+  json.object().put("kind", "downlink").put("participant", name).finish()
+}
+
+const relay_fra = `{"kind":"relay","relay":"fra"}`
+
+// The explanations of a loss that any one of these links accounts for.
+fn any_of(links: [Text]) -> Text { "[{links.map(link => "[{link}]").join(",")}]" }
+
+test "an interval beside a pause can still clear a link" {
+  with_server(() => {
+    bo = intervals([500, 500], length: 10)
+    play_with_absence("standup", [[(0, 30, 1500)], bo, [(0, 30, 1050)]], [idle_report(20, 30)])
+    tie = any_of([uplink("ann"), relay_fra, downlink("cy")])
+    expect_episodes("standup", [(0, 20, any_of([downlink("cy")])), (20, 30, tie)], percent: 30)
+  })
+}
+
 // Everyone sends 500 packets in ten seconds, and `heard` has each receiver, sender and count.
 fn play_four(attached: [Text], heard: [(Text, Text, Int)]) {
   names: List<Text> = ["ann", "bo", "cy", "di"]
