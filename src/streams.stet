@@ -132,6 +132,13 @@ pub fn Comparison.judge(self, at: Size) -> Verdict {
   // stream for any of them, or if the sender has left one unreported.
   claim if result != :unknown { was_active(@sent.counts, @received.counts[at]) }
 
+  // No packet that's counted as lost can have been sent while the receiver wasn't listening.
+  claim every count in @sent.counts {
+    if result is :lossy(_) and count.span.overlap(@received.counts[at].span) > 0 {
+      was_listening(@received.counts, count.span)
+    }
+  }
+
   got = @received.counts[at]
   if is_idle(@sent.during(got.span.start, got.span.end), got) { return :unknown }
   expected = @sent.packets_in(got.span) else return :unknown
@@ -169,6 +176,13 @@ pub spec fn was_active(sent: [Count], got: Count) -> Bool {
       if count.span.meets(got.span.start, got.span.end) { count.state == :active }
     }
     and every second in got.span.start..got.span.end { has_second(sent, second) }
+}
+
+// Whether the receiver says that the stream was active in every second of `span`.
+pub spec fn was_listening(received: [Count], span: Span) -> Bool {
+  every second in span.start..span.end {
+    any got in received { got.span.meets(second, second + 1) and got.state == :active }
+  }
 }
 
 fn is_loss(lost: Int, expected: Int) -> Bool {

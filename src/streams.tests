@@ -186,6 +186,41 @@ test "steady loss is found, however the intervals fall" (
   expect verdicts(sent, received).all(one => one == :lossy(20))
 }
 
+// What a receiver counts at a steady `rate`, if they're away for the intervals that meet `absence`.
+// They report those as `idle`, or not at all if that's none.
+fn counted_with_absence(
+  rate: Int,
+  clock: (Offset, Length),
+  absence: Span,
+  idle: StreamState?,
+) -> Track {
+  var built = Track()
+  for got in counted(List.filled(300, rate), clock.0, clock.1).counts {
+    if got.span.overlap(absence) == 0 {
+      built.push(got)
+    } else if idle is some(state) {
+      built.push(Count { span: got.span, packets: 0, state })
+    }
+  }
+
+  built
+}
+
+test "however much is sent while the receiver isn't listening, none of it is loss" (
+  sender: (Offset, Length),
+  receiver: (Offset, Length),
+  away_for: Length,
+  rates: (Rate, Rate),
+) {
+  absence = Span { start: 120, end: 120 + away_for }
+  packets = List.filled_by(300, second => Int(if absence.has(second) { rates.1 } else { rates.0 }))
+  sent = counted(packets, sender.0, sender.1)
+  for idle in [some(StreamState.muted), some(StreamState.paused), none] {
+    found = verdicts(sent, counted_with_absence(rates.0, receiver, absence, idle))
+    expect not found.any(one => one is :lossy(_))
+  }
+}
+
 // A slow model of the rule in README.md, which goes second by second and tries every run. It counts
 // in shares of a packet, so that an interval of any length can be spread evenly.
 const shares: i128 = 16 * 27 * 25 * 7 * 11 * 13 * 17 * 19 * 23 * 29
