@@ -1,12 +1,6 @@
 # Notes
 
 ## Open questions about the spec
-- **Should a pause be able to make the intervals beside it lossy?** Ann reports 540 packets for seconds
-  0–30, and sent 500 of them after second 20. Bo gets 20 in 0–10, 20 in 10–20, and pauses her for 20–30.
-  He's shown 88% loss for 0–20, though he'd have had none without the pause, which goes against rule 1.
-  It follows from the even spread in README.md's rule. We could skip every interval that shares a
-  sender's interval with a paused one, and would then miss real loss for up to 29 seconds each side.
-  The same happens if Bo leaves at second 20, which goes against rule 4.
 - **Should clients' intervals be kept short, or made to line up?** The even spread gives false loss in
   ordinary speech when they're long and don't. A simulated ten-minute call of six, with nothing dropped
   or delayed, had no degraded seconds with 5-second intervals, 70 with 10 and 1,418 with 30. We accept
@@ -29,7 +23,8 @@
   the enrollment would stop it, and would also stop old calls from being loaded.
 
 ## Rules that must always hold
-1. A muted or deliberately paused stream never counts as loss.
+1. A muted or deliberately paused stream never counts as loss. Nor do packets that may have been
+   sent while a receiver had the stream muted or paused, or wasn't reporting it.
 2. When the reports fit two of the tested explanations equally well, both are shown.
 3. Each participant's degraded second counts once, however many streams suffered.
 4. Nobody is blamed for a link that carried a stream cleanly in that same second, and a missing

@@ -11,12 +11,26 @@ pub spec fn is_verdict(sent: [Count], received: [Count], at: Int, verdict: Verdi
   missing = expected - got.packets
   lost = min(missing, smallest_shortfall(sent, received, at).floor_div(parts))
   blamed = lost - forgiven(sent, received, got)
-  if blamed >= 3 and blamed * 100 >= expected * 5 {
+  if blamed >= 3 and blamed * 100 >= expected * 5 and can_be_lossy(sent, received, got) {
     return verdict is :lossy(percent) and expected > 0 and percent == lost * 100 / expected
   }
 
   if expected < 20 { return verdict == :unknown }
   if missing * 100 <= expected { verdict == :clean } else { verdict == :doubtful }
+}
+
+// Whether the receiver reported the stream as active for every second of each of the sender's
+// intervals that overlaps `got`.
+pub spec fn can_be_lossy(sent: [Count], received: [Count], got: Count) -> Bool {
+  every count in sent {
+    if count.span.meets(got.span.start, got.span.end) {
+      is_active_in(received, count.span.start, count.span.end)
+    }
+  }
+}
+
+pub spec fn is_active_in(counts: [Count], start: Int, end: Int) -> Bool {
+  not is_idle_in(counts, start, end) and every second in start..end { has_second(counts, second) }
 }
 
 // Whether either end muted or paused the stream for any of the seconds of `got`.

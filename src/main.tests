@@ -590,7 +590,8 @@ test "the furthest report that can change a minute does so when it comes late" {
       (98, 107, 900),
       (107, 117, 1200),
     ]
-    clients = play_mic("standup", [copy ann[..6], [(59, 69, 900)], cy])
+    bo: List<(Int, Int, Int)> = [(56, 59, 300), (59, 69, 900), (69, 76, 700)]
+    clients = play_mic("standup", [copy ann[..6], bo, cy])
     expect timeline_of("standup").text_at("episodes.0.start") == at(68)
     expect post_reports(clients[0], mic_reports("ann", ann[6..])).status() == 200
     expect timeline_of("standup").text_at("episodes.0.start") == at(59)

@@ -66,11 +66,17 @@ pub proof fn reach_is_enough(
   }
 }
 
-// Whether the stream's intervals don't overlap, and none that was heard is longer than `longest`.
+// Whether the stream's intervals don't overlap, and none is longer than `longest`.
 pub spec fn is_orderly(history: History, id: StreamId, longest: Int) -> Bool {
-  is_in_order(sent_counts(history.outputs, id))
-    and is_in_order(heard_counts(history.heard, id))
-    and every got in heard_counts(history.heard, id) { got.span.end - got.span.start <= longest }
+  (sent, heard) = (sent_counts(history.outputs, id), heard_counts(history.heard, id))
+  is_in_order(sent)
+    and is_in_order(heard)
+    and last_at_most(sent, longest)
+    and last_at_most(heard, longest)
+}
+
+pub spec fn last_at_most(counts: [Count], seconds: Int) -> Bool {
+  every count in counts { count.span.end - count.span.start <= seconds }
 }
 
 // Whether both have the same reports within reach, and give each sender the same number.

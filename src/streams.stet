@@ -55,6 +55,13 @@ fn Track.packets_in(self, span: Span) -> Int? {
   counts.sum(count => count.packets * count.span.overlap(span) / count.span.seconds())
 }
 
+fn Track.is_active_throughout(self, span: Span) -> Bool {
+  claim result == loss_rule.is_active_in(@counts, span.start, span.end)
+
+  counts = @during(span.start, span.end)
+  covers(counts, span) and counts.all(count => count.state == :active)
+}
+
 // Whether `counts`, which are a track's during `span`, leave none of its seconds out.
 fn covers(counts: [Count], span: Span) -> Bool {
   proved require is_in_order(counts)
@@ -140,10 +147,14 @@ pub fn Comparison.judge(self, at: Size) -> Verdict {
   }
 
   got = @received.counts[at]
-  if is_idle(@sent.during(got.span.start, got.span.end), got) { return :unknown }
+  sources = @sent.during(got.span.start, got.span.end)
+  if is_idle(sources, got) { return :unknown }
   expected = @sent.packets_in(got.span) else return :unknown
   missing = expected - got.packets
-  if is_loss(missing, expected) {
+
+  // The missing packets may have been sent in any second of the sender's intervals.
+  if is_loss(missing, expected)
+      and sources.all(count => @received.is_active_throughout(count.span)) {
     // The exact figure can be a packet over `missing`, which rounds each sender's interval down.
     lost = min(missing, Int(@smallest_run(at).floor_div(parts_per_packet)))
     excused = @beside_idle(got.span.start - 1, got.span.start)

@@ -34,7 +34,8 @@ test "a few packets prove little" {
 
 test "intervals that don't line up are compared by their overlap" {
   sent = track([(0, 5, 500), (5, 10, 1000), (10, 15, 1000)])
-  expect verdicts(sent, track([(2, 7, 700), (7, 12, 500)])) == [:clean, :lossy(50)]
+  expect verdicts(sent, track([(2, 7, 700), (7, 12, 500), (12, 15, 600)]))
+    == [:clean, :lossy(50), :clean]
 }
 
 test "seconds that the sender hasn't reported aren't loss" {
@@ -50,7 +51,7 @@ test "an interval that overlaps a mute or a pause at either end isn't judged" {
   expect verdicts(track(sent, 5, idle), track(received))
     == [:lossy(100), :unknown, :unknown, :lossy(100)]
   expect verdicts(track(sent), track(received, 5, idle))
-    == [:lossy(100), :unknown, :lossy(100), :lossy(100)]
+    == [:lossy(100), :unknown, :doubtful, :lossy(100)]
 }
 
 test "a mute that the two ends see up to a second apart isn't loss" {
@@ -182,8 +183,12 @@ test "steady loss is found, however the intervals fall" (
   receiver: (Offset, Length),
 ) {
   sent = counted(List.filled(300, 100), sender.0, sender.1)
-  received = counted(List.filled(200, 80), 30 + receiver.0, receiver.1)
-  expect verdicts(sent, received).all(one => one == :lossy(20))
+  received = counted(List.filled(300, 80), receiver.0, receiver.1)
+  for at, found in verdicts(sent, received) {
+    // Both ends report from second 30 to 270, and this keeps a sender's interval inside that.
+    span = received.counts[at].span
+    if span.start >= 60 and span.end <= 240 { expect found == :lossy(20) }
+  }
 }
 
 // What a receiver counts at a steady `rate`, if they're away for the intervals that meet `absence`.
@@ -221,6 +226,26 @@ test "however much is sent while the receiver isn't listening, none of it is los
   }
 }
 
+test "steady loss is found from one of the sender's intervals beyond an absence" (
+  sender: (Offset, Length),
+  receiver: (Offset, Length),
+  idle: StreamState?,
+) {
+  absence = Span { start: 150, end: 151 }
+  sent = counted(List.filled(330, 100), sender.0, sender.1)
+  received = counted_with_absence(0, receiver, absence, idle)
+
+  // The receiver's whole interval is away, and the second beside a pause is forgiven.
+  left_at = 150 - (150 - receiver.0) % receiver.1
+  near = Span { start: left_at, end: left_at + receiver.1 }.widened(max(sender.1 - 1, 1))
+  for at, found in verdicts(sent, received) {
+    span = received.counts[at].span
+    if span.start >= 60 and span.end <= 240 and span.overlap(near) == 0 {
+      expect found == :lossy(100)
+    }
+  }
+}
+
 // A slow model of the rule in README.md, which goes second by second and tries every run. It counts
 // in shares of a packet, so that an interval of any length can be spread evenly.
 const shares: i128 = 16 * 27 * 25 * 7 * 11 * 13 * 17 * 19 * 23 * 29
@@ -233,6 +258,13 @@ fn model_is_idle(counts: Track, second: Int) -> Bool {
 
 fn model_is_skipped(sent: Track, got: Count) -> Bool {
   got.state != :active or seconds_of(got.span).any(second => model_is_idle(sent, second))
+}
+
+fn model_can_be_lossy(sent: Track, received: Track, got: Count) -> Bool {
+  sent.counts
+    .filter(count => count.span.overlap(got.span) > 0)
+    .flat_map(count => seconds_of(count.span))
+    .all(second => received.counts.any(one => one.span.has(second) and one.state == :active))
 }
 
 // What `got` adds to a run's shortfall, or none if no run may use it.
@@ -278,7 +310,10 @@ fn model_verdicts(sent: Track, received: Track) -> List<Verdict> {
       }
     }
 
-    if blamed >= 3 and blamed * 20 >= expected { return :lossy(lost * 100 / expected) }
+    if blamed >= 3 and blamed * 20 >= expected and model_can_be_lossy(sent, received, got) {
+      return :lossy(lost * 100 / expected)
+    }
+
     if expected < 20 { return :unknown }
     if (expected - got.packets) * 100 <= expected { :clean } else { :doubtful }
   })

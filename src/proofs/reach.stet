@@ -11,8 +11,10 @@ spec fn are_alike(a: Site, b: Site, longest: Int) -> Bool {
   b.received.get(b.at) == got
     and agree(a.sent, b.sent, start, end)
     and agree(a.received, b.received, start, end)
-    and every one in a.received { one.span.end - one.span.start <= longest }
-    and every one in b.received { one.span.end - one.span.start <= longest }
+    and last_at_most(a.sent, longest)
+    and last_at_most(b.sent, longest)
+    and last_at_most(a.received, longest)
+    and last_at_most(b.received, longest)
 }
 
 spec fn agree(a: [Count], b: [Count], start: Int, end: Int) -> Bool {
@@ -112,6 +114,12 @@ proof fn no_larger(a: Site, b: Site, longest: Int) {
   }
 }
 
+proof fn same_listening(a: Site, b: Site, longest: Int) {
+  require are_alike(a, b, longest)
+  claim loss_rule.can_be_lossy(a.sent, a.received, a.received[a.at])
+    == loss_rule.can_be_lossy(b.sent, b.received, a.received[a.at])
+}
+
 proof fn verdict_is_local(a: Site, b: Site, longest: Int, verdict: Verdict) {
   require are_alike(a, b, longest)
   claim is_verdict(a.sent, a.received, a.at, verdict)
@@ -119,6 +127,7 @@ proof fn verdict_is_local(a: Site, b: Site, longest: Int, verdict: Verdict) {
 
   spec got = a.received[a.at]
   no_larger(b, a, longest)
+  same_listening(a, b, longest)
   same_shortfall(a.sent, b.sent, got)
   same_during(a.sent, b.sent, got.span.start, got.span.end)
   prove loss_rule.forgiven(a.sent, a.received, got)
