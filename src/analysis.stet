@@ -34,7 +34,8 @@ pub fn longest_interval(state: State, call: Str) -> Size {
 
 pub fn analyze(state: State, call: Str, period: Span) -> Analysis {
   // A participant's second counts once at most, and only if both ends reported a stream to them as
-  // active in it. So no muted, paused or unreported second counts, here or in the episodes.
+  // active for all of the sender's interval that has it. So no second counts, here or in the
+  // episodes, for packets that may have been sent while they were muted, paused or not reporting.
   claim every name: Text {
     seconds_of(name, result.degraded) <= range_list(period.start, period.end)
       .count(second => was_owed_packets(state, call, name, second))

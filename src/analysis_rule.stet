@@ -1,6 +1,8 @@
 // What an analysis has to be, given the saved reports. None of this runs.
 import ./analysis { Degraded }
 import ./causes { Cause }
+import ./flow_rule
+import ./flows { StreamId }
 import ./reports { Report }
 import ./state { State }
 
@@ -8,24 +10,31 @@ pub spec fn seconds_of(name: Str, degraded: [Degraded]) -> Int {
   degraded.sum(one => if one.participant == name { one.seconds } else { 0 })
 }
 
-// Whether the receiver and a sender have each saved a report of this second, in which the same
-// stream is active.
+// Whether a sender has saved a report of this second with an active stream, which the receiver has
+// reported as active for every second of that report.
 pub spec fn was_owed_packets(state: State, call: Str, receiver: Str, second: Int) -> Bool {
   opaque
-  any heard: Report {
-    is_saved(state, call, receiver, heard)
-      and heard.span.meets(second, second + 1)
-      and any got in heard.received {
-        got.state == :active and was_sending(state, call, got.sender, got.stream, second)
-      }
+  any id: StreamId {
+    any report: Report {
+      is_saved(state, call, id.0, report)
+        and report.span.meets(second, second + 1)
+        and any sent in report.sent { sent.stream == id.1 and sent.state == :active }
+        and every other in report.span.start..report.span.end {
+          was_receiving(state, call, receiver, id, other)
+        }
+    }
   }
 }
 
-pub spec fn was_sending(state: State, call: Str, sender: Str, stream: Str, second: Int) -> Bool {
+pub spec fn was_receiving(
+  state: State,
+  call: Str,
+  receiver: Str,
+  id: StreamId,
+  second: Int,
+) -> Bool {
   any report: Report {
-    is_saved(state, call, sender, report)
-      and report.span.meets(second, second + 1)
-      and any sent in report.sent { sent.stream == stream and sent.state == :active }
+    is_saved(state, call, receiver, report) and flow_rule.hears(report, id, second)
   }
 }
 

@@ -92,6 +92,33 @@ pub spec fn was_sent(name: Str, stream: Str, span: Span, outputs: [Output]) -> B
     }
 }
 
+pub spec fn was_heard_if_lossy(flow: Flow, outputs: [Output], heard: [Report]) -> Bool {
+  every second in flow.span.start..flow.span.end {
+    if flow.verdict is :lossy(_) { was_heard(flow.sender, second, outputs, heard) }
+  }
+}
+
+// Whether the sender reported a stream as active in this second, and the receiver did for every
+// second of that report.
+pub spec fn was_heard(sender: Int, second: Int, outputs: [Output], heard: [Report]) -> Bool {
+  any id: StreamId {
+    is_sender(outputs, id.0, sender) and any output in outputs {
+      output.name == id.0
+        and output.report.span.meets(second, second + 1)
+        and any sent in output.report.sent { sent.stream == id.1 and sent.state == :active }
+        and every other in output.report.span.start..output.report.span.end {
+          any report in heard { hears(report, id, other) }
+        }
+    }
+  }
+}
+
+pub spec fn hears(report: Report, id: StreamId, second: Int) -> Bool {
+  report.span.meets(second, second + 1) and any got in report.received {
+    got.sender == id.0 and got.stream == id.1 and got.state == :active
+  }
+}
+
 pub spec fn is_sender(outputs: [Output], name: Str, sender: Int) -> Bool {
   any output in outputs { output.name == name and output.sender == sender }
 }

@@ -3,6 +3,7 @@ part proofs/flows
 
 import ./flow_rule {
   heard_counts, heard_in, is_founded, is_sender, misses_nothing, sent_counts, sent_in, was_active,
+  was_heard_if_lossy,
 }
 import ./loss_rule
 import ./reports { Report, Span }
@@ -97,6 +98,9 @@ pub fn Outputs.flows_to(self, receiver: Int, heard: [Report], window: Span) -> L
     if flow.verdict != :unknown { was_active(flow, @added, heard) }
   }
 
+  // And it's only lossy if the receiver was listening whenever its packets may have been sent.
+  claim every flow in result { was_heard_if_lossy(flow, @added, heard) }
+
   var flows = Map<(Int, Span), Flow>()
   inputs = inputs_of(heard)
   for id, received in inputs {
@@ -119,6 +123,10 @@ pub fn Outputs.flows_to(self, receiver: Int, heard: [Report], window: Span) -> L
     if flow.verdict != :unknown { was_active(flow, @added, heard) }
   } by {
     founded_was_active(flow, @added, heard)
+  }
+
+  prove every _, flow in flows { was_heard_if_lossy(flow, @added, heard) } by {
+    founded_was_heard(flow, @added, heard)
   }
 
   // The order in which streams were first listed depends on how far back the reports were read. It

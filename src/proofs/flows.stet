@@ -121,6 +121,50 @@ proof fn active_in_reports(
   sent_is_as_listed(outputs, id)
 }
 
+proof fn founded_was_heard(flow: Flow, outputs: [Output], heard: [Report]) {
+  require is_founded(flow, outputs, heard)
+  claim was_heard_if_lossy(flow, outputs, heard)
+
+  prove every id: StreamId {
+    every at in 0..heard_counts(heard, id).size {
+      every second in flow.span.start..flow.span.end {
+        if flow_rule.is_verdict_on(flow, outputs, heard, id, at) and flow.verdict is :lossy(_) {
+          flow_rule.was_heard(flow.sender, second, outputs, heard)
+        }
+      }
+    }
+  } by {
+    if sent_counts(outputs, id).first_where(count => count.span.meets(second, second + 1))
+        is some(source) {
+      heard_in_reports(flow.sender, second, outputs, heard, id, source)
+    }
+  }
+}
+
+proof fn heard_in_reports(
+  sender: Int,
+  second: Int,
+  outputs: [Output],
+  heard: [Report],
+  id: StreamId,
+  source: Count,
+) {
+  require sent_counts(outputs, id).has(source), is_sender(outputs, id.0, sender)
+  require source.state == :active, source.span.meets(second, second + 1)
+  require loss_rule.is_active_in(heard_counts(heard, id), source.span.start, source.span.end)
+  claim flow_rule.was_heard(sender, second, outputs, heard)
+
+  prove every count in heard_counts(heard, id) {
+    every other in count.span.start..count.span.end {
+      if count.state == :active {
+        any report in heard { flow_rule.hears(report, id, other) }
+      }
+    }
+  } by {
+    heard_was_listed(heard, id, count)
+  }
+}
+
 proof fn heard_was_listed(heard: [Report], id: StreamId, count: Count) {
   require heard_counts(heard, id).has(count)
   claim any report in heard {
