@@ -733,6 +733,71 @@ test "a second is ambiguous if two bad uplinks fit as well as an uplink and a do
   })
 }
 
+// Ann, Bo, Cy and Di each post one report for 0-5. `others` is what Bo, Cy and Di send and receive.
+fn play_video(call: Str, others: [(List<Text>, List<Text>)], ann_receives: [Text] = []) {
+  names = trio + ["di"]
+  clients = names.map(name => join(call, name))
+  expect attach("fra", call, 0, 5, names).status() == 204
+  ann = report(0, 5, [sent("mic", 250), sent("cam", 750)], ann_receives)
+  expect post_reports(clients[0], [ann]).status() == 200
+  for i, (sends, receives) in others {
+    expect post_reports(clients[i + 1], [report(0, 5, sends, receives)]).status() == 200
+  }
+}
+
+// What someone got of Ann's two streams. They've paused her cam if that's none.
+fn from_ann(mic: Int, cam: Int?) -> List<Text> {
+  video = if cam is some(packets) {
+    got("ann", "cam", packets)
+  } else {
+    got("ann", "cam", 0, "paused")
+  }
+
+  [got("ann", "mic", mic), video]
+}
+
+test "someone who takes only audio doesn't clear an uplink that drops video" {
+  with_server(() => {
+    (stutters, listens) = (from_ann(250, 600), from_ann(250, none))
+    play_video("tie", [([], stutters), ([], listens), ([], stutters)])
+    expect_episodes("tie", [(0, 5, any_of([uplink("ann"), relay_fra]))], percent: 20)
+    for i in [1, 3] {
+      expect timeline_of("tie").json_at("participants.{i}.degraded_seconds_by_cause")
+        == `{"ambiguous":5}`
+    }
+
+    // Someone else's video clears the relay.
+    play_video(
+      "uplink",
+      [([], stutters), ([sent("cam", 750)], listens), ([], stutters)],
+      [got("cy", "cam", 750)],
+    )
+    expect_episodes("uplink", [(0, 5, uplink_of_ann)], percent: 20)
+  })
+}
+
+test "someone else's audio doesn't clear a downlink that drops video" {
+  with_server(() => {
+    bo = from_ann(250, 600) + [got("cy", "mic", 250)]
+    play_video("tie", [([], bo), ([sent("mic", 250)], [])])
+    expect_episodes(
+      "tie",
+      [(0, 5, any_of([uplink("ann"), relay_fra, downlink("bo")]))],
+      percent: 20,
+    )
+
+    play_video("downlink", [([], bo), ([sent("mic", 250)], []), ([], from_ann(250, 750))])
+    expect_episodes("downlink", [(0, 5, any_of([downlink("bo")]))], percent: 20)
+  })
+}
+
+test "audio clears a link if audio was lost too" {
+  with_server(() => {
+    play_video("standup", [([], from_ann(200, 600)), ([], from_ann(250, none))])
+    expect_episodes("standup", [(0, 5, any_of([downlink("bo")]))], percent: 20)
+  })
+}
+
 test "everyone who hears a bad uplink is degraded, and named in its episode" {
   with_server(() => {
     names = List.filled_by(12, i => "p{i + 10}")
