@@ -1,6 +1,6 @@
 // These tests play out a call second by second, and let each client count it in its own intervals.
 import random
-import ./episodes { OfParticipant, Suspect, Timeline }
+import ./episodes { Between, OfParticipant, OfRelay, Suspect, Timeline }
 import ./reports { Received, Sent, StreamState }
 import ./state { Call, Participant }
 
@@ -153,6 +153,86 @@ test "someone who was cut off is degraded for that long, whatever else went wron
       // A loss's percentage is rounded down, which can cost a second.
       expect theirs.sum(one => one.seconds) >= cut_off - 1
     }
+  }
+}
+
+const stream_names: List<Text> = ["cam", "mic", "screen"]
+
+// The links from one person to another, given each person's relay.
+fn links_between(relays: [Text], sender: Int, receiver: Int) -> List<Suspect> {
+  (from, to) = (relays[sender], relays[receiver])
+  var links: List<Suspect> = [
+    :uplink(OfParticipant { participant: "p{sender}" }),
+    :relay(OfRelay { relay: from }),
+    :downlink(OfParticipant { participant: "p{receiver}" }),
+  ]
+
+  if from != to {
+    links += [:relay_link(Between { from, to }), :relay(OfRelay { relay: to })]
+  }
+
+  links
+}
+
+type Subscription { sender: Int, receiver: Int, stream: Text, state: StreamState }
+
+// Each person takes some of the others' streams, and has paused a few of those.
+fn drawn_subscriptions(edit rng: random.Rng) -> List<Subscription> {
+  var all = List<Subscription>()
+  for sender in 0..4 {
+    for receiver in 0..4 {
+      for stream in stream_names {
+        if sender == receiver or rng.chance(0.5) { continue }
+        state: StreamState = if rng.chance(0.2) { :paused } else { :active }
+        all.push(Subscription { sender, receiver, stream, state })
+      }
+    }
+  }
+
+  all
+}
+
+// A call with one report each, for 0-5, in which every stream has 500 packets.
+fn brief_call(relays: [Text], taken: [Subscription], arrived: fn(Subscription) -> Int) -> State {
+  var state = State {}
+  state.calls.put("c", Call { longest_interval: 5 })
+  sent = stream_names.map(stream => Sent { stream, packets: 500, state: :active })
+  for who, relay in relays {
+    received = taken.filter(one => one.receiver == who).map(one => {
+      Received {
+        sender: "p{one.sender}",
+        stream: one.stream,
+        packets: arrived(one),
+        state: one.state,
+      }
+    })
+
+    state.participants.put(("c", "p{who}"), Participant { region: "eu", client_version: "1" })
+    state.attachments.put(("c", 0, "p{who}", relay), 5)
+    state.reports.put(("c", "p{who}", 0), Report {
+      span: Span { start: 0, end: 5 },
+      sent,
+      received,
+    })
+  }
+
+  state
+}
+
+test "a link that drops only some kinds of stream is named, whoever takes which" (seed: u64) {
+  var rng = random.new(seed)
+  relays: List<Text> = List.filled_by(4, _ => if rng.chance(0.7) { "fra" } else { "nyc" })
+  taken = drawn_subscriptions(edit rng)
+  victim = rng.choice(taken.filter(one => one.state == :active)) else return
+  dropped = stream_names.filter(name => name == victim.stream or rng.chance(0.2))
+  for broken in links_between(relays, victim.sender, victim.receiver) {
+    state = brief_call(relays, taken, one => {
+      crosses = links_between(relays, one.sender, one.receiver).has(broken)
+      if one.state != :active { 0 } else if crosses and dropped.has(one.stream) { 400 } else { 500 }
+    })
+
+    found = analyze(state, "c", Span { start: 0, end: 5 }).episodes
+    expect found.size == 1 and found[0].explanations.any(links => links.has(broken))
   }
 }
 
