@@ -10,13 +10,8 @@
   surplus doesn't show until the speaker stops. If that's over 30 seconds later, the rule in README.md
   counts them as lost, though rule 7 says that they shouldn't be. We follow README.md's rule, since
   the counts look just like real loss with a surplus further off.
-- **Does a clean stream clear a route on which another stream is lossy?** Read strictly, rule 4 says
-  so. We take a link to have carried a stream cleanly only if that stream's whole route was clean.
-  Otherwise nothing could be blamed when someone's video stutters and their audio doesn't.
-- **How much should it take to clear a link?** Any clean route does. So someone who gets only Ann's
-  audio clears her uplink while it drops her video, and so does a 30-second interval that's 1% short
-  because of one bad second. The loss is then put on another receiver's downlink alone. We could ask
-  for the same stream and an interval no longer than the lossy one, and would show more ties.
+- **Should a long interval clear a link?** A 30-second interval that's 1% short because of one bad
+  second does. We could ask for an interval no longer than the lossy one, and would show more ties.
 - **Should a client's reports be limited in age or number?** They aren't. One key can post 86,400
   one-second reports, scattered over years, in two seconds. That takes about 70 MB for good and a few
   minutes of one core, though other calls' results still come on time. Refusing reports from long before
@@ -27,8 +22,12 @@
    sent while a receiver had the stream muted or paused, or wasn't reporting it.
 2. When the reports fit two of the tested explanations equally well, both are shown.
 3. Each participant's degraded second counts once, however many streams suffered.
-4. Nobody is blamed for a link that carried a stream cleanly in that same second, and a missing
-   report is never taken for loss.
+4. Nobody is blamed for a link that was cleared in that same second, and a missing report is never
+   taken for loss. A link that lossy routes cross is cleared by, and only by, a clean route over it
+   with a clean stream of the same name as one that's lossy on any of those routes, whoever sent it.
+   So a link on which only video was lost is never cleared by audio, or by any stream of another name.
+   For this, a route is lossy in every second of its lossy interval. A clean stream on a lossy route
+   clears nothing.
 5. An accepted report is never lost or changed, and sending reports twice, late or out of order
    gives the same answer.
 6. Clients and relays report only as themselves. Only support staff read a call's timeline, and only
@@ -63,6 +62,8 @@ Explaining losses:
   packets too.
 - A participant's uplink and downlink are one place, as are the two directions between two relays.
 - Two relays are taken to be linked directly.
+- A route whose relays aren't known still crosses its uplink and its downlink, so its streams count in
+  clearing those. Streams' names are compared exactly, so `Cam` isn't `cam`.
 - A place that's the only suspect for some loss gets its own episode, and doesn't count toward the
   limit of four. Unrelated faults get separate episodes too, so episodes can overlap.
 - A loss that isn't explained still counts as degraded time.

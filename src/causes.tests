@@ -1,4 +1,4 @@
-import ./network { Cleared, Route }
+import ./network { Carried, Cleared, Route }
 
 // Participant 9 lost packets from each of these senders, who are on another relay.
 fn finding(senders: [Int], explanations: List<List<Link>>) -> Finding {
@@ -48,20 +48,20 @@ type Seat = Int where -1 <= it < 2
 // One second's findings, when each (sender, receiver) is heard and these links drop packets. A
 // participant on no known relay is really on relay 0.
 fn diagnosed(seats: [Seat], heard: [(Person, Person)], broken: [Link]) -> List<Finding> {
-  var cleared = Cleared(), losses = List<Loss>()
+  var lossy = List<Carried>(), clean = List<Carried>()
   for (sender, receiver) in heard {
     if sender == receiver { continue }
     real = Route { sender, receiver, relays: (max(seats[sender], 0), max(seats[receiver], 0)) }
     is_known = seats[sender] >= 0 and seats[receiver] >= 0
     route = Route { ..real, relays: if is_known { real.relays } else { none } }
     if real.links().any(link => broken.has(link)) {
-      losses.push(Loss { route, percent: 9 })
+      lossy.push(Carried { stream: "mic", route })
     } else {
-      cleared.add(route)
+      clean.push(Carried { stream: "mic", route })
     }
   }
 
-  faults.diagnose(cleared, losses)
+  faults.diagnose(Cleared(lossy, clean), lossy.map(one => Loss { route: one.route, percent: 9 }))
 }
 
 const all_links: List<Link> = List.filled_by(4, who => Link.uplink(who))

@@ -1,4 +1,4 @@
-import ./network { Route }
+import ./network { Carried, Route }
 
 // Participant p is on `relays[p]`, or on no known relay if that's negative.
 fn route(relays: [Int], sender: Int, receiver: Int) -> Route {
@@ -18,13 +18,13 @@ fn routes(relays: [Int]) -> List<Route> {
   all
 }
 
-fn findings_for(all: [Route], is_lossy: fn(Route) -> Bool) -> List<Finding> {
-  var cleared = Cleared()
-  for one in all {
-    if not is_lossy(one) { cleared.add(one) }
-  }
+// Each route has one stream, with the same name.
+fn mics(all: [Route]) -> List<Carried> { all.map(one => Carried { stream: "mic", route: one }) }
 
-  diagnose(cleared, all.filter(one => is_lossy(one)).map(one => Loss { route: one, percent: 20 }))
+fn findings_for(all: [Route], is_lossy: fn(Route) -> Bool) -> List<Finding> {
+  (lossy, clean) = (all.filter(one => is_lossy(one)), all.filter(one => not is_lossy(one)))
+  cleared = Cleared(mics(lossy), mics(clean))
+  diagnose(cleared, lossy.map(one => Loss { route: one, percent: 20 }))
 }
 
 // Each finding's explanations, when these links drop packets.
@@ -115,8 +115,7 @@ test "the findings add up to exactly the smallest explanations of the whole seco
   heard = flows.filter(((from, to, _)) => from != to)
   clean = heard.filter(flow => not flow.2).map(flow => route(on, flow.0, flow.1))
   lossy = heard.filter(flow => flow.2).map(flow => route(on, flow.0, flow.1))
-  var cleared = Cleared()
-  for one in clean { cleared.add(one) }
+  cleared = Cleared(mics(lossy), mics(clean))
   findings = diagnose(cleared, lossy.map(one => Loss { route: one, percent: 20 }))
   expect lossy.all(one => findings.any(finding => finding.losses.any(loss => loss.route == one)))
 

@@ -11,7 +11,17 @@ import ./streams { Comparison, Count, is_as_bad, Track, Verdict }
 
 // How all of one sender's streams fared on their way to one receiver, in one of the receiver's
 // intervals. Participants are numbered. Its losses can't have happened in under `least_seconds`.
-pub data Flow { sender: Int, receiver: Int, span: Span, verdict: Verdict, least_seconds: Int = 0 }
+pub data Flow {
+  sender: Int,
+  receiver: Int,
+  span: Span,
+  verdict: Verdict,
+  streams: List<Judged> = [],
+  least_seconds: Int = 0,
+}
+
+// How one of a flow's streams fared. Names are shared, since a minute can have millions of these.
+pub data Judged { name: Frozen<Text>, verdict: Verdict }
 
 // A sender's name, and the name of one of their streams.
 pub type StreamId = (Text, Text)
@@ -23,11 +33,13 @@ pub data Output { name: Text, sender: Int, report: Report }
 pub type Outputs {
   tracks: Map<StreamId, Track> = Map(),
   senders: Map<Text, Int> = Map(),
+  stream_names: Map<Text, Frozen<Text>> = Map(),
   pub readonly added: ProofOnly<List<Output>> = proof_only([]),
 }
   claim every id: StreamId { counts_of(@tracks, id) == sent_counts(@added, id) }
   claim every output in @added { @senders.has(output.name) }
   claim every name, sender in @senders { is_sender(@added, name, sender) }
+  claim every name, shared in @stream_names { shared.value == name }
 
 pub fn Outputs.new() -> Outputs {
   claim result.added.is_empty()
@@ -47,6 +59,7 @@ pub fn Outputs.add(edit self, name: Str, sender: Int, report: Report) {
 
     count = Count { span: report.span, packets: sent.packets, state: sent.state }
     add_count(edit @tracks, name, sent.stream, count)
+    @stream_names[sent.stream] = Frozen.of(sent.stream)
   }
 
   @senders[name] = sender
@@ -112,7 +125,14 @@ pub fn Outputs.flows_to(self, receiver: Int, heard: [Report], window: Span) -> L
     prove counts_of(inputs, id) == received.counts
     sent = @tracks.get(id) else continue
     spec before = flows
-    add_stream(edit flows, @senders[id.0], receiver, Comparison(sent, received), window)
+    add_stream(
+      edit flows,
+      @senders[id.0],
+      receiver,
+      @stream_names[id.1],
+      Comparison(sent, received),
+      window,
+    )
     prove every done: StreamId {
       if @has_judged(before, heard, window, done) { @has_judged(flows, heard, window, done) }
     }
@@ -136,11 +156,12 @@ pub fn Outputs.flows_to(self, receiver: Int, heard: [Report], window: Span) -> L
   in_order
 }
 
-// Makes each of the sender's flows as bad as this stream of theirs was.
+// Adds one of the sender's streams to each of their flows, which becomes as bad as it was.
 fn add_stream(
   edit flows: Map<(Int, Span), Flow>,
   sender: Int,
   receiver: Int,
+  name: Frozen<Text>,
   stream: Comparison,
   window: Span,
 ) {
@@ -158,6 +179,7 @@ fn add_stream(
     judged = Flow { sender, receiver, span: got.span, verdict: stream.judge(at) }
     edit flow = flows.get_or_insert((sender, got.span), judged)
     flow.verdict = streams.worse(flow.verdict, judged.verdict)
+    flow.streams.push(Judged { name, verdict: judged.verdict })
     flow.least_seconds = max(flow.least_seconds, stream.least_seconds(at, judged.verdict))
   }
 }

@@ -39,18 +39,57 @@ pub spec fn Route.crosses(self, link: Link) -> Bool {
   }
 }
 
-// What one second's clean routes say about the network.
+// The name of a stream, and the route that it took.
+pub data Carried { stream: Str, route: Route }
+
+// The links that can't be behind one second's losses.
 pub type Cleared { pub readonly links: Set<Link> = Set() }
 
-pub fn Cleared.new() -> Cleared { Cleared {} }
+// A link may drop one kind of stream and carry the rest. So it takes a clean stream with the name
+// of one that was lossy on its way over that link to clear it.
+pub fn Cleared.new(lossy: [Carried], clean: [Carried]) -> Cleared {
+  claim every link: Link { result.links.has(link) == clears(clean, link, lossy) }
 
-// A route that delivered its packets clears every link on it.
-pub fn Cleared.add(edit self, clean: Route) {
-  claim every link: Link {
-    @links.has(link) == ((old @links).has(link) or clean.crosses(link))
+  suffered = streams_by_link(lossy)
+  var links = Set<Link>()
+  for done, witness in clean {
+    invariant every link: Link { links.has(link) == clears(clean[..done], link, lossy) }
+
+    spec before = links
+    crossed = witness.route.links()
+    for at, link in crossed {
+      invariant every one: Link {
+        links.has(one)
+          == (before.has(one)
+            or (crossed[..at].has(one) and is_carried(witness.stream, one, lossy)))
+      }
+
+      if suffered.has((link, witness.stream)) { links.add(link) }
+    }
   }
 
-  for link in clean.links() { @links.add(link) }
+  Cleared { links }
+}
+
+fn streams_by_link(all: [Carried]) -> Set<(Link, Str)> {
+  claim every key: (Link, Str) { result.has(key) == is_carried(key.1, key.0, all) }
+
+  var found = Set<(Link, Str)>()
+  for one in all {
+    for link in one.route.links() { found.add((link, one.stream)) }
+  }
+
+  found
+}
+
+pub spec fn clears(clean: [Carried], link: Link, lossy: [Carried]) -> Bool {
+  any witness in clean {
+    witness.route.crosses(link) and is_carried(witness.stream, link, lossy)
+  }
+}
+
+pub spec fn is_carried(stream: Str, link: Link, all: [Carried]) -> Bool {
+  any one in all { one.stream == stream and one.route.crosses(link) }
 }
 
 // The links that could have lost a route's packets. If its relays aren't known, nothing is blamed,

@@ -4,7 +4,7 @@ part proofs/seconds
 import ./fault_rule { is_found, is_right }
 import ./faults { Finding, Loss }
 import ./flows { Flow }
-import ./network { Cleared, Link, Place, Route }
+import ./network { Carried, Cleared, is_carried, Link, Place, Route }
 import ./reports { Span }
 
 // Which relay each participant was on, by participant and second. It's none if two relays claim
@@ -41,7 +41,7 @@ pub fn findings(flows: [Flow], whereabouts: Whereabouts, period: Span) -> List<L
     every finding in found { is_supported(finding, flows, whereabouts, period.start + at) }
   }
 
-  // Nobody is blamed for a link that a clean flow crossed in that same second.
+  // Nobody is blamed for a link that a clean flow cleared in that same second.
   claim every at, found in result {
     every finding in found { spares_clean(finding, flows, whereabouts, period.start + at) }
   }
@@ -122,21 +122,62 @@ fn add_losses(edit losses: List<List<Loss>>, likely: [(Int, Route)], percent: In
 fn evidence_at(flows: [Flow], whereabouts: Whereabouts, second: Int) -> Evidence {
   claim is_cleared_by(result.cleared, flows, whereabouts, second)
 
-  var cleared = Cleared(), lossy = List<Route>(), support = Map<Place, Int>()
-  for flow in flows {
+  // If only one kind of stream was lost on a link, no other kind can clear it.
+  claim every link in result.cleared.links {
+    every name: Str {
+      if is_only_loss(name, link, flows, whereabouts, second) {
+        any flow in flows {
+          has_clean(flow, name) and crosses(flow, link, whereabouts, second)
+        }
+      }
+    }
+  }
+
+  var lossy_routes = List<Route>(), lossy = List<Carried>(), clean = List<Carried>()
+  for done, flow in flows {
+    invariant are_sorted_out(lossy, clean, flows[..done], whereabouts, second)
+
     if not flow.span.has(second) { continue }
+    route = whereabouts.route(flow, second)
     match flow.verdict {
-      :clean => cleared.add(whereabouts.route(flow, second))
-      :lossy(_) => lossy.push(whereabouts.route(flow, second))
+      :clean => clean.append(deciding_streams(flow, route))
+      :lossy(_) => {
+        lossy.append(deciding_streams(flow, route))
+        lossy_routes.push(route)
+      }
       :doubtful | :unknown => {}
     }
   }
 
-  for route in lossy {
+  cleared = Cleared(lossy, clean)
+  var support = Map<Place, Int>()
+  for route in lossy_routes {
     for link in cleared.suspects(route) { support.increment(link.place()) }
   }
 
   Evidence { cleared, support }
+}
+
+// The lossy streams of a lossy flow, or the clean streams of a clean one.
+fn deciding_streams(flow: Flow, route: Route) -> List<Carried> {
+  claim every one in result {
+    one.route == route and (has_lossy(flow, one.stream) or has_clean(flow, one.stream))
+  }
+
+  claim every name: Str {
+    if has_lossy(flow, name) or has_clean(flow, name) {
+      any one in result { one.stream == name }
+    }
+  }
+
+  var found = List<Carried>()
+  for stream in flow.streams {
+    if (flow.verdict, stream.verdict) is (:clean, :clean) | (:lossy(_), :lossy(_)) {
+      found.push(Carried { stream: stream.name.value, route })
+    }
+  }
+
+  found
 }
 
 // A clean interval was clean throughout, but a lossy one only lost packets at some time. So a loss
@@ -183,7 +224,7 @@ fn likely_seconds(
 }
 
 // Whether the finding's losses are those of lossy flows in this second, and it's right about them,
-// given just the links that this second's clean flows crossed.
+// given just the links that this second's clean flows cleared.
 pub spec fn is_supported(
   finding: Finding,
   flows: [Flow],
@@ -205,9 +246,7 @@ spec fn spares_clean(
   second: Int,
 ) -> Bool {
   every links in finding.explanations {
-    every link in links {
-      not any flow in flows { clears(flow, link, whereabouts, second) }
-    }
+    every link in links { not is_cleared(link, flows, whereabouts, second) }
   }
 }
 
@@ -224,14 +263,50 @@ spec fn is_cleared_by(
   second: Int,
 ) -> Bool {
   every link: Link {
-    cleared.links.has(link) == any flow in flows { clears(flow, link, whereabouts, second) }
+    cleared.links.has(link) == is_cleared(link, flows, whereabouts, second)
   }
 }
 
-spec fn clears(flow: Flow, link: Link, whereabouts: Whereabouts, second: Int) -> Bool {
-  flow.span.start <= second < flow.span.end
-    and flow.verdict == :clean
-    and whereabouts.route(flow, second).crosses(link)
+// Whether a stream that was clean on the link has the name of one that was lossy on it.
+spec fn is_cleared(link: Link, flows: [Flow], whereabouts: Whereabouts, second: Int) -> Bool {
+  any name: Str {
+    any flow in flows {
+      has_clean(flow, name) and crosses(flow, link, whereabouts, second)
+    }
+      and any flow in flows {
+        has_lossy(flow, name) and crosses(flow, link, whereabouts, second)
+      }
+  }
+}
+
+spec fn is_only_loss(
+  name: Str,
+  link: Link,
+  flows: [Flow],
+  whereabouts: Whereabouts,
+  second: Int,
+) -> Bool {
+  every flow in flows {
+    every stream in flow.streams {
+      if stream.verdict is :lossy(_) and crosses(flow, link, whereabouts, second) {
+        stream.name.value == name
+      }
+    }
+  }
+}
+
+spec fn crosses(flow: Flow, link: Link, whereabouts: Whereabouts, second: Int) -> Bool {
+  flow.span.start <= second < flow.span.end and whereabouts.route(flow, second).crosses(link)
+}
+
+spec fn has_clean(flow: Flow, name: Str) -> Bool {
+  flow.verdict == :clean
+    and any stream in flow.streams { stream.name.value == name and stream.verdict == :clean }
+}
+
+spec fn has_lossy(flow: Flow, name: Str) -> Bool {
+  flow.verdict is :lossy(_)
+    and any stream in flow.streams { stream.name.value == name and stream.verdict is :lossy(_) }
 }
 
 spec fn is_lossy_within(flow: Flow, period: Span) -> Bool {

@@ -1,12 +1,12 @@
+import ./flows { Judged }
 import ./network { Link }
+import ./streams { Verdict }
+
+fn judged(take name: Text, verdict: Verdict) -> Judged { Judged { name: Frozen.of(name), verdict } }
 
 fn flow(sender: Int, receiver: Int, start: Int, end: Int, is_lossy: Bool) -> Flow {
-  Flow {
-    sender,
-    receiver,
-    span: Span { start, end },
-    verdict: if is_lossy { :lossy(20) } else { :clean },
-  }
+  verdict: Verdict = if is_lossy { :lossy(20) } else { :clean }
+  Flow { sender, receiver, span: Span { start, end }, verdict, streams: [judged("mic", verdict)] }
 }
 
 const period = Span { start: 0, end: 10 }
@@ -72,4 +72,42 @@ test "someone who is on two relays, or none, has no known route" {
   expect found.map(second => second[0].outcome)
     == [:explained, :route_unknown, :explained, :route_unknown]
   expect found[2][0].explanations.has([Link.between(0, 1)])
+}
+
+// A flow with these verdicts on its cam and its mic.
+fn video(sender: Int, receiver: Int, cam: Verdict, mic: Verdict) -> Flow {
+  both: List<Judged> = [judged("cam", cam), judged("mic", mic)]
+  Flow { sender, receiver, span: period, verdict: streams.worse(cam, mic), streams: both }
+}
+
+fn is_uplink_cleared(all: [Flow], second: Int = 0, attached: Int = 4) -> Bool {
+  evidence_at(all, on_one_relay(attached), second).cleared.links.has(:uplink(0))
+}
+
+test "it takes a clean stream of the lost kind, on a clean route, to clear a link" {
+  verdicts: List<Verdict> = [:unknown, :clean, :doubtful]
+  (cam, mic) = (each(verdicts), each(verdicts))
+  expect is_uplink_cleared([video(0, 1, :lossy(20), :clean), video(0, 2, cam, mic)])
+    == (cam == :clean and mic != :doubtful)
+}
+
+test "a clean stream on a lossy route clears nothing" {
+  expect not is_uplink_cleared([video(0, 1, :lossy(20), :clean), video(0, 2, :clean, :lossy(20))])
+}
+
+test "a stream that's only doubtful isn't one that was lost" {
+  expect not is_uplink_cleared([video(0, 1, :lossy(20), :doubtful), flow(0, 2, 0, 10, false)])
+}
+
+test "audio clears a link in just the seconds when any route over it lost audio" {
+  all = [video(0, 1, :lossy(20), :clean), flow(0, 2, 0, 10, false), flow(0, 3, 3, 6, true)]
+
+  // A route crosses its sender's uplink even if its receiver's relay isn't known.
+  (second, attached) = (each(0..10), each(3, 4))
+  expect is_uplink_cleared(all, second, attached) == (3 <= second < 6)
+}
+
+test "audio that's lost elsewhere doesn't let audio clear a link" {
+  all = [video(0, 1, :lossy(20), :clean), flow(0, 2, 0, 10, false), flow(2, 3, 0, 10, true)]
+  expect not is_uplink_cleared(all)
 }
