@@ -25,7 +25,34 @@ pub spec fn is_verdict_on(
     and loss_rule.is_verdict(sent_counts(outputs, id), received, at, flow.verdict)
 }
 
-// Whether each verdict that the rule gives in `window` has a flow that's at least as bad.
+// Whether each stream that the flow lists has the rule's verdict on the sender's stream of that
+// name.
+pub spec fn lists_truly(flow: Flow, outputs: [Output], heard: [Report]) -> Bool {
+  every stream in flow.streams {
+    any id: StreamId {
+      id.1 == stream.name.value
+        and is_sender(outputs, id.0, flow.sender)
+        and is_verdict_in(
+          flow.span,
+          sent_counts(outputs, id),
+          heard_counts(heard, id),
+          stream.verdict,
+        )
+    }
+  }
+}
+
+pub spec fn is_verdict_in(span: Span, sent: [Count], received: [Count], verdict: Verdict) -> Bool {
+  any at, got in received {
+    got.span == span and loss_rule.is_verdict(sent, received, at, verdict)
+  }
+}
+
+pub spec fn lists(flow: Flow, name: Str, verdict: Verdict) -> Bool {
+  any stream in flow.streams { stream.name.value == name and stream.verdict == verdict }
+}
+
+// Whether each verdict that the rule gives in `window` is listed by a flow that's at least as bad.
 pub spec fn misses_nothing(
   flows: [Flow],
   receiver: Int,
@@ -55,6 +82,7 @@ pub spec fn takes_in(
             and flow.receiver == receiver
             and flow.span == got.span
             and is_as_bad(flow.verdict, verdict)
+            and lists(flow, id.1, verdict)
         }
       }
     }

@@ -2,8 +2,8 @@
 part proofs/flows
 
 import ./flow_rule {
-  heard_counts, heard_in, is_founded, is_sender, misses_nothing, sent_counts, sent_in, was_active,
-  was_heard_if_lossy,
+  heard_counts, heard_in, is_founded, is_sender, lists_truly, misses_nothing, sent_counts, sent_in,
+  was_active, was_heard_if_lossy,
 }
 import ./loss_rule
 import ./reports { Report, Span }
@@ -105,6 +105,7 @@ pub fn Outputs.flows_to(self, receiver: Int, heard: [Report], window: Span) -> L
   }
 
   claim misses_nothing(result, receiver, @added, heard, window)
+  claim every flow in result { lists_truly(flow, @added, heard) }
 
   // Whatever that rule says, a flow is only judged on a stream that both ends reported as active.
   claim every flow in result {
@@ -118,6 +119,7 @@ pub fn Outputs.flows_to(self, receiver: Int, heard: [Report], window: Span) -> L
   inputs = inputs_of(heard)
   for id, received in inputs {
     invariant every _, flow in flows { is_founded(flow, @added, heard) }
+    invariant every _, flow in flows { lists_truly(flow, @added, heard) }
     invariant every done: StreamId {
       if inputs.has(done) and not _rest.has(done) { @has_judged(flows, heard, window, done) }
     }
@@ -167,13 +169,18 @@ fn add_stream(
 ) {
   proved require is_keyed(flows, receiver)
   claim is_keyed(flows, receiver) and only_worsens(old flows, flows, sender, stream)
+  claim only_lists(old flows, flows, sender, name.value, stream)
   claim has_verdicts(
-    flows, sender, stream.sent.counts, stream.received.counts, stream.received.counts.size, window,
+    flows, sender, name.value, stream.sent.counts, stream.received.counts,
+    stream.received.counts.size, window,
   )
 
   for at, got in stream.received.counts {
     invariant is_keyed(flows, receiver) and only_worsens(old flows, flows, sender, stream)
-    invariant has_verdicts(flows, sender, stream.sent.counts, stream.received.counts, at, window)
+    invariant only_lists(old flows, flows, sender, name.value, stream)
+    invariant has_verdicts(
+      flows, sender, name.value, stream.sent.counts, stream.received.counts, at, window,
+    )
 
     if got.span.overlap(window) == 0 { continue }
     judged = Flow { sender, receiver, span: got.span, verdict: stream.judge(at) }

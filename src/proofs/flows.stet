@@ -30,10 +30,34 @@ spec fn only_worsens(
     }
 }
 
+// No flow drops a stream, and any that it gains is this one.
+spec fn only_lists(
+  before: Map<(Int, Span), Flow>,
+  after: Map<(Int, Span), Flow>,
+  sender: Int,
+  name: Str,
+  stream: Comparison,
+) -> Bool {
+  every key, was in before {
+    after.get(key) is some(now) and every one in was.streams { now.streams.has(one) }
+  }
+    and every key, now in after {
+      every one in now.streams {
+        (before.get(key) is some(was) and was.streams.has(one))
+          or (now.sender == sender
+            and one.name.value == name
+            and flow_rule.is_verdict_in(
+              now.span, stream.sent.counts, stream.received.counts, one.verdict,
+            ))
+      }
+    }
+}
+
 // Whether the flows take in a stream's first `count` intervals.
 spec fn has_verdicts(
   flows: Map<(Int, Span), Flow>,
   sender: Int,
+  name: Str,
   sent: [Count],
   received: [Count],
   count: Int,
@@ -44,7 +68,9 @@ spec fn has_verdicts(
       if at < count
           and got.span.meets(window.start, window.end)
           and loss_rule.is_verdict(sent, received, at, verdict) {
-        flows.get((sender, got.span)) is some(flow) and is_as_bad(flow.verdict, verdict)
+        flows.get((sender, got.span)) is some(flow)
+          and is_as_bad(flow.verdict, verdict)
+          and flow_rule.lists(flow, name, verdict)
       }
     }
   }
@@ -60,7 +86,7 @@ spec fn Outputs.has_judged(
   (sent, received) = (sent_counts(@added, id), heard_counts(heard, id))
   sent.is_empty()
     or (@senders.get(id.0) is some(sender)
-      and has_verdicts(flows, sender, sent, received, received.size, window))
+      and has_verdicts(flows, sender, id.1, sent, received, received.size, window))
 }
 
 proof fn judged_misses_nothing(
