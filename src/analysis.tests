@@ -287,14 +287,19 @@ fn ragged_report(edit rng: random.Rng, who: Int, span: Span) -> Report {
   packets = 100 * span.seconds()
   var received = List<Received>()
   for sender in 0..4 {
-    if sender == who or rng.chance(0.05) { continue }
-    extra = if rng.chance(0.4) { rng.between(-packets / 2, packets / 4) } else { 0 }
-    state: StreamState = if rng.chance(0.03) { :paused } else { :active }
-    received.push(Received { sender: "p{sender}", stream: "mic", packets: packets + extra, state })
+    for (stream, uneven) in [("cam", 0.2), ("mic", 0.4)] {
+      if sender == who or rng.chance(0.05) { continue }
+      extra = if rng.chance(uneven) { rng.between(-packets / 2, packets / 4) } else { 0 }
+      state: StreamState = if rng.chance(0.03) { :paused } else { :active }
+      received.push(Received { sender: "p{sender}", stream, packets: packets + extra, state })
+    }
   }
 
-  state: StreamState = if rng.chance(0.03) { :muted } else { :active }
-  Report { span, sent: [Sent { stream: "mic", packets, state }], received }
+  sent = ["cam", "mic"].map(stream => {
+    Sent { stream, packets, state: if rng.chance(0.03) { :muted } else { :active } }
+  })
+
+  Report { span, sent, received }
 }
 
 test "the reports within a minute's reach give just what the whole call does" (

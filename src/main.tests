@@ -848,7 +848,8 @@ test "episodes that begin together are in the same order, whichever report came 
 
 type Post = report(who: Int, body: Text) | attachment(relay: Text, body: Text)
 
-// About two minutes of the trio's reports, with loss and surplus, and of attachments that overlap.
+// About two minutes of the trio's reports, with loss, surplus and pauses, and of attachments that
+// overlap.
 fn ragged_posts(edit rng: random.Rng) -> List<Post> {
   var posts = List<Post>()
   for who, name in trio {
@@ -857,12 +858,15 @@ fn ragged_posts(edit rng: random.Rng) -> List<Post> {
       length = if rng.chance(0.9) { rng.between(5, 10) } else { 30 }
       var heard = List<Text>()
       for other in trio.filter(other => other != name) {
-        if rng.chance(0.9) {
-          heard.push(got(other, "mic", length * [100, 100, 60, 130][rng.below(4)]))
+        for stream in ["cam", "mic"] {
+          packets = length * [100, 100, 60, 130][rng.below(4)]
+          state = if rng.chance(0.05) { "paused" } else { "active" }
+          if rng.chance(0.9) { heard.push(got(other, stream, packets, state)) }
         }
       }
 
-      posts.push(:report(who, report(from, from + length, [sent("mic", length * 100)], heard)))
+      sends = ["cam", "mic"].map(stream => sent(stream, length * 100))
+      posts.push(:report(who, report(from, from + length, sends, heard)))
       from += length
     }
 
