@@ -1,21 +1,7 @@
 # Notes
 
 ## Open questions about the spec
-- **Should clients' intervals be kept short, or made to line up?** The even spread gives false loss in
-  ordinary speech when they're long and don't. A simulated ten-minute call of six, with nothing dropped
-  or delayed, had no degraded seconds with 5-second intervals, 70 with 10 and 1,418 with 30. We accept
-  up to 30. We could refuse over 5, or count only the packets that must have been sent in an interval,
-  which would miss light loss.
-- **Should the start of a long remark show as loss?** Its packets may be only 100 ms late, but their
-  surplus doesn't show until the speaker stops. If that's over 30 seconds later, the rule in README.md
-  counts them as lost, though rule 7 says that they shouldn't be. We follow README.md's rule, since
-  the counts look just like real loss with a surplus further off.
-- **Should a long interval clear a link?** A 30-second interval that's 1% short because of one bad
-  second does. We could ask for an interval no longer than the lossy one, and would show more ties.
-- **Should a client's reports be limited in age or number?** They aren't. One key can post 86,400
-  one-second reports, scattered over years, in two seconds. That takes about 70 MB for good and a few
-  minutes of one core, though other calls' results still come on time. Refusing reports from long before
-  the enrollment would stop it, and would also stop old calls from being loaded.
+None.
 
 ## Rules that must always hold
 1. A muted or deliberately paused stream never counts as loss. Nor do packets that may have been
@@ -40,9 +26,11 @@ Judging streams:
 - Trouble is the loss of 5% of a stream in an interval. Loss needs at least 3 lost packets, and a
   clean verdict at least 20 expected ones.
 - Clients and relays stamp intervals by a clock that they share, and no skew is corrected.
+- Intervals may be up to 30 seconds, and needn't line up.
 - Where intervals don't line up, a sender's packets are taken as evenly spread over their interval.
   That's an estimate. For an interval by itself, the share of each of the sender's intervals is
   rounded down. A longer run's shortfall is added up exactly, and rounded down once.
+- The start of a long remark can show as loss, if its late packets' surplus is over 30 seconds off.
 - In a run, an interval is muted or paused if either end says so for any of its seconds. A report that
   doesn't list the stream breaks a run, as a missing one does.
 - A receiver's whole interval is skipped for a stream if any second of it was muted, paused or not
@@ -55,6 +43,7 @@ Judging streams:
   That's rounded down to whole seconds.
 
 Explaining losses:
+- A clean interval can clear a link whatever its length.
 - Explanations fit equally well if they explain the same losses with the same number of places. One
   that needs more places isn't shown, though it could be the true one.
 - A degraded second belongs to the participant who missed packets, under their region and client
@@ -77,7 +66,8 @@ Reporting:
   region or client version differs.
 - A batch of reports is saved whole or not at all. A report that overlaps a different one from the
   same participant gets 409, and one that names a sender who isn't enrolled gets 400.
-- A report or an attachment may be any age, but can't end over 5 minutes in the future.
+- A report or an attachment may be any age, but can't end over 5 minutes in the future. A client's
+  reports have no limit on their number but the 24 hours below.
 - Attachments only add up. A relay can't take one back.
 - Ids of calls, participants and streams have 1 to 64 letters, digits or `-_.@`. A region or a client
   version has 1 to 64 bytes.
