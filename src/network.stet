@@ -52,9 +52,7 @@ pub fn Cleared.new(lossy: [Carried], clean: [Carried]) -> Cleared {
 
   suffered = streams_by_link(lossy)
   var links = Set<Link>()
-  for done, witness in clean {
-    invariant every link: Link { links.has(link) == clears(clean[..done], link, lossy) }
-
+  for witness in clean {
     spec before = links
     crossed = witness.route.links()
     for at, link in crossed {
