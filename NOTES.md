@@ -16,10 +16,15 @@ None.
    clears nothing.
 5. An accepted report is never lost or changed, and sending reports twice, late or out of order
    gives the same answer.
-6. Clients and relays report only as themselves. Only support staff read a call's timeline, and only
-   engineers read the totals.
+6. Clients and relays report only as themselves. Only support staff read a call's timeline and
+   faults, and only engineers read the totals and the relays' faults.
 7. Packets that turn up within 30 seconds aren't counted as lost, and loss that nothing makes up for
    is found. README.md has the rule that decides which is which, and its limits.
+8. A participant's degraded second counts at most once for a place, and is never certain for it if an
+   equally good explanation does without that place.
+9. Once nothing is pending, a call's `degraded_seconds` equals its timeline's total, and the
+   engineers' rows add up the calls' rows, however late or often reports and attachments came.
+10. Nothing that engineers can read names a participant.
 
 ## Other rules
 Judging streams:
@@ -79,4 +84,13 @@ Reading:
   is continued on the next. `from` is rounded down to its minute.
 - The participants' figures in a timeline are for the whole call, on every page.
 - Degraded minutes are rounded to two places. Degraded seconds are exact.
+- In a call's faults, an empty `participant` gets 404, like any other name that isn't in the call.
+- The engineers' `pending_minutes` counts every call's, whatever `from` and `to` are.
 - The server won't start without all four lists of tokens, or if one token is in two of them.
+
+Calls that were stored before places were ranked:
+- Their minutes that had trouble are analyzed again by today's rules, once, and are pending until
+  then. So is the minute on each side, since those rules may put a loss across a minute's edge.
+  Their other minutes keep their results.
+- That work survives a crash, and doesn't hold up new calls. A late report for one of those minutes
+  shows when the minute's turn comes.
