@@ -131,7 +131,7 @@ fn Names.suspects(self, links: [Link]) -> List<Suspect> {
   links.map(link => @suspect(link)).sorted_by(suspect => suspect.order())
 }
 
-fn Names.suspect(self, link: Link) -> Suspect {
+pub fn Names.suspect(self, link: Link) -> Suspect {
   match link {
     :uplink(who) => :uplink(OfParticipant { participant: @participants[who] })
     :downlink(who) => :downlink(OfParticipant { participant: @participants[who] })

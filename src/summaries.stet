@@ -1,0 +1,99 @@
+// Adds up degraded seconds by the place at fault, from one second to any number of calls.
+import json { Json }
+import ./blame { Blamed }
+import ./episodes { Names, OfParticipant, OfRelay, Suspect }
+import ./faults { Finding }
+import ./reports { Span }
+
+pub data OfPair { relays: (Text, Text) }
+
+// A `network.Place`, with names in place of numbers.
+pub type NamedPlace = participant(OfParticipant) | relay(OfRelay) | relay_pair(OfPair)
+pub NamedPlace is Json { tag = :member("kind") }
+
+pub fn place_of(link: Suspect) -> NamedPlace {
+  match link {
+    :uplink(whose) | :downlink(whose) => :participant(whose)
+    :relay(which) => :relay(which)
+    :relay_link(ends) => :relay_pair(OfPair {
+      relays: if ends.from < ends.to { (ends.from, ends.to) } else { (ends.to, ends.from) },
+    })
+  }
+}
+
+// What counts against one place. `span` runs from its first second to its last.
+pub data Fault { certain_seconds: Int, possible_seconds: Int, span: Span, links: Set<Suspect> }
+
+pub fn Fault.seconds(self) -> Int { @certain_seconds + @possible_seconds }
+
+fn Fault.add(edit self, other: Fault) {
+  @certain_seconds += other.certain_seconds
+  @possible_seconds += other.possible_seconds
+  @span = Span { start: min(@span.start, other.span.start), end: max(@span.end, other.span.end) }
+  @links.add_all(other.links)
+}
+
+pub type Faults = Map<NamedPlace, Fault>
+
+pub fn add_faults(edit faults: Faults, more: Faults) {
+  for place, fault in more {
+    if edit faults.get(place) is some(known) { known.add(fault) } else { faults[place] = fault }
+  }
+}
+
+// Some degraded seconds. Each is in one of the three figures, but may count for several places.
+pub data Summary {
+  located_seconds: Int = 0,
+  tied_seconds: Int = 0,
+  unexplained_seconds: Int = 0,
+  faults: Faults = Map(),
+}
+
+pub fn Summary.degraded_seconds(self) -> Int {
+  @located_seconds + @tied_seconds + @unexplained_seconds
+}
+
+pub fn Summary.add(edit self, other: Summary) {
+  @located_seconds += other.located_seconds
+  @tied_seconds += other.tied_seconds
+  @unexplained_seconds += other.unexplained_seconds
+  add_faults(edit @faults, other.faults)
+}
+
+// One participant's part of `found`, which has the findings for each second from `start`.
+pub fn of_receiver(found: [List<Finding>], start: Int, receiver: Int, names: Names) -> Summary {
+  var summary = Summary {}
+  for at, findings in found {
+    blamed = blame.of_second(findings, receiver) else continue
+    summary.add(of_second(blamed, start + at, names))
+  }
+
+  summary
+}
+
+fn of_second(blamed: [Blamed], second: Int, names: Names) -> Summary {
+  if blamed.is_empty() { return Summary { unexplained_seconds: 1 } }
+  faults = faults_in(blamed, Span { start: second, end: second + 1 }, names)
+  if blamed.any(one => one.is_certain) {
+    Summary { located_seconds: 1, faults }
+  } else {
+    Summary { tied_seconds: 1, faults }
+  }
+}
+
+// A place gets the second once, however many of its links are blamed.
+fn faults_in(blamed: [Blamed], second: Span, names: Names) -> Faults {
+  var faults: Faults = Map()
+  possible = Fault { certain_seconds: 0, possible_seconds: 1, span: second, links: Set() }
+  for one in blamed {
+    link = names.suspect(one.link)
+    edit fault = faults.get_or_insert(place_of(link), possible)
+    fault.links.add(link)
+    if one.is_certain {
+      fault.certain_seconds = 1
+      fault.possible_seconds = 0
+    }
+  }
+
+  faults
+}
