@@ -116,7 +116,7 @@ pub Relay is verbs.Caller<Identity> {
   }
 }
 
-// Support staff, who may read any call's timeline.
+// Support staff, who may read any call's timeline and faults.
 pub check Support {}
 
 pub Support is verbs.Caller<Identity> {

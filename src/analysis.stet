@@ -11,9 +11,16 @@ import ./reports { Report, Span }
 import ./seconds { Whereabouts }
 import ./state { State }
 import ./streams
+import ./summaries { Summary }
 
 pub data Degraded { participant: Text, cause: Cause, seconds: Int }
-pub data Analysis { episodes: List<Episode>, degraded: List<Degraded> }
+
+// `summaries` has one for each participant who was degraded.
+pub data Analysis {
+  episodes: List<Episode>,
+  degraded: List<Degraded>,
+  summaries: Map<Text, Summary>,
+}
 
 // Only the reports that overlap this span can change what's found in `span`, and the other way
 // round. It takes a loss's own interval, those that clear or accuse its links, the seconds in which
@@ -88,7 +95,12 @@ pub fn analyze(state: State, call: Str, period: Span) -> Analysis {
     }
   }
 
-  Analysis { episodes: Names { participants, relays }.episodes(found, period.start), degraded }
+  names = Names { participants, relays }
+  Analysis {
+    episodes: names.episodes(found, period.start),
+    degraded,
+    summaries: summaries_in(found, period.start, names),
+  }
 }
 
 fn participants_of(state: State, call: Str) -> List<Text> {
@@ -116,6 +128,16 @@ fn degraded_in(found: [List<Finding>], participants: [Text]) -> List<Degraded> {
   }
 
   degraded
+}
+
+fn summaries_in(found: [List<Finding>], start: Int, names: Names) -> Map<Text, Summary> {
+  var all = Map<Text, Summary>()
+  for number, participant in names.participants {
+    summary = summaries.of_receiver(found, start, number, names)
+    if summary.degraded_seconds() > 0 { all[participant] = summary }
+  }
+
+  all
 }
 
 // Each participant's reports are read twice, so that only one's are ever in memory.

@@ -84,7 +84,8 @@ test "muting and pausing are never loss, however the intervals fall" (
     Spell { event: if mutes { :mutes(who) } else { :pauses(who) }, start, length }
   })
 
-  expect analyze(played(clocks, spells), "c", whole_call) == Analysis { episodes: [], degraded: [] }
+  expect analyze(played(clocks, spells), "c", whole_call)
+    == Analysis { episodes: [], degraded: [], summaries: Map() }
 }
 
 test "a bad uplink is found, and nothing else is blamed, however the intervals fall" (

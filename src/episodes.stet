@@ -141,7 +141,7 @@ pub fn Names.suspect(self, link: Link) -> Suspect {
 }
 
 // The order in which a packet meets them.
-fn Suspect.order(self) -> (Int, Text, Text) {
+pub fn Suspect.order(self) -> (Int, Text, Text) {
   match self {
     :uplink(link) => (0, link.participant, "")
     :relay(link) => (1, link.relay, "")

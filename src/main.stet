@@ -9,6 +9,7 @@ import server/saved_state
 import server/saved_state_disk
 import ./access { Identity }
 import ./attaching
+import ./call_faults
 import ./enrollment
 import ./reporting
 import ./results
@@ -21,6 +22,7 @@ fn add_routes(edit router: http.Router<Identity>) {
   reporting.add_routes(edit router)
   attaching.add_routes(edit router)
   timeline.add_routes(edit router)
+  call_faults.add_routes(edit router)
   totals.add_routes(edit router)
   results.add_jobs(edit router)
   router.health("/healthz", () => true)

@@ -16,7 +16,7 @@ with scenarios
 fn with_server(scenario: fn()) {
   tokens = [
     listed("SIGNALING", ["hub"]),
-    listed("RELAY", ["fra", "nyc"]),
+    listed("RELAY", ["fra", "iad", "nyc"]),
     listed("SUPPORT", ["sue"]),
     listed("ENGINEER", ["eve"]),
   ]
@@ -352,6 +352,7 @@ fn set_up_call(call: Str) -> Customer {
   ])
   _ = timeline_of(call)
   _ = caller("sue").get("/calls/{call}/timeline?from={at(0)}")
+  _ = faults_of(call, "?participant={bo}")
   _ = totals("?from={at(0)}&to={at(3600)}")
   Customer {
     people,
@@ -382,7 +383,7 @@ test "only support staff can tell who lost packets" {
     )
 
     expect totals().int_at("degraded_seconds") == 10
-    worlds.also_get(["/calls/standup/timeline"])
+    worlds.also_get(["/calls/standup/timeline", "/calls/standup/faults"])
   })
 }
 
@@ -883,7 +884,7 @@ fn ragged_posts(edit rng: random.Rng) -> List<Post> {
   posts
 }
 
-// Returns the call's timeline. With `is_slow`, each post is analyzed before the next.
+// Returns the call's timeline and faults. With `is_slow`, each post is analyzed before the next.
 fn play_posts(call: Str, posts: [Post], is_slow: Bool) -> Text {
   clients = trio.map(name => join(call, name))
   for post in posts {
@@ -896,7 +897,14 @@ fn play_posts(call: Str, posts: [Post], is_slow: Bool) -> Text {
     if is_slow { wait(6s) }
   }
 
-  timeline_of(call).body
+  shown = timeline_of(call)
+  degraded = List.filled_by(3, i => shown.int_at("participants.{i}.degraded_seconds"))
+  expect faults_of(call).int_at("degraded_seconds") == degraded.sum()
+  for i, name in trio {
+    expect faults_of(call, "?participant={name}").int_at("degraded_seconds") == degraded[i]
+  }
+
+  shown.body + faults_of(call).body
 }
 
 test "a whole call gives the same timeline when its posts are late, shuffled and repeated" (
@@ -910,5 +918,183 @@ test "a whole call gives the same timeline when its posts are late, shuffled and
   with_server(() => {
     expect play_posts("late", shuffled, is_slow: true)
       == play_posts("prompt", posts, is_slow: false)
+  })
+}
+
+// The call's faults, once every report has been analyzed.
+fn faults_of(call: Str, query: Str = "") -> Reply {
+  path = "/calls/{call}/faults{query}"
+  expect becomes_true(30m, () => caller("sue").get(path).int_at("pending_minutes") == 0)
+  caller("sue").get(path)
+}
+
+const quartet: List<Text> = ["ann", "bo", "cy", "di"]
+
+// A call's clients, by name.
+type Party = Map<Text, TestClient>
+
+// Enrolls them, and attaches them to `relay` for two minutes.
+fn gather(call: Str, names: [Text], relay: Str = "fra", from: Int = 0) -> Party {
+  party = Map.of(names, name => (copy name, join(call, name)))
+  expect attach(relay, call, from, from + 120, names).status() == 204
+  party
+}
+
+fn report_mic(client: TestClient, from: Int, receives: [Text]) {
+  expect post_reports(client, [report(from, from + 10, [sent("mic", 500)], receives)]).status()
+    == 200
+}
+
+// Everyone reports ten seconds of everyone else. `loses` is given a receiver and a sender.
+fn play_round(party: Party, from: Int, loses: fn(Str, Str) -> Bool) {
+  for name, client in party {
+    others = party.keys().filter(other => other != name)
+    receives = others.map(other => got(other, "mic", if loses(name, other) { 400 } else { 500 }))
+    report_mic(client, from, receives)
+  }
+}
+
+fn person(name: Str) -> Text {
+  json.object().put("kind", "participant").put("participant", name).finish()
+}
+
+fn list_of(items: [Text]) -> Text { "[{items.join(",")}]" }
+
+// `seconds` is the certain and the possible ones.
+fn row(place: Str, seconds: (Int, Int), from: Int, to: Int, links: [Text]) -> Text {
+  "\{\"place\":{place},\"certain_seconds\":{seconds.0},\"possible_seconds\":{seconds.1},"
+    + "\"start\":\"{at(from)}\",\"end\":\"{at(to)}\",\"links\":{list_of(links)}}"
+}
+
+// `seconds` is the located, the tied and the unexplained ones.
+fn expect_faults(shown: Reply, seconds: [Int; 3], rows: [Text], verdict: [Text]) {
+  for i, part in ["located", "tied", "unexplained"] {
+    expect shown.int_at("{part}_seconds") == seconds[i]
+  }
+
+  expect shown.int_at("degraded_seconds") == seconds.sum()
+  expect shown.json_at("rows") == list_of(rows)
+  expect shown.json_at("verdict") == list_of(verdict)
+}
+
+test "a call's faults add up its episodes, for everyone or for one participant" {
+  with_server(() => {
+    party = gather("standup", trio)
+    for from in [0, 55] { play_round(party, from, (_, sender) => sender == "ann") }
+    play_round(party, 10, (receiver, _) => receiver == "bo")
+
+    ann = person("ann")
+    bo = row(person("bo"), (10, 0), 10, 20, [downlink("bo")])
+    whole = faults_of("standup")
+    expect_faults(whole, [50, 0, 0], [row(ann, (40, 0), 0, 65, [uplink("ann")]), bo], [ann])
+    for_bo = faults_of("standup", "?participant=bo")
+    expect_faults(for_bo, [30, 0, 0], [row(ann, (20, 0), 0, 65, [uplink("ann")]), bo], [ann])
+    expect_faults(faults_of("standup", "?participant=ann"), [0, 0, 0], [], [])
+  })
+}
+
+test "a call's faults are only for support staff, and only of someone who is in it" {
+  with_server(() => {
+    (ann, _) = (join("standup", "ann"), join("retro", "zed"))
+    for name in ["zed", "", "a%2Fb", "a".repeat(10_000)] {
+      expect caller("sue").get("/calls/standup/faults?participant={name}").status() == 404
+    }
+
+    expect caller("sue").get("/calls/unknown/faults").status() == 404
+    expect anonymous().get("/calls/standup/faults").status() == 401
+    for client in [caller("eve"), caller("hub"), caller("fra"), ann] {
+      expect client.get("/calls/standup/faults").status() == 403
+    }
+  })
+}
+
+test "a call's faults count all of its own pending minutes, whoever they're for" {
+  with_server(() => {
+    (ann, _, _) = (join("standup", "ann"), join("standup", "bo"), join("retro", "cy"))
+    report_mic(ann, 0, [])
+    expect caller("sue").get("/calls/standup/faults?participant=bo").int_at("pending_minutes") == 3
+    expect caller("sue").get("/calls/retro/faults").int_at("pending_minutes") == 0
+  })
+}
+
+test "a late report turns tied seconds into located ones" {
+  with_server(() => {
+    party = gather("standup", trio)
+    report_mic(party["ann"], 0, [])
+    report_mic(party["bo"], 0, [got("ann", "mic", 400)])
+    (ann, bo) = (person("ann"), person("bo"))
+    rows = [
+      row(ann, (0, 10), 0, 10, [uplink("ann")]),
+      row(bo, (0, 10), 0, 10, [downlink("bo")]),
+      row(relay_fra, (0, 10), 0, 10, [relay_fra]),
+    ]
+    expect_faults(faults_of("standup"), [0, 10, 0], rows, [ann, bo, relay_fra])
+
+    report_mic(party["cy"], 0, [got("ann", "mic", 500)])
+    expect_faults(
+      faults_of("standup"),
+      [10, 0, 0],
+      [row(bo, (10, 0), 0, 10, [downlink("bo")])],
+      [bo],
+    )
+  })
+}
+
+test "one second can count for two places" {
+  with_server(() => {
+    party = gather("standup", quartet)
+    play_round(party, 0, (receiver, sender) => sender == "ann" or receiver == "bo")
+    (ann, bo) = (person("ann"), person("bo"))
+    var rows = [
+      row(ann, (30, 0), 0, 10, [uplink("ann")]),
+      row(bo, (10, 0), 0, 10, [downlink("bo")]),
+    ]
+    expect_faults(faults_of("standup"), [30, 0, 0], rows, [ann])
+    rows[0] = row(ann, (10, 0), 0, 10, [uplink("ann")])
+    expect_faults(faults_of("standup", "?participant=bo"), [10, 0, 0], rows, [ann, bo])
+  })
+}
+
+test "a verdict takes half of the degraded seconds, counting the unexplained ones" {
+  with_server(() => {
+    var party = gather("standup", ["ann"])
+    party["bo"] = join("standup", "bo")
+    expect attach("fra", "standup", 0, 10, ["bo"]).status() == 204
+    for from in [0, 10] { play_round(party, from, (_, _) => true) }
+
+    (ann, bo) = (person("ann"), person("bo"))
+    rows = [
+      row(ann, (0, 20), 0, 10, [uplink("ann"), downlink("ann")]),
+      row(bo, (0, 20), 0, 10, [uplink("bo"), downlink("bo")]),
+      row(relay_fra, (0, 20), 0, 10, [relay_fra]),
+    ]
+    expect_faults(faults_of("standup"), [0, 20, 20], rows, [ann, bo, relay_fra])
+    expect faults_of("standup", "?participant=bo").json_at("rows.0.links")
+      == list_of([uplink("ann")])
+
+    play_round(party, 20, (receiver, _) => receiver == "bo")
+    expect_faults(faults_of("standup"), [0, 20, 30], rows, [])
+  })
+}
+
+test "a second counts only for the places on its own participant's lossy routes" {
+  with_server(() => {
+    play_four(quartet, [
+      ("bo", "ann", 400),
+      ("cy", "ann", 400),
+      ("cy", "di", 400),
+      ("ann", "bo", 500),
+    ])
+    expect timeline_of("standup").int_at("episodes.0.explanations.size") == 3
+    places = quartet.map(name => person(name))
+    var rows = [
+      row(places[0], (0, 20), 0, 10, [uplink("ann")]),
+      row(places[1], (0, 10), 0, 10, [downlink("bo")]),
+      row(places[2], (0, 10), 0, 10, [downlink("cy")]),
+      row(places[3], (0, 10), 0, 10, [uplink("di")]),
+    ]
+    expect_faults(faults_of("standup"), [0, 20, 0], rows, places)
+    rows[0] = row(places[0], (0, 10), 0, 10, [uplink("ann")])
+    expect_faults(faults_of("standup", "?participant=bo"), [0, 10, 0], rows[..2], places[..2])
   })
 }

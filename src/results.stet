@@ -16,6 +16,7 @@ import ./episodes { Episode }
 import ./reach_rule { is_marked, longest_of, revision_of, stays_stale }
 import ./reports { Second, Span }
 import ./state { database, Group, Stale, State, Tally }
+import ./summaries { Summary }
 
 // Lets everyone's reports of the same interval be analyzed together.
 const delay = 5s
@@ -92,6 +93,7 @@ fn save(edit state: State, edit tx: Tx, minute: Minute, analyzed: Analyzed) {
 
   key = (minute.call, Int(minute.start))
   replace_results(edit state, minute, analyzed.analysis)
+  replace_summaries(edit state, minute, analyzed.analysis.summaries)
 
   // If more evidence came during the analysis, go round again.
   if state.stale.get(key)?.revision == analyzed.revision {
@@ -157,6 +159,13 @@ fn replace_results(edit state: State, minute: Minute, found: Analysis) {
 fn add_to_total(edit state: State, group: Group, seconds: Int) {
   total = (state.totals.get(group) else 0) + seconds
   if total == 0 { state.totals.remove(group) } else { state.totals.put(group, total) }
+}
+
+fn replace_summaries(edit state: State, minute: Minute, found: Map<Text, Summary>) {
+  _ = state.summaries.remove_range(:under((minute.call, Int(minute.start))))
+  for participant, summary in found {
+    state.summaries.insert((minute.call, minute.start, participant), summary)
+  }
 }
 
 spec fn has_episodes(state: State, minute: Minute, episodes: [Episode]) -> Bool {

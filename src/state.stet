@@ -8,6 +8,7 @@ import ./episodes { Episode }
 import ./names { Label }
 import ./reach_rule
 import ./reports { Report }
+import ./summaries { Summary }
 
 pub const max_participants = 100
 
@@ -67,6 +68,9 @@ pub type State {
 
   // The sum of each group's tallies, over all calls.
   pub totals: Table<Group, Int, OnDisk> = Table(),
+
+  // By call, the minute's first second and participant, for those who were degraded in it.
+  pub summaries: Table<(Text, Int, Text), Summary, OnDisk> = Table(),
 }
 
 pub State is store.Tables
@@ -104,6 +108,7 @@ pub State is saved_state.Stored {
       episodes: _,
       tallies,
       totals,
+      summaries: _,
     } = after
 
     same_labels = participants.all_changes(before.participants, (_, earlier, later) => {

@@ -1,0 +1,68 @@
+// Support staff read which places were at fault in one call.
+import error
+import json { Json }
+import server/http { Request }
+import server/verbs { Verbs }
+import ./access { Identity, Support }
+import ./fault_rows { Row }
+import ./names { Name }
+import ./state { database, State }
+import ./summaries { NamedPlace, Summary }
+
+pub fn add_routes(edit router: http.Router<Identity>) {
+  router.read("GET /calls/:call/faults", show)
+}
+
+// An empty name isn't taken for none, or the whole call's verdict would pass for one person's.
+data Wanted { participant: Text? }
+Wanted is http.Query { null_is_none = false }
+
+data FaultsView is Json {
+  pending_minutes: Int,
+  degraded_seconds: Int,
+  located_seconds: Int,
+  tied_seconds: Int,
+  unexplained_seconds: Int,
+  rows: List<Row>,
+  verdict: List<NamedPlace>,
+}
+
+fn show(_: Support, request: Request, call: Name, wanted: Wanted) -> FaultsView {
+  participant = wanted.participant.map(text => error.found(Name.of(text)))
+  database.read(request, state => {
+    is_known = match participant {
+      some(name) => state.participants.has((call, name))
+      none => state.participants.count_under(call) > 0
+    }
+
+    if not is_known { fail error.not_found() }
+    view_of(summary_of(state, call, participant), state.stale.count_under(call))
+  })
+}
+
+fn summary_of(state: State, call: Str, participant: Name?) -> Summary {
+  var summary = Summary {}
+  for row in state.summaries.all().under(call) {
+    if participant is some(name) and row.key().2 != name { continue }
+    summary.add(row.value())
+  }
+
+  summary
+}
+
+fn view_of(summary: Summary, pending_minutes: Int) -> FaultsView {
+  degraded_seconds = summary.degraded_seconds()
+  rows = fault_rows.ranked(summary.faults, fault => (fault.seconds(), fault.certain_seconds))
+  verdict = rows
+    .filter(row => 2 * (row.certain_seconds + row.possible_seconds) >= degraded_seconds)
+    .map(row => copy row.place)
+  FaultsView {
+    pending_minutes,
+    degraded_seconds,
+    located_seconds: summary.located_seconds,
+    tied_seconds: summary.tied_seconds,
+    unexplained_seconds: summary.unexplained_seconds,
+    rows,
+    verdict,
+  }
+}

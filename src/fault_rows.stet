@@ -1,0 +1,42 @@
+// A place's row, as both support staff and engineers read it.
+import json { Json }
+import ./episodes { Suspect }
+import ./summaries { Fault, Faults, NamedPlace }
+
+pub data Row is Json {
+  place: NamedPlace,
+  certain_seconds: Int,
+  possible_seconds: Int,
+  start: Moment,
+  end: Moment,
+  links: List<Suspect>,
+}
+
+// The highest score comes first.
+pub fn ranked(faults: Faults, score: fn(Fault) -> (Int, Int)) -> List<Row> {
+  places = faults.keys().sorted_by(place => {
+    (first, second) = score(faults[place])
+    (-first, -second, order_of(place))
+  })
+
+  places.map(place => row_of(place, faults[place]))
+}
+
+fn order_of(place: NamedPlace) -> (Int, Text, Text) {
+  match place {
+    :participant(whose) => (0, whose.participant, "")
+    :relay(which) => (1, which.relay, "")
+    :relay_pair(pair) => (2, pair.relays.0, pair.relays.1)
+  }
+}
+
+fn row_of(place: NamedPlace, fault: Fault) -> Row {
+  Row {
+    place,
+    certain_seconds: fault.certain_seconds,
+    possible_seconds: fault.possible_seconds,
+    start: Moment.from_seconds(fault.span.start),
+    end: Moment.from_seconds(fault.span.end),
+    links: fault.links.keys().sorted_by(link => link.order()),
+  }
+}
