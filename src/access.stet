@@ -130,7 +130,7 @@ pub Support is verbs.Caller<Identity> {
   }
 }
 
-// A transport engineer, who may read totals, which name no call and no participant.
+// A transport engineer, who may read totals and the relays' faults, which name no participant.
 pub check Engineer {}
 
 pub Engineer is verbs.Caller<Identity> {

@@ -11,6 +11,7 @@ import ./access { Identity }
 import ./attaching
 import ./call_faults
 import ./enrollment
+import ./relay_faults
 import ./reporting
 import ./results
 import ./state { database }
@@ -24,6 +25,7 @@ fn add_routes(edit router: http.Router<Identity>) {
   timeline.add_routes(edit router)
   call_faults.add_routes(edit router)
   totals.add_routes(edit router)
+  relay_faults.add_routes(edit router)
   results.add_jobs(edit router)
   router.health("/healthz", () => true)
 }

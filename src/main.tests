@@ -354,10 +354,11 @@ fn set_up_call(call: Str) -> Customer {
   _ = caller("sue").get("/calls/{call}/timeline?from={at(0)}")
   _ = faults_of(call, "?participant={bo}")
   _ = totals("?from={at(0)}&to={at(3600)}")
+  _ = relays("?from={at(0)}&to={at(3600)}")
   Customer {
     people,
     staff: ["hub", "fra", "sue", "eve"].map(name => caller(name)),
-    staff_only: ["/calls/*", "/degraded-minutes"],
+    staff_only: ["/calls/*", "/degraded-minutes", "/relay-faults"],
   }
 }
 
@@ -383,7 +384,7 @@ test "only support staff can tell who lost packets" {
     )
 
     expect totals().int_at("degraded_seconds") == 10
-    worlds.also_get(["/calls/standup/timeline", "/calls/standup/faults"])
+    worlds.also_get(["/calls/standup/timeline", "/calls/standup/faults", "/relay-faults"])
   })
 }
 
@@ -907,6 +908,22 @@ fn play_posts(call: Str, posts: [Post], is_slow: Bool) -> Text {
   shown.body + faults_of(call).body
 }
 
+// The sum of each relay's and each pair's figures, over all of these replies.
+fn relay_seconds(replies: [Reply]) -> Map<(Text, Text), Int> {
+  var sums = Map<(Text, Text), Int>()
+  for shown in replies {
+    for i in 0..shown.int_at("rows.size") {
+      if shown.text_at("rows.{i}.place.kind") == "participant" { continue }
+      place = shown.json_at("rows.{i}.place")
+      for figure in ["certain_seconds", "possible_seconds"] {
+        sums.get_or_insert((place, figure), 0) += shown.int_at("rows.{i}.{figure}")
+      }
+    }
+  }
+
+  sums
+}
+
 test "a whole call gives the same timeline when its posts are late, shuffled and repeated" (
   seed: u64,
 ) {
@@ -918,6 +935,7 @@ test "a whole call gives the same timeline when its posts are late, shuffled and
   with_server(() => {
     expect play_posts("late", shuffled, is_slow: true)
       == play_posts("prompt", posts, is_slow: false)
+    expect relay_seconds([relays()]) == relay_seconds([faults_of("late"), faults_of("prompt")])
   })
 }
 
@@ -990,6 +1008,7 @@ test "a call's faults add up its episodes, for everyone or for one participant" 
     for_bo = faults_of("standup", "?participant=bo")
     expect_faults(for_bo, [30, 0, 0], [row(ann, (20, 0), 0, 65, [uplink("ann")]), bo], [ann])
     expect_faults(faults_of("standup", "?participant=ann"), [0, 0, 0], [], [])
+    expect relays().json_at("rows") == "[]"
   })
 }
 
@@ -1029,6 +1048,7 @@ test "a late report turns tied seconds into located ones" {
       row(relay_fra, (0, 10), 0, 10, [relay_fra]),
     ]
     expect_faults(faults_of("standup"), [0, 10, 0], rows, [ann, bo, relay_fra])
+    expect relays().json_at("rows") == list_of([with_calls(rows[2], 1, ["standup"])])
 
     report_mic(party["cy"], 0, [got("ann", "mic", 500)])
     expect_faults(
@@ -1037,6 +1057,7 @@ test "a late report turns tied seconds into located ones" {
       [row(bo, (10, 0), 0, 10, [downlink("bo")])],
       [bo],
     )
+    expect relays().json_at("rows") == "[]"
   })
 }
 
@@ -1096,5 +1117,103 @@ test "a second counts only for the places on its own participant's lossy routes"
     expect_faults(faults_of("standup"), [0, 20, 0], rows, places)
     rows[0] = row(places[0], (0, 10), 0, 10, [uplink("ann")])
     expect_faults(faults_of("standup", "?participant=bo"), [0, 10, 0], rows[..2], places[..2])
+  })
+}
+
+// The engineers' faults, once every report has been analyzed.
+fn relays(query: Str = "") -> Reply {
+  path = "/relay-faults{query}"
+  expect becomes_true(30m, () => caller("eve").get(path).int_at("pending_minutes") == 0)
+  caller("eve").get(path)
+}
+
+fn with_calls(plain_row: Str, calls: Int, worst: [Text]) -> Text {
+  "{plain_row.trim_suffix("}")},\"calls\":{calls},\"worst_calls\":{json.encode(copy worst)}}"
+}
+
+test "the relays' faults are only for engineers, by whole hours" {
+  with_server(() => {
+    ann = join("standup", "ann")
+    expect anonymous().get("/relay-faults").status() == 401
+    for client in [caller("sue"), caller("hub"), caller("fra"), ann] {
+      expect client.get("/relay-faults").status() == 403
+    }
+
+    for query in ["from={at(60)}", "to={at(60)}", "from={at(0)}&to={at(0)}"] {
+      expect caller("eve").get("/relay-faults?{query}").text_at("error") == "bad_time"
+    }
+
+    report_mic(ann, 0, [])
+    expect caller("eve").get("/relay-faults?from={at(3600)}").int_at("pending_minutes") == 3
+  })
+}
+
+const pair = `{"kind":"relay_pair","relays":["fra","iad"]}`
+
+const both_ways: List<Text> = [
+  `{"kind":"relay_link","from":"fra","to":"iad"}`,
+  `{"kind":"relay_link","from":"iad","to":"fra"}`,
+]
+
+// The link from fra to iad fails just before the hour, and the one back ten seconds later.
+fn play_split() {
+  on_fra = gather("split", ["ann", "bo"], from: 3540)
+  var party = gather("split", ["cy", "di"], relay: "iad", from: 3540)
+  for name, client in on_fra { party[name] = client }
+  play_round(party, 3595, (receiver, sender) => on_fra.has(sender) and not on_fra.has(receiver))
+  play_round(party, 3605, (receiver, sender) => on_fra.has(sender) != on_fra.has(receiver))
+}
+
+test "a pair of relays has one row, which counts only the hours that are asked for" {
+  with_server(() => {
+    play_split()
+    whole = row(pair, (60, 0), 3595, 3615, both_ways)
+    expect_faults(faults_of("split"), [60, 0, 0], [whole], [pair])
+    for (query, expected) in [
+      ("", whole),
+      ("?to={at(3600)}", row(pair, (10, 0), 3595, 3600, both_ways[..1])),
+      ("?from={at(3600)}", row(pair, (50, 0), 3600, 3615, both_ways)),
+    ] {
+      expect relays(query).json_at("rows") == list_of([with_calls(expected, 1, ["split"])])
+    }
+  })
+}
+
+const eight_calls: List<Text> = List.filled_by(7, i => "k{i + 1}") + ["split"]
+
+// Six calls in which fra is one of three suspects, one in which it's certain, and `split`.
+fn play_eight_calls() {
+  play_split()
+  for call in reverse eight_calls[..7] {
+    party = gather(call, if call == "k7" { trio } else { trio[..2] })
+    play_round(party, 0, (_, _) => true)
+    if call == "k6" { play_round(party, 10, (_, _) => true) }
+  }
+}
+
+fn expect_eight_calls() {
+  between = with_calls(row(pair, (60, 0), 3595, 3615, both_ways), 1, ["split"])
+  fra = with_calls(row(relay_fra, (30, 140), 0, 20, [relay_fra]), 7, ["k7", "k6", "k1", "k2", "k3"])
+  expect relays().json_at("rows") == list_of([between, fra])
+  expect relays("?to={at(3600)}").json_at("rows.0") == fra
+}
+
+test "engineers see the most certain seconds first, and each place's five worst calls" {
+  with_server(() => {
+    play_eight_calls()
+    expect_eight_calls()
+  })
+}
+
+test "a call's rows go by all of their seconds, and then by the certain ones" {
+  with_server(() => {
+    // Cy's downlink is certain for as long as Ann, Bo and fra are possible, and then for less.
+    party = gather("standup", trio)
+    play_round(party, 0, (receiver, _) => receiver == "cy")
+    for (from, position) in [(10, 0), (20, 3)] {
+      report_mic(party["ann"], from, [])
+      report_mic(party["bo"], from, [got("ann", "mic", 400)])
+      expect faults_of("standup").json_at("rows.{position}.place") == person("cy")
+    }
   })
 }

@@ -15,7 +15,7 @@ import ./analysis_rule { has_replaced, seconds_of, tallied }
 import ./episodes { Episode }
 import ./reach_rule { is_marked, longest_of, revision_of, stays_stale }
 import ./reports { Second, Span }
-import ./state { database, Group, Stale, State, Tally }
+import ./state { database, Group, RelayFaults, Stale, State, Tally }
 import ./summaries { Summary }
 
 // Lets everyone's reports of the same interval be analyzed together.
@@ -165,6 +165,14 @@ fn replace_summaries(edit state: State, minute: Minute, found: Map<Text, Summary
   _ = state.summaries.remove_range(:under((minute.call, Int(minute.start))))
   for participant, summary in found {
     state.summaries.insert((minute.call, minute.start, participant), summary)
+  }
+
+  key = (Int(minute.start), minute.call)
+  faults = summaries.at_relays(found)
+  if faults.is_empty() {
+    state.relay_faults.remove(key)
+  } else {
+    state.relay_faults.put(key, RelayFaults { faults })
   }
 }
 

@@ -8,7 +8,7 @@ import ./episodes { Episode }
 import ./names { Label }
 import ./reach_rule
 import ./reports { Report }
-import ./summaries { Summary }
+import ./summaries { Faults, names_nobody, Summary }
 
 pub const max_participants = 100
 
@@ -43,6 +43,9 @@ pub type Group = (Int, Text, Text, Text)
 // One participant's degraded seconds in one minute, with one cause.
 pub data Tally { group: Group, seconds: Int }
 
+// The relays' part of one call's summaries, for one minute.
+pub data RelayFaults { faults: Faults }
+
 pub type State {
   pub calls: Table<Text, Call, OnDisk> = Table(),
 
@@ -71,6 +74,9 @@ pub type State {
 
   // By call, the minute's first second and participant, for those who were degraded in it.
   pub summaries: Table<(Text, Int, Text), Summary, OnDisk> = Table(),
+
+  // By the minute's first second and call.
+  pub relay_faults: Table<(Int, Text), RelayFaults, OnDisk> = Table(),
 }
 
 pub State is store.Tables
@@ -109,6 +115,7 @@ pub State is saved_state.Stored {
       tallies,
       totals,
       summaries: _,
+      relay_faults,
     } = after
 
     same_labels = participants.all_changes(before.participants, (_, earlier, later) => {
@@ -156,6 +163,13 @@ pub State is saved_state.Stored {
     kept_totals_add_up =
       tx.keeps_rule("the engineers' totals are the sum of the calls' tallies", totals_add_up)
     proved require kept_totals_add_up
+
+    anonymous = relay_faults.all_changes(before.relay_faults, (_, _, later) => {
+      saved = later else return true
+      saved.faults.all((place, fault) => names_nobody(place, fault))
+    })
+
+    tx.guard_rule("the relays' faults name no participant", anonymous)
 
     // These are proved for every route and job, and never run.
     if not tx.skips_proof {

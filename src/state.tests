@@ -1,6 +1,8 @@
 // These tests break each rule in `State.rules` on purpose. The routes never do, so nothing else
 // would notice if a rule were weakened or removed.
+import ./episodes { OfParticipant, OfRelay, Suspect }
 import ./reports { Span }
+import ./summaries { Fault, NamedPlace }
 
 const report = Report { span: Span { start: 0, end: 5 }, sent: [], received: [] }
 const ann = "client:standup/ann"
@@ -55,6 +57,24 @@ test "a participant has at most 60 degraded seconds in a minute" {
 test "the engineers' totals are the sum of the calls' tallies" {
   expect not is_allowed("", s => tally(edit s, [40], extra: 1))
   expect not is_allowed("", s => s.totals.put((0, "uplink", "eu", "1"), 1))
+}
+
+fn save_relay_fault(edit state: State, place: NamedPlace, link: Suspect) {
+  fault = Fault {
+    certain_seconds: 5,
+    possible_seconds: 0,
+    span: report.span,
+    links: Set.of([link]),
+  }
+
+  state.relay_faults.put((0, "standup"), RelayFaults { faults: Map.of_pairs([(place, fault)]) })
+}
+
+test "the relays' faults name no participant" {
+  (relay, person) = (OfRelay { relay: "fra" }, OfParticipant { participant: "ann" })
+  expect is_allowed("", s => save_relay_fault(edit s, :relay(relay), :relay(relay)))
+  expect not is_allowed("", s => save_relay_fault(edit s, :participant(person), :relay(relay)))
+  expect not is_allowed("", s => save_relay_fault(edit s, :relay(relay), :uplink(person)))
 }
 
 test "a key stops working when it expires, even if it hasn't been removed yet" {

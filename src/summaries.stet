@@ -41,6 +41,11 @@ pub fn add_faults(edit faults: Faults, more: Faults) {
   }
 }
 
+// Whether engineers may read this fault.
+pub fn names_nobody(place: NamedPlace, fault: Fault) -> Bool {
+  place is not :participant(_) and fault.links.all(link => link is :relay(_) | :relay_link(_))
+}
+
 // Some degraded seconds. Each is in one of the three figures, but may count for several places.
 pub data Summary {
   located_seconds: Int = 0,
@@ -58,6 +63,14 @@ pub fn Summary.add(edit self, other: Summary) {
   @tied_seconds += other.tied_seconds
   @unexplained_seconds += other.unexplained_seconds
   add_faults(edit @faults, other.faults)
+}
+
+// What everyone's seconds add up to for each relay and each pair of relays.
+pub fn at_relays(by_participant: Map<Text, Summary>) -> Faults {
+  var faults: Faults = Map()
+  for _, summary in by_participant { add_faults(edit faults, summary.faults) }
+  faults.retain((place, _) => place is not :participant(_))
+  faults
 }
 
 // One participant's part of `found`, which has the findings for each second from `start`.

@@ -30,3 +30,24 @@ pub fn past_span(start: Moment, end: Moment, max_seconds: Int, now: Moment) -> S
 
   Span { start: first, end: last }
 }
+
+// The seconds that an engineer's `from` and `to` stand for. Either may be left out.
+pub fn whole_hours(from: Moment?, to: Moment?) -> (Int, Int) {
+  start = whole_hour(from) else 0
+  end = whole_hour(to) else Int.max_value()
+  if end <= start {
+    fail error.bad_request("to must be after from", code: "bad_time")
+  }
+
+  (start, end)
+}
+
+// Totals are kept by the hour, so a time inside one couldn't be answered exactly.
+fn whole_hour(time: Moment?) -> Second? {
+  second = second_of(try time)
+  if second % 3_600 != 0 {
+    fail error.bad_request("a time must be a whole hour", code: "bad_time")
+  }
+
+  second
+}

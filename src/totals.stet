@@ -1,10 +1,8 @@
 // Transport engineers read degraded minutes across all calls.
-import error
 import json { Json }
 import server/http { Request }
 import server/verbs { Verbs }
 import ./access { Engineer, Identity }
-import ./reports { Second }
 import ./state { database, State }
 import ./times
 
@@ -31,12 +29,7 @@ data TotalsView is Json {
 }
 
 fn show(_: Engineer, request: Request, wanted: Wanted) -> TotalsView {
-  from = whole_hour(wanted.from) else 0
-  to = whole_hour(wanted.to) else Int.max_value()
-  if to <= from {
-    fail error.bad_request("to must be after from", code: "bad_time")
-  }
-
+  (from, to) = times.whole_hours(wanted.from, wanted.to)
   by: List<Dimension> = if wanted.by.is_empty() { Dimension.all } else { wanted.by }
   database.read(request, state => {
     rows = rows_of(state, from, to, by)
@@ -48,16 +41,6 @@ fn show(_: Engineer, request: Request, wanted: Wanted) -> TotalsView {
       rows,
     }
   })
-}
-
-// Totals are kept by the hour, so a time inside one couldn't be answered exactly.
-fn whole_hour(time: Moment?) -> Second? {
-  second = times.second_of(try time)
-  if second % 3_600 != 0 {
-    fail error.bad_request("a time must be a whole hour", code: "bad_time")
-  }
-
-  second
 }
 
 // The worst come first.
