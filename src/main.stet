@@ -9,6 +9,7 @@ import server/saved_state
 import server/saved_state_disk
 import ./access { Identity }
 import ./attaching
+import ./backfill
 import ./call_faults
 import ./enrollment
 import ./relay_faults
@@ -40,6 +41,7 @@ fn main() {
   // Check the settings first, since opening the data may upgrade it, and that can't be undone.
   http_config.validate(host)
   with saved_state.Store = saved_state_disk.open(database) {
+    backfill.queue_old_minutes()
     cores.each(config.core_count(port), _ => {
       http.serve(
         host,

@@ -6,21 +6,24 @@ import tasks
 import time
 import server/access_test { Customer }
 import server/request_search
+import server/rules
 import server/scenarios {
-  Reply, TestClient, anonymous, as_user, becomes_true, day, kill, start, wait,
+  Reply, TestClient, anonymous, as_user, becomes_true, day, kill, power_loss, run_command,
+  send_sigterm, set_disk_fault, start, wait,
 }
 import server/two_worlds
 
 with scenarios
 
-fn with_server(scenario: fn()) {
-  tokens = [
+fn with_server(scenario: fn()) { scenarios.run(main, settings: all_tokens(), scenario) }
+
+fn all_tokens() -> List<Text> {
+  [
     listed("SIGNALING", ["hub"]),
     listed("RELAY", ["fra", "iad", "nyc"]),
     listed("SUPPORT", ["sue"]),
     listed("ENGINEER", ["eve"]),
   ]
-  scenarios.run(main, settings: tokens, scenario)
 }
 
 fn listed(role: Str, names: [Str]) -> Text {
@@ -1216,4 +1219,74 @@ test "a call's rows go by all of their seconds, and then by the certain ones" {
       expect faults_of("standup").json_at("rows.{position}.place") == person("cy")
     }
   })
+}
+
+// Given an argument, this leaves the data as the release before summaries would have.
+fn main_or_downgrade() -> u8 {
+  if Env.args().is_empty() { return main() }
+  {
+    with saved_state.Store = saved_state_disk.open(database) {
+      database.change(rules.no_caller(), (stored, _) => {
+        _ = stored.summaries.remove_range(:all)
+        _ = stored.relay_faults.remove_range(:all)
+        stored.backfill_after = state.State {}.backfill_after
+      })
+    }
+  } catch _ {
+    return 1
+  }
+
+  0
+}
+
+// What the routes that came before summaries say about the eight calls.
+fn older_replies() -> List<Text> {
+  eight_calls.map(call => timeline_of(call).body) + [totals().body]
+}
+
+// Stores the eight calls without summaries, and stops. `upgrade` has to start the server again.
+fn expect_upgrade(upgrade: fn()) {
+  scenarios.run(main_or_downgrade, settings: all_tokens(), () => {
+    play_eight_calls()
+    before = older_replies()
+    send_sigterm()
+    expect run_command("downgrade").exit_code == 0
+
+    upgrade()
+    expect_eight_calls()
+    expect_faults(
+      faults_of("split"),
+      [60, 0, 0],
+      [row(pair, (60, 0), 3595, 3615, both_ways)],
+      [pair],
+    )
+    expect older_replies() == before
+
+    set_disk_fault(:slow(100ms))  // so that work that was begun again would still be pending
+    start([])
+    expect all_pending() == 0
+  })
+}
+
+fn all_pending() -> Int { caller("eve").get("/relay-faults").int_at("pending_minutes") }
+
+test "calls that were stored without summaries get them, once" {
+  expect_upgrade(() => {
+    set_disk_fault(:slow(100ms))  // so that the work is still under way when it's asked about
+    start([])
+    expect caller("sue").get("/calls/split/faults").int_at("pending_minutes") == 4
+    expect becomes_true(1m, () => all_pending() < 20) and all_pending() > 0
+    power_loss()
+    start([])
+    expect 0 < all_pending() < 20
+    set_disk_fault(:ok)
+  })
+}
+
+test "whatever fails during an upgrade, old calls get their summaries" {
+  set_time_limit(5m)
+  expect_upgrade(() => simulate(() => {
+    start([])
+    wait(2s)
+  }))
 }

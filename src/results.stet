@@ -70,6 +70,13 @@ fn enqueue(edit state: State, edit tx: Tx, key: (Text, Int)) {
   Analyses {}.add(edit tx, key.0, Minute { call: key.0, start: key.1 })
 }
 
+// Owners' jobs take turns, so old minutes share one owner, and don't hold up the calls under way.
+pub fn add_to_backlog(edit state: State, edit tx: Tx, call: Str, start: Second) {
+  if state.stale.has((call, start)) { return }
+  state.stale.insert((call, start), Stale { revision: 0, due: none })
+  Analyses {}.add(edit tx, "old calls", Minute { call, start })
+}
+
 type Analyzed { revision: Int, analysis: Analysis }
   claim every name: Text { seconds_of(name, @analysis.degraded) <= 60 }
 

@@ -77,6 +77,10 @@ pub type State {
 
   // By the minute's first second and call.
   pub relay_faults: Table<(Int, Text), RelayFaults, OnDisk> = Table(),
+
+  // The last call and minute that src/backfill.stet has queued, or none once it has queued them
+  // all.
+  pub backfill_after: (Text, Int)? = ("", 0),
 }
 
 pub State is store.Tables
@@ -116,6 +120,7 @@ pub State is saved_state.Stored {
       totals,
       summaries: _,
       relay_faults,
+      backfill_after: _,
     } = after
 
     same_labels = participants.all_changes(before.participants, (_, earlier, later) => {
