@@ -1,9 +1,11 @@
 // Adds up degraded seconds by the place at fault, from one second to any number of calls.
 import json { Json }
 import ./blame { Blamed }
+import ./causes { is_degraded }
 import ./episodes { Names, OfParticipant, OfRelay, Suspect }
 import ./faults { Finding }
 import ./reports { Span }
+import ./summary_rule { certain_at, is_at, is_certain_for, is_possible_for, possible_at }
 
 pub data OfPair { relays: (Text, Text) }
 
@@ -36,6 +38,11 @@ fn Fault.add(edit self, other: Fault) {
 pub type Faults = Map<NamedPlace, Fault>
 
 pub fn add_faults(edit faults: Faults, more: Faults) {
+  claim every place: NamedPlace {
+    certain_at(faults, place) == certain_at(old faults, place) + certain_at(more, place)
+      and possible_at(faults, place) == possible_at(old faults, place) + possible_at(more, place)
+  }
+
   for place, fault in more {
     if edit faults.get(place) is some(known) { known.add(fault) } else { faults[place] = fault }
   }
@@ -75,16 +82,35 @@ pub fn at_relays(by_participant: Map<Text, Summary>) -> Faults {
 
 // One participant's part of `found`, which has the findings for each second from `start`.
 pub fn of_receiver(found: [List<Finding>], start: Int, receiver: Int, names: Names) -> Summary {
+  claim result.degraded_seconds() == found.count(findings => is_degraded(findings, receiver))
+  claim counts_each(result.faults, found, receiver, names)
+
+  // No place gets more seconds than were degraded.
+  claim every place: NamedPlace {
+    certain_at(result.faults, place) + possible_at(result.faults, place)
+      <= result.degraded_seconds()
+  }
+
   var summary = Summary {}
   for at, findings in found {
-    blamed = blame.of_second(findings, receiver) else continue
-    summary.add(of_second(blamed, start + at, names))
+    invariant counts_each(summary.faults, found[..at], receiver, names)
+
+    summary.add(of_second(findings, start + at, receiver, names))
   }
 
   summary
 }
 
-fn of_second(blamed: [Blamed], second: Int, names: Names) -> Summary {
+fn of_second(findings: [Finding], second: Int, receiver: Int, names: Names) -> Summary {
+  claim result.degraded_seconds() == one_if(is_degraded(findings, receiver))
+  claim every place: NamedPlace {
+    (certain, possible) = (certain_at(result.faults, place), possible_at(result.faults, place))
+    certain == one_if(is_certain_for(place, findings, receiver, names))
+      and possible == one_if(is_possible_for(place, findings, receiver, names))
+      and certain + possible <= result.degraded_seconds()
+  }
+
+  blamed = blame.of_second(findings, receiver) else return Summary {}
   if blamed.is_empty() { return Summary { unexplained_seconds: 1 } }
   faults = faults_in(blamed, Span { start: second, end: second + 1 }, names)
   if blamed.any(one => one.is_certain) {
@@ -96,6 +122,14 @@ fn of_second(blamed: [Blamed], second: Int, names: Names) -> Summary {
 
 // A place gets the second once, however many of its links are blamed.
 fn faults_in(blamed: [Blamed], second: Span, names: Names) -> Faults {
+  claim every place: NamedPlace {
+    is_blamed = any one in blamed { is_at(one.link, place, names) }
+    is_certain = any one in blamed { is_at(one.link, place, names) and one.is_certain }
+    certain_at(result, place) == one_if(is_certain)
+      and possible_at(result, place) == one_if(is_blamed and not is_certain)
+      and result.has(place) == is_blamed
+  }
+
   var faults: Faults = Map()
   possible = Fault { certain_seconds: 0, possible_seconds: 1, span: second, links: Set() }
   for one in blamed {
@@ -109,4 +143,17 @@ fn faults_in(blamed: [Blamed], second: Span, names: Names) -> Faults {
   }
 
   faults
+}
+
+spec fn one_if(is_so: Bool) -> Int {
+  if is_so { 1 } else { 0 }
+}
+
+spec fn counts_each(faults: Faults, found: [List<Finding>], receiver: Int, names: Names) -> Bool {
+  every place: NamedPlace {
+    certain_at(faults, place)
+        == found.count(findings => is_certain_for(place, findings, receiver, names))
+      and possible_at(faults, place)
+        == found.count(findings => is_possible_for(place, findings, receiver, names))
+  }
 }

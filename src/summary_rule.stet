@@ -1,0 +1,60 @@
+// What a summary's figures have to be, given each second's findings. None of this runs.
+import ./blame_rule { is_blamed, is_certain }
+import ./episodes { Names }
+import ./faults { Finding }
+import ./network { Link }
+import ./summaries { Faults, NamedPlace }
+
+pub spec fn certain_at(faults: Faults, place: NamedPlace) -> Int {
+  faults.get(place)?.certain_seconds else 0
+}
+
+pub spec fn possible_at(faults: Faults, place: NamedPlace) -> Int {
+  faults.get(place)?.possible_seconds else 0
+}
+
+pub spec fn is_at(link: Link, place: NamedPlace, names: Names) -> Bool {
+  match (link, place) {
+    (:uplink(who), :participant(named)) | (:downlink(who), :participant(named)) =>
+      names.participants.get(who) == named.participant
+    (:relay(which), :relay(named)) => names.relays.get(which) == named.relay
+    (:between(from, to), :relay_pair(named)) => names.relays.get(from) is some(one)
+      and names.relays.get(to) is some(other)
+      and if one < other {
+        named.relays.0 == one and named.relays.1 == other
+      } else {
+        named.relays.0 == other and named.relays.1 == one
+      }
+    else => false
+  }
+}
+
+pub spec fn is_certain_for(
+  place: NamedPlace,
+  findings: [Finding],
+  receiver: Int,
+  names: Names,
+) -> Bool {
+  opaque
+  any finding in findings {
+    any link: Link {
+      is_at(link, place, names)
+        and is_blamed(link, finding, receiver)
+        and is_certain(link.place(), finding, receiver)
+    }
+  }
+}
+
+pub spec fn is_possible_for(
+  place: NamedPlace,
+  findings: [Finding],
+  receiver: Int,
+  names: Names,
+) -> Bool {
+  opaque
+  not is_certain_for(place, findings, receiver, names) and any finding in findings {
+    any link: Link {
+      is_at(link, place, names) and is_blamed(link, finding, receiver)
+    }
+  }
+}
