@@ -12,6 +12,7 @@ import ./seconds { Whereabouts }
 import ./state { State }
 import ./streams
 import ./summaries { Summary }
+import ./summary_rule { degraded_of }
 
 pub data Degraded { participant: Text, cause: Cause, seconds: Int }
 
@@ -52,6 +53,11 @@ pub fn analyze(state: State, call: Str, period: Span) -> Analysis {
     every second in episode.span.start..episode.span.end {
       any name: Text { was_owed_packets(state, call, name, second) }
     }
+  }
+
+  // A participant's summary has just as many degraded seconds as the timeline gets.
+  claim every name: Text {
+    degraded_of(name, result.summaries) == seconds_of(name, result.degraded)
   }
 
   // It asks for every report in reach, and for every flow that bears on the period.
@@ -131,8 +137,13 @@ fn degraded_in(found: [List<Finding>], participants: [Text]) -> List<Degraded> {
 }
 
 fn summaries_in(found: [List<Finding>], start: Int, names: Names) -> Map<Text, Summary> {
+  proved require are_distinct(names.participants)
+  claim summarizes_each(result, found, names.participants)
+
   var all = Map<Text, Summary>()
   for number, participant in names.participants {
+    invariant summarizes_each(all, found, names.participants[..number])
+
     summary = summaries.of_receiver(found, start, number, names)
     if summary.degraded_seconds() > 0 { all[participant] = summary }
   }

@@ -17,6 +17,7 @@ import ./reach_rule { is_marked, longest_of, revision_of, stays_stale }
 import ./reports { Second, Span }
 import ./state { database, Group, RelayFaults, Stale, State, Tally }
 import ./summaries { Summary }
+import ./summary_rule { adds_up_relays }
 
 // Lets everyone's reports of the same interval be analyzed together.
 const delay = 5s
@@ -169,13 +170,30 @@ fn add_to_total(edit state: State, group: Group, seconds: Int) {
 }
 
 fn replace_summaries(edit state: State, minute: Minute, found: Map<Text, Summary>) {
+  // The minute's saved summaries are these and no others, and the engineers' row adds them up.
+  claim every name: Text {
+    identical(state.summaries.row((minute.call, minute.start, name)), found.get(name))
+  }
+
+  claim adds_up_relays(
+    state.relay_faults.row((minute.start, minute.call))?.faults else Map(),
+    found.values(),
+  )
+
   _ = state.summaries.remove_range(:under((minute.call, Int(minute.start))))
   for participant, summary in found {
+    invariant every name: Text {
+      identical(
+        state.summaries.row((minute.call, minute.start, name)),
+        if _rest.has(name) { none } else { found.get(name) },
+      )
+    }
+
     state.summaries.insert((minute.call, minute.start, participant), summary)
   }
 
   key = (Int(minute.start), minute.call)
-  faults = summaries.at_relays(found)
+  faults = summaries.at_relays(found.values())
   if faults.is_empty() {
     state.relay_faults.remove(key)
   } else {

@@ -5,7 +5,9 @@ import ./causes { is_degraded }
 import ./episodes { Names, OfParticipant, OfRelay, Suspect }
 import ./faults { Finding }
 import ./reports { Span }
-import ./summary_rule { certain_at, is_at, is_certain_for, is_possible_for, possible_at }
+import ./summary_rule {
+  adds_up, adds_up_relays, certain_at, is_at, is_certain_for, is_possible_for, possible_at,
+}
 
 pub data OfPair { relays: (Text, Text) }
 
@@ -73,9 +75,16 @@ pub fn Summary.add(edit self, other: Summary) {
 }
 
 // What everyone's seconds add up to for each relay and each pair of relays.
-pub fn at_relays(by_participant: Map<Text, Summary>) -> Faults {
+pub fn at_relays(all: [Summary]) -> Faults {
+  claim adds_up_relays(result, all)
+
   var faults: Faults = Map()
-  for _, summary in by_participant { add_faults(edit faults, summary.faults) }
+  for at, summary in all {
+    invariant every place: NamedPlace { adds_up(faults, all[..at], place) }
+
+    add_faults(edit faults, summary.faults)
+  }
+
   faults.retain((place, _) => place is not :participant(_))
   faults
 }

@@ -3,7 +3,7 @@ import ./blame_rule { is_blamed, is_certain }
 import ./episodes { Names }
 import ./faults { Finding }
 import ./network { Link }
-import ./summaries { Faults, NamedPlace }
+import ./summaries { Faults, NamedPlace, Summary }
 
 pub spec fn certain_at(faults: Faults, place: NamedPlace) -> Int {
   faults.get(place)?.certain_seconds else 0
@@ -56,5 +56,22 @@ pub spec fn is_possible_for(
     any link: Link {
       is_at(link, place, names) and is_blamed(link, finding, receiver)
     }
+  }
+}
+
+pub spec fn degraded_of(name: Str, by_participant: Map<Text, Summary>) -> Int {
+  summary = by_participant.get(name) else return 0
+  summary.located_seconds + summary.tied_seconds + summary.unexplained_seconds
+}
+
+pub spec fn adds_up(faults: Faults, all: [Summary], place: NamedPlace) -> Bool {
+  certain_at(faults, place) == all.sum(one => certain_at(one.faults, place))
+    and possible_at(faults, place) == all.sum(one => possible_at(one.faults, place))
+}
+
+// Whether each relay and pair has the sum of everyone's seconds, and no participant has a fault.
+pub spec fn adds_up_relays(faults: Faults, all: [Summary]) -> Bool {
+  every place: NamedPlace {
+    if place is :participant(_) { not faults.has(place) } else { adds_up(faults, all, place) }
   }
 }

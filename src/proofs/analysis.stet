@@ -13,6 +13,16 @@ spec fn counts_each(degraded: [Degraded], found: [List<Finding>], participants: 
   } and every name: Text { participants.has(name) or seconds_of(name, degraded) == 0 }
 }
 
+spec fn summarizes_each(
+  all: Map<Text, Summary>,
+  found: [List<Finding>],
+  participants: [Text],
+) -> Bool {
+  every number, name in participants {
+    degraded_of(name, all) == found.count(findings => causes.is_degraded(findings, number))
+  } and every name: Text { participants.has(name) or not all.has(name) }
+}
+
 spec fn are_saved(outputs: [Output], state: State, call: Str) -> Bool {
   every output in outputs { is_saved(state, call, output.name, output.report) }
 }
