@@ -243,8 +243,10 @@ test "a minute at a time finds just what the whole call at once does" (
 ) {
   state = played(clocks, spells)
   var timeline = Timeline(), by_minute = Map<(Text, Cause), Int>()
+  var added_up = Map<Text, Summary>()
   for minute in whole_call.minutes() {
     found = analyze(state, "c", minute)
+    for name, summary in found.summaries { added_up.get_or_insert(name, Summary {}).add(summary) }
     for episode in found.episodes { timeline.add(episode) }
     for one in found.degraded {
       by_minute.get_or_insert((one.participant, one.cause), 0) += one.seconds
@@ -253,6 +255,7 @@ test "a minute at a time finds just what the whole call at once does" (
 
   whole = analyze(state, "c", whole_call)
   expect timeline.episodes == whole.episodes
+  expect added_up == whole.summaries
   expect by_minute
     == Map.of(whole.degraded, one => ((copy one.participant, one.cause), one.seconds))
 }

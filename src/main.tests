@@ -402,6 +402,8 @@ fn expect_one_bad_uplink() {
   expect shown.json_at("episodes.0.explanations") == uplink_of_ann
   expect totals("?by=cause").json_at("rows")
     == `[{"cause":"uplink","degraded_seconds":20,"degraded_minutes":0.33}]`
+  expect faults_of("standup").json_at("rows")
+    == list_of([row(person("ann"), (20, 0), 0, 10, [uplink("ann")])])
 }
 
 test "whatever fails, an accepted report is kept, and a retry doesn't count it twice" {
@@ -1221,6 +1223,26 @@ test "a call's rows go by all of their seconds, and then by the certain ones" {
   })
 }
 
+test "rows that rank equally go by kind and name, and engineers' then go by possible seconds" {
+  with_server(() => {
+    for (call, near, far) in [("standup", "nyc", "iad"), ("retro", "nyc", "fra")] {
+      report_mic(gather(call, ["zed"], near)["zed"], 0, [])
+      report_mic(gather(call, ["bo"], far)["bo"], 0, [got("zed", "mic", 400)])
+    }
+
+    (iad, nyc) = (relay_fra.replace("fra", "iad"), relay_fra.replace("fra", "nyc"))
+    fra_nyc = `{"kind":"relay_pair","relays":["fra","nyc"]}`
+    iad_nyc = `{"kind":"relay_pair","relays":["iad","nyc"]}`
+    expect places_in(faults_of("standup")) == [person("bo"), person("zed"), iad, nyc, iad_nyc]
+    expect places_in(relays()) == [nyc, relay_fra, iad, fra_nyc, iad_nyc]
+    expect not relays().contains("zed")
+  })
+}
+
+fn places_in(shown: Reply) -> List<Text> {
+  List.filled_by(shown.int_at("rows.size"), i => shown.json_at("rows.{i}.place"))
+}
+
 // Given an argument, this leaves the data as the release before summaries would have.
 fn main_or_downgrade() -> u8 {
   if Env.args().is_empty() { return main() }
@@ -1279,6 +1301,18 @@ test "calls that were stored without summaries get them, once" {
     power_loss()
     start([])
     expect 0 < all_pending() < 20
+    set_disk_fault(:ok)
+  })
+}
+
+test "a new call doesn't wait for the old ones to be analyzed" {
+  expect_upgrade(() => {
+    set_disk_fault(:slow(100ms))  // A scene waits only 10 s for a start.
+    start([])
+    set_disk_fault(:slow(1s))
+    _ = gather("new", ["ann"])
+    _ = faults_of("new")
+    expect all_pending() > 0
     set_disk_fault(:ok)
   })
 }
