@@ -24,7 +24,8 @@ None.
    equally good explanation does without that place.
 9. Once nothing is pending, a call's `degraded_seconds` equals its timeline's total, and the
    engineers' rows add up the calls' rows, however late or often reports and attachments came.
-10. Nothing that engineers can read names a participant.
+10. Nothing that engineers can read names a participant. They do see calls' ids, just as the
+    signaling server chose them.
 
 ## Other rules
 Judging streams:
