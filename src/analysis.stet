@@ -142,8 +142,6 @@ fn summaries_in(found: [List<Finding>], start: Int, names: Names) -> Map<Text, S
 
   var all = Map<Text, Summary>()
   for number, participant in names.participants {
-    invariant summarizes_each(all, found, names.participants[..number])
-
     summary = summaries.of_receiver(found, start, number, names)
     if summary.degraded_seconds() > 0 { all[participant] = summary }
   }

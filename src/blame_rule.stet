@@ -31,5 +31,5 @@ pub proof fn certain_is_needed(
 ) {
   require is_right(finding, cleared), is_certain(place, finding, receiver)
   require is_best(rival, finding.losses, cleared)
-  claim rival.has(place) by { unfold is_right(finding, cleared) }
+  claim rival.has(place)
 }

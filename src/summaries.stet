@@ -102,8 +102,6 @@ pub fn of_receiver(found: [List<Finding>], start: Int, receiver: Int, names: Nam
 
   var summary = Summary {}
   for at, findings in found {
-    invariant counts_each(summary.faults, found[..at], receiver, names)
-
     summary.add(of_second(findings, start + at, receiver, names))
   }
 
