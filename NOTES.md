@@ -1,7 +1,10 @@
 # Notes
 
 ## Open questions about the spec
-None.
+- Should engineers be told, without a name, that a participant is in a call's verdict? The ticket for
+  `call_verdicts` asks for the verdict as support reads it, but that can name participants, which
+  rule 10 forbids. So participants are left out. An engineer therefore can't tell a verdict of fra
+  alone from one that fra shares with participants, as it does in a two-person call's tie.
 
 ## Rules that must always hold
 1. A muted or deliberately paused stream never counts as loss. Nor do packets that may have been
@@ -26,6 +29,10 @@ None.
    engineers' rows add up the calls' rows, however late or often reports and attachments came.
 10. Nothing that engineers can read names a participant. They do see calls' ids, just as the
     signaling server chose them.
+11. Every call in a row's `worst_calls` has exactly one entry in `call_verdicts`, and no other call
+    has one.
+12. Once nothing is pending, and with no range given, an entry's `degraded_seconds` is the figure that
+    support sees for that call, and a relay or a pair is in its verdict just when it's in support's.
 
 ## Other rules
 Judging streams:
@@ -87,6 +94,8 @@ Reading:
 - Degraded minutes are rounded to two places. Degraded seconds are exact.
 - In a call's faults, an empty `participant` gets 404, like any other name that isn't in the call.
 - The engineers' `pending_minutes` counts every call's, whatever `from` and `to` are.
+- Calls that were analyzed before there were `call_verdicts` have their entries at once, without being
+  analyzed again.
 - The server won't start without all four lists of tokens, or if one token is in two of them.
 
 Calls that were stored before places were ranked:
