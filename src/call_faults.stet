@@ -52,17 +52,13 @@ fn summary_of(state: State, call: Str, participant: Name?) -> Summary {
 
 fn view_of(summary: Summary, pending_minutes: Int) -> FaultsView {
   degraded_seconds = summary.degraded_seconds()
-  rows = fault_rows.ranked(summary.faults, fault => (fault.seconds(), fault.certain_seconds))
-  verdict = rows
-    .filter(row => 2 * (row.certain_seconds + row.possible_seconds) >= degraded_seconds)
-    .map(row => copy row.place)
   FaultsView {
     pending_minutes,
     degraded_seconds,
     located_seconds: summary.located_seconds,
     tied_seconds: summary.tied_seconds,
     unexplained_seconds: summary.unexplained_seconds,
-    rows,
-    verdict,
+    rows: fault_rows.ranked_in_call(summary.faults),
+    verdict: fault_rows.verdict(summary.faults, degraded_seconds),
   }
 }

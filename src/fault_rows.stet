@@ -1,4 +1,4 @@
-// A place's row, as both support staff and engineers read it.
+// A place's row and a call's verdict, as both support staff and engineers read them.
 import json { Json }
 import ./episodes { Suspect }
 import ./summaries { Fault, Faults, NamedPlace }
@@ -20,6 +20,17 @@ pub fn ranked(faults: Faults, score: fn(Fault) -> (Int, Int)) -> List<Row> {
   })
 
   places.map(place => row_of(place, faults[place]))
+}
+
+pub fn ranked_in_call(faults: Faults) -> List<Row> {
+  ranked(faults, fault => (fault.seconds(), fault.certain_seconds))
+}
+
+// The places that at least half of a call's degraded seconds count for.
+pub fn verdict(faults: Faults, degraded_seconds: Int) -> List<NamedPlace> {
+  ranked_in_call(faults)
+    .filter(row => 2 * (row.certain_seconds + row.possible_seconds) >= degraded_seconds)
+    .map(row => copy row.place)
 }
 
 fn order_of(place: NamedPlace) -> (Int, Text, Text) {
