@@ -1324,3 +1324,132 @@ test "whatever fails during an upgrade, old calls get their summaries" {
     wait(2s)
   }))
 }
+
+fn entry(call: Str, seconds: Int, verdict: [Text]) -> Text {
+  "\{\"call\":\"{call}\",\"degraded_seconds\":{seconds},\"verdict\":{list_of(verdict)}}"
+}
+
+fn expect_entries(entries: [Text], query: Str = "") {
+  expect relays(query).json_at("call_verdicts") == list_of(entries)
+}
+
+const relay_iad = `{"kind":"relay","relay":"iad"}`
+
+test "a worst call has its verdict beside the rows" {
+  with_server(() => {
+    expect_entries([])
+    play_round(gather("k", trio), 0, (_, _) => true)
+    expect_entries([entry("k", 30, [relay_fra])])
+    expect relays().json_at("rows.0.worst_calls") == `["k"]`
+  })
+}
+
+test "a relay is in a call's verdict only while it has half of the call's degraded seconds" {
+  with_server(() => {
+    party = gather("k", trio)
+    play_round(party, 0, (_, _) => true)
+    play_round(party, 10, (_, sender) => sender == "ann")
+    play_round(party, 20, (receiver, _) => receiver == "bo")
+    expect_entries([entry("k", 60, [relay_fra])])
+    expect relays().int_at("rows.0.certain_seconds") == 30
+
+    play_round(party, 30, (receiver, _) => receiver == "cy")
+    expect_entries([entry("k", 70, [])])
+    expect relays().int_at("rows.0.certain_seconds") == 30
+  })
+}
+
+test "an entry counts unexplained seconds, and follows a late attachment" {
+  with_server(() => {
+    party = Map.of(trio, name => (copy name, join("k", name)))
+    expect attach("fra", "k", 0, 10, trio).status() == 204
+    for from in [0, 10, 20] { play_round(party, from, (_, _) => true) }
+    expect_entries([entry("k", 90, [])])
+
+    expect attach("fra", "k", 10, 30, trio).status() == 204
+    expect_entries([entry("k", 90, [relay_fra])])
+  })
+}
+
+test "a call in two rows has one entry, which counts only the hours that are asked for" {
+  with_server(() => {
+    on_fra = gather("k", ["ann", "bo"], from: 3540)
+    var party = gather("k", ["cy", "di"], relay: "iad", from: 3540)
+    for name, client in on_fra { party[name] = client }
+    for from in [3585, 3595] {
+      play_round(party, from, (receiver, sender) => on_fra.has(sender) and not on_fra.has(receiver))
+    }
+
+    play_round(party, 3605, (receiver, sender) => not (on_fra.has(sender) and on_fra.has(receiver)))
+    expect_entries([entry("k", 80, [relay_iad, pair])])
+    expect_entries([entry("k", 30, [pair])], "?to={at(3600)}")
+    expect_entries([entry("k", 50, [relay_iad])], "?from={at(3600)}")
+    expect_entries([], "?from={at(7200)}")
+    expect places_in(relays()) == [relay_iad, pair]
+    expect places_in(relays("?from={at(3600)}")) == [relay_iad, pair]
+  })
+}
+
+// Seven calls on a bad relay, of which the last suffers for twice as long.
+fn play_seven_calls() {
+  for call in reverse eight_calls[..7] {
+    party = gather(call, trio)
+    play_round(party, 0, (_, _) => true)
+    if call == "k7" { play_round(party, 10, (_, _) => true) }
+  }
+}
+
+fn expect_five_of_seven(shown: Reply) {
+  expect shown.json_at("rows.0.worst_calls") == `["k7","k1","k2","k3","k4"]`
+  shorter = eight_calls[..4].map(call => entry(call, 30, [relay_fra]))
+  expect shown.json_at("call_verdicts") == list_of(shorter + [entry("k7", 60, [relay_fra])])
+}
+
+test "only the worst calls have entries, in order of id" {
+  with_server(() => {
+    play_seven_calls()
+    expect_five_of_seven(relays())
+  })
+}
+
+test "calls that are already analyzed have their entries in the first reply after a start" {
+  with_server(() => {
+    play_seven_calls()
+    _ = totals()
+    send_sigterm()
+
+    set_disk_fault(:slow(100ms))  // so that work that was begun again would still be pending
+    start([])
+    first = caller("eve").get("/relay-faults")
+    expect first.int_at("pending_minutes") == 0
+    expect_five_of_seven(first)
+  })
+}
+
+test "a late report that clears a call's relays takes its entry away" {
+  with_server(() => {
+    on_fra = gather("k", ["ann", "bo", "ed"])
+    on_iad = gather("k", ["cy", "di", "flo"], relay: "iad")
+    for name in ["ann", "bo"] { report_mic(on_fra[name], 0, []) }
+    for name in ["cy", "di"] {
+      report_mic(on_iad[name], 0, [got("ann", "mic", 400), got("bo", "mic", 400)])
+    }
+
+    expect relays().int_at("rows.size") == 3
+    expect_entries([entry("k", 20, [relay_fra, relay_iad, pair])])
+
+    report_mic(on_fra["ed"], 0, [])
+    report_mic(on_iad["flo"], 0, [got("ed", "mic", 500)])
+    expect relays().json_at("rows") == "[]"
+    expect_entries([])
+  })
+}
+
+test "engineers aren't shown the participants in a call's verdict" {
+  with_server(() => {
+    play_round(gather("k", ["yan", "zed"]), 0, (_, _) => true)
+    expect faults_of("k").json_at("verdict") == list_of([person("yan"), person("zed"), relay_fra])
+    expect_entries([entry("k", 20, [relay_fra])])
+    for word in ["yan", "zed", "participant"] { expect not relays().contains(word) }
+  })
+}

@@ -16,12 +16,15 @@ pub fn add_routes(edit router: http.Router<Identity>) { router.read("GET /relay-
 data Wanted is http.Query { from: Moment?, to: Moment? }
 
 data Row { fault: format.Flat<fault_rows.Row>, calls: Int, worst_calls: List<Text> }
-data RelaysView is Json { pending_minutes: Int, rows: List<Row> }
+data CallVerdict { call: Text, degraded_seconds: Int, verdict: List<NamedPlace> }
+data RelaysView is Json { pending_minutes: Int, rows: List<Row>, call_verdicts: List<CallVerdict> }
 
 fn show(_: Engineer, request: Request, wanted: Wanted) -> RelaysView {
   (from, to) = times.whole_hours(wanted.from, wanted.to)
   database.read(request, state => {
-    RelaysView { pending_minutes: state.stale.size(), rows: rows_of(state, from, to) }
+    rows = rows_of(state, from, to)
+    call_verdicts = listed_calls(rows).map(call => verdict_of(state, call, from, to))
+    RelaysView { pending_minutes: state.stale.size(), rows, call_verdicts }
   })
 }
 
@@ -52,4 +55,27 @@ fn worst_of(by_call: Map<Text, Share>) -> List<Text> {
   ranked =
     by_call.map((call, share) => (-share.certain_seconds, -share.possible_seconds, copy call))
   ranked.sorted().first_items(max_worst_calls).map(((_, _, call)) => copy call)
+}
+
+fn listed_calls(rows: [Row]) -> List<Text> {
+  Set.of(rows.flat_map(row => copy row.worst_calls)).keys().sorted()
+}
+
+// Support's verdict can name participants, which engineers mustn't read. So this one is taken from
+// the relays' faults alone, though they're still weighed against all of the degraded seconds.
+fn verdict_of(state: State, call: Str, from: Int, to: Int) -> CallVerdict {
+  var degraded_seconds = 0, troubled_minutes = Set<Int>()
+  for row in state.tallies.all().from((call, from)).before((call, to)) {
+    (_, minute, _, _) = row.key()
+    degraded_seconds += row.value().seconds
+    troubled_minutes.add(minute)
+  }
+
+  var faults: Faults = Map()
+  for minute in troubled_minutes {
+    at_relays = state.relay_faults.get((minute, call)) else continue
+    summaries.add_faults(edit faults, at_relays.faults)
+  }
+
+  CallVerdict { call, degraded_seconds, verdict: fault_rows.verdict(faults, degraded_seconds) }
 }
