@@ -941,6 +941,7 @@ test "a whole call gives the same timeline when its posts are late, shuffled and
     expect play_posts("late", shuffled, is_slow: true)
       == play_posts("prompt", posts, is_slow: false)
     expect relay_seconds([relays()]) == relay_seconds([faults_of("late"), faults_of("prompt")])
+    expect_entries_match_support()
   })
 }
 
@@ -1201,6 +1202,7 @@ fn expect_eight_calls() {
   fra = with_calls(row(relay_fra, (30, 140), 0, 20, [relay_fra]), 7, ["k7", "k6", "k1", "k2", "k3"])
   expect relays().json_at("rows") == list_of([between, fra])
   expect relays("?to={at(3600)}").json_at("rows.0") == fra
+  expect_entries_match_support()
 }
 
 test "engineers see the most certain seconds first, and each place's five worst calls" {
@@ -1451,5 +1453,51 @@ test "engineers aren't shown the participants in a call's verdict" {
     expect faults_of("k").json_at("verdict") == list_of([person("yan"), person("zed"), relay_fra])
     expect_entries([entry("k", 20, [relay_fra])])
     for word in ["yan", "zed", "participant"] { expect not relays().contains(word) }
+  })
+}
+
+// Each of the worst calls has one entry, with what support reads of it apart from participants.
+fn expect_entries_match_support() {
+  shown = relays()
+  var calls = List<Text>()
+  for i in 0..shown.int_at("rows.size") {
+    for j in 0..shown.int_at("rows.{i}.worst_calls.size") {
+      calls.push_unique(shown.text_at("rows.{i}.worst_calls.{j}"))
+    }
+  }
+
+  expect_entries(calls.sorted().map(call => {
+    theirs = faults_of(call)
+    verdict = List.filled_by(theirs.int_at("verdict.size"), i => theirs.json_at("verdict.{i}"))
+    at_relays = verdict.filter(place => not place.contains(`"kind":"participant"`))
+    entry(call, theirs.int_at("degraded_seconds"), at_relays)
+  }))
+}
+
+// Four people on any of three relays, with a new fault every ten seconds as the hour turns.
+fn play_changing_faults(call: Str, edit rng: random.Rng) {
+  relay_of = Map.of(quartet, name => (copy name, ["fra", "iad", "nyc"][rng.below(3)]))
+  var party: Party = Map()
+  for name, relay in relay_of { party[name] = gather(call, [name], relay, from: 3540)[name] }
+  for from in [3585, 3595, 3605] {
+    (kind, who) = (rng.below(4), quartet[rng.below(4)])
+    relay = relay_of[who]
+    play_round(party, from, (receiver, sender) => match kind {
+      0 => sender == who
+      1 => receiver == who
+      2 => relay_of[sender] == relay or relay_of[receiver] == relay
+      else => relay_of[sender] == relay and relay_of[receiver] != relay
+    })
+  }
+}
+
+test "whatever the faults, engineers and support agree on each of the worst calls" (seed: u64) {
+  set_time_limit(5m)
+  with_server(() => {
+    var rng = random.new(seed)
+
+    // Each id begins with the one before it.
+    for size in 1..=7 { play_changing_faults("k".repeat(size), edit rng) }
+    expect_entries_match_support()
   })
 }

@@ -11,6 +11,9 @@ const names: List<Text> = ["ann", "bo", "cy"]
 
 data Row { certain_seconds: Int, calls: Int? }
 data Faults is Json { rows: List<Row> }
+data Place { relay: Text }
+data CallVerdict { call: Text, degraded_seconds: Int, verdict: List<Place> }
+data RelayFaults is Json { rows: List<Row>, call_verdicts: List<CallVerdict> }
 
 fn report(receiver: Str, start: Int) -> Report {
   senders = names.filter(name => name != receiver)
@@ -43,15 +46,20 @@ fn main() {
   server = built.start_server()
 
   began = Clock.monotonic()
-  of_all = client(token("ENGINEER")).get_json<Faults>("/relay-faults").rows
+  of_all = client(token("ENGINEER")).get_json<RelayFaults>("/relay-faults")
   of_one = client(token("SUPPORT")).get_json<Faults>("/calls/c7/faults").rows
   if Clock.monotonic() - began > 1s { panic("the routes took over a second") }
 
   per_call = names.size * seconds
-  if of_all != [Row { certain_seconds: calls * per_call, calls }] {
+  if of_all.rows != [Row { certain_seconds: calls * per_call, calls }] {
     panic("the relay's row is wrong")
   }
 
+  verdicts = ["c0", "c1", "c10", "c100", "c101"].map(call => {
+    CallVerdict { call, degraded_seconds: per_call, verdict: [Place { relay: "fra" }] }
+  })
+
+  if of_all.call_verdicts != verdicts { panic("the worst calls' verdicts are wrong") }
   if of_one != [Row { certain_seconds: per_call, calls: none }] { panic("the call's row is wrong") }
   if exec.stop(server, :term, 10s) is not :exited(0) { panic("the server didn't stop cleanly") }
 }
