@@ -2,6 +2,7 @@
 import json { Json }
 import ./episodes { Suspect }
 import ./summaries { Fault, Faults, NamedPlace }
+import ./summary_rule { certain_at, possible_at }
 
 pub data Row is Json {
   place: NamedPlace,
@@ -23,11 +24,26 @@ pub fn ranked(faults: Faults, score: fn(Fault) -> (Int, Int)) -> List<Row> {
 }
 
 pub fn ranked_in_call(faults: Faults) -> List<Row> {
+  claim every row in result {
+    faults.has(row.place)
+      and row.certain_seconds == certain_at(faults, row.place)
+      and row.possible_seconds == possible_at(faults, row.place)
+  }
+
+  claim every place, _ in faults {
+    any row in result { row.place == place }
+  }
+
   ranked(faults, fault => (fault.seconds(), fault.certain_seconds))
 }
 
 // The places that at least half of a call's degraded seconds count for.
 pub fn verdict(faults: Faults, degraded_seconds: Int) -> List<NamedPlace> {
+  claim every place: NamedPlace {
+    seconds = certain_at(faults, place) + possible_at(faults, place)
+    result.has(place) == (faults.has(place) and seconds >= degraded_seconds - seconds)
+  }
+
   ranked_in_call(faults)
     .filter(row => 2 * (row.certain_seconds + row.possible_seconds) >= degraded_seconds)
     .map(row => copy row.place)

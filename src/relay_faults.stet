@@ -23,7 +23,7 @@ fn show(_: Engineer, request: Request, wanted: Wanted) -> RelaysView {
   (from, to) = times.whole_hours(wanted.from, wanted.to)
   database.read(request, state => {
     rows = rows_of(state, from, to)
-    call_verdicts = listed_calls(rows).map(call => verdict_of(state, call, from, to))
+    call_verdicts = verdicts_of(state, rows, from, to)
     RelaysView { pending_minutes: state.stale.size(), rows, call_verdicts }
   })
 }
@@ -57,13 +57,26 @@ fn worst_of(by_call: Map<Text, Share>) -> List<Text> {
   ranked.sorted().first_items(max_worst_calls).map(((_, _, call)) => copy call)
 }
 
-fn listed_calls(rows: [Row]) -> List<Text> {
-  Set.of(rows.flat_map(row => copy row.worst_calls)).keys().sorted()
+fn verdicts_of(state: State, rows: [Row], from: Int, to: Int) -> List<CallVerdict> {
+  // Each of the worst calls has one entry, and no other call has any.
+  claim every call: Text {
+    result.any(entry => entry.call == call) == rows.any(row => row.worst_calls.has(call))
+  }
+
+  claim every at in 1..result.size { result[at - 1].call < result[at].call }
+
+  calls = Set.of(rows.flat_map(row => copy row.worst_calls)).keys().sorted()
+  calls.map(call => verdict_of(state, call, from, to))
 }
 
 // Support's verdict can name participants, which engineers mustn't read. So this one is taken from
 // the relays' faults alone, though they're still weighed against all of the degraded seconds.
 fn verdict_of(state: State, call: Str, from: Int, to: Int) -> CallVerdict {
+  claim result.call == call
+
+  // It names only places that were saved for engineers, for this call.
+  claim every place in result.verdict { is_saved(place, state, call) }
+
   var degraded_seconds = 0, troubled_minutes = Set<Int>()
   for row in state.tallies.all().from((call, from)).before((call, to)) {
     (_, minute, _, _) = row.key()
@@ -73,9 +86,19 @@ fn verdict_of(state: State, call: Str, from: Int, to: Int) -> CallVerdict {
 
   var faults: Faults = Map()
   for minute in troubled_minutes {
+    invariant every place: NamedPlace {
+      if faults.has(place) { is_saved(place, state, call) }
+    }
+
     at_relays = state.relay_faults.get((minute, call)) else continue
     summaries.add_faults(edit faults, at_relays.faults)
   }
 
   CallVerdict { call, degraded_seconds, verdict: fault_rows.verdict(faults, degraded_seconds) }
+}
+
+spec fn is_saved(place: NamedPlace, state: State, call: Str) -> Bool {
+  any minute: Int {
+    state.relay_faults.row((minute, call)) is some(saved) and saved.faults.has(place)
+  }
 }

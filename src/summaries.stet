@@ -45,6 +45,10 @@ pub fn add_faults(edit faults: Faults, more: Faults) {
       and possible_at(faults, place) == possible_at(old faults, place) + possible_at(more, place)
   }
 
+  claim every place: NamedPlace {
+    faults.has(place) == ((old faults).has(place) or more.has(place))
+  }
+
   for place, fault in more {
     if edit faults.get(place) is some(known) { known.add(fault) } else { faults[place] = fault }
   }
