@@ -82,3 +82,79 @@ shown). The question in NOTES.md, about participants in an engineer's verdict, i
   example.
 
 A full disk and damaged data files weren't tried.
+
+## 2027-01-08, a second review, of 2f44a39
+
+Two more bugs were found. The code hasn't changed, so the one above is still there. The cases are
+written as above.
+
+### Bug 1: a relay is blamed though a clean stream went through it, if that stream's other end has no known relay
+
+**Input.** Ann, Bo and Di are attached to fra. No relay has said that Cy is attached. For ten minutes,
+in every 5-second interval, Ann sends 250, Cy gets all 250, and Bo and Di each get 225.
+
+**The right answer** is Bo's downlink and Di's downlink. Ann is on fra alone, so every packet that Cy
+got went through fra, wherever Cy was. By rule 4 in NOTES.md and step 2 in README.md, that clears fra.
+The program gives this answer itself if Cy is on fra, and also if Cy is on iad.
+
+**What it did.** There's one episode, 0–600, which is `explained`, by fra alone. fra gets 1,200
+*certain* seconds, and is the verdict for both support and engineers. Bo's and Di's cause is `relay`,
+and neither downlink is named. Nothing says that an attachment is missing. It does the same if both fra
+and iad say that Cy is attached.
+
+- **A short handover is enough.** Everyone reports 0–30. Ann sends 1,500, Cy gets them all, and Bo and
+  Di each get 1,350. Cy is on fra for 0–13, and on iad for 10–30. The only episode is 10–13, and fra is
+  certain and is the verdict. Bo and Di have 3 degraded seconds each. A gap in place of the overlap does
+  the same. If Cy moves at exactly 10, or at 13, it names both downlinks, for 30 seconds each.
+- **So is one fault.** Ann, Bo and Cy all send, and Bo's connection drops 20% each way. Ann and Cy get
+  all of each other's, and Cy's relay isn't known. The verdict should be Bo. It's Bo and fra.
+
+### Bug 2: a loss is put in too few seconds to hold it, and a bad downlink goes unnamed
+
+**Input.** Ann sends 500 in each of 0–10, 10–20 and 20–30. Cy gets 500, 450 and 500 of those. Bo gets
+950 in 0–30.
+
+**The right answer** has Bo's downlink in 0–10 and 20–30, and 30 degraded seconds for him. He lost 550
+packets, and only 500 were sent in 10–20. NOTES.md says that a loss lasts at least as long as its
+packets took to send, which is exactly 11 seconds here, so by step 3 those ten are too few.
+
+**What it did.** There's one episode, 10–20, in which Ann's uplink and fra tie. Bo has 10 `ambiguous`
+seconds, and no row. It does the same if he gets 946. With 945 it's right, so the range is narrow.
+
+- With 1-second intervals, Ann sends 50 in each from 0 to 30, and Cy gets them all but 5 in 10–11. Bo
+  gets 1,400 in 0–30. His 100 lost packets are put in that one second, and the verdict is Ann and fra.
+  It should be Bo alone, as it is if he gets 1,395.
+
+### For the owner to decide
+
+These follow the rules as they're written, but could mislead a user. Each was seen on the built server.
+
+1. **Should a relay be certain just because no route counts as clean?** Four people each send 250 every
+   5 seconds for a minute. Bo and Di get 125 of everyone's. If Ann and Cy get 248, it's the two
+   downlinks. If they get 247, fra has 120 certain seconds, and no downlink is named. It's the same in a
+   quiet call, where everyone sends 12, Ann and Cy get all 12, and Bo and Di get none.
+2. **Should a slow stream's total loss be missed?** Three people each send 2 packets a second, and report
+   every second. Bo gets nothing for two minutes, and nothing is shown, since no interval lost 3 packets.
+   With 5-second intervals he has 120 degraded seconds. README.md recommends "5 seconds or less".
+3. **Should support be told when someone's reports stop?** Bo's connection is dead in 10–40, and he never
+   posts those intervals. Ann and Cy report 0 of his active stream. There's no episode, and the only sign
+   is his `reported_seconds`. If a receiver lists `Mic` for the sender's `mic`, the report is accepted,
+   and total loss leaves no sign at all.
+
+### Tried, with nothing found
+
+- 600 calls were simulated packet by packet, each with one known fault, in place of a model of the
+  rules. They had 3 to 6 people, audio and video, one or two relays, and 5-second intervals, with
+  staggering, mutes, joins and leaves, or a handover. In the 585 that showed loss, the verdict had the
+  true place. In the other 15, the fault dropped just 10%, or the call had joins or a handover.
+- Damaged data: the store's files were cut short, emptied, removed or had bits flipped, in 51 ways. Each
+  time the server refused to start, answered with an error, or gave the same 698 sampled replies.
+- A full disk, imitated by a limit on file size. Each of 102 accepted batches was kept, none of 258
+  refused ones was, and analysis went on once there was room. A data folder that's reached through a
+  link works, and one that's replaced while in use has writes refused with 503.
+- 1,000 live calls of three, each posting every 5 seconds for 90, had results within 8 seconds on
+  average, and the exact total. With 8,000 troubled half-hour calls stored, `/relay-faults` took 0.34
+  seconds, which grows in step with the calls.
+- 100 batches of nearly 2 MB at once were all accepted. A seven-minute call of 100 on four relays, with
+  198 lossy streams each, and both 1-second and 30-second intervals, had the right total. It was posted
+  in 29 seconds, and had nothing pending 65 seconds later, in under 420 MB.
