@@ -1501,3 +1501,78 @@ test "whatever the faults, engineers and support agree on each of the worst call
     expect_entries_match_support()
   })
 }
+
+// Plays a call in which Ann sends her mic. `counts` is hers, and then Bo's, Cy's and perhaps Di's.
+fn play_counts(call: Str, counts: [List<(Int, Int, Int)>], on_fra: [Text]) {
+  for i, theirs in counts {
+    expect post_reports(join(call, quartet[i]), mic_reports(quartet[i], theirs)).status() == 200
+  }
+
+  expect attach("fra", call, 0, 120, on_fra).status() == 204
+}
+
+const all_but_cy: List<Text> = ["ann", "bo", "di"]
+
+// Bo and Di lose 10%. Cy loses nothing, and no relay has said that Cy is attached.
+fn play_unattached_listener(call: Str) {
+  play_counts(call, [1500, 1350, 1500, 1350].map(packets => intervals([packets], 30)), all_but_cy)
+}
+
+// Bo's and Di's downlinks are to blame from `from` to 30, and nothing else is.
+fn expect_two_downlinks(call: Str, from: Int, percent: Int) {
+  (names, seconds) = (["bo", "di"], 30 - from)
+  expect_episodes(call, names.map(name => (from, 30, any_of([downlink(name)]))), percent)
+  rows = names.map(name => row(person(name), (seconds, 0), from, 30, [downlink(name)]))
+  expect_faults(faults_of(call), [2 * seconds, 0, 0], rows, names.map(name => person(name)))
+  expect relays().json_at("rows") == "[]"
+}
+
+test "a clean stream clears its sender's relay, though its receiver's isn't known" {
+  stays: List<(Text, Int, Int)> = each(
+    [],
+    [("fra", 0, 30), ("iad", 0, 30)],
+    [("fra", 0, 13), ("iad", 10, 30)],
+    [("fra", 0, 10), ("iad", 13, 30)],
+  )
+
+  with_server(() => {
+    play_unattached_listener("k")
+    for (relay, from, to) in stays { expect attach(relay, "k", from, to, ["cy"]).status() == 204 }
+    expect_two_downlinks("k", from: 0, percent: 10)
+  })
+}
+
+// Bo and Di lose 10% of Ann's mic. Cy, who is on no relay, sends 1,500 of `stream`, just to Ann.
+fn play_unattached_sender(call: Str, stream: Str, arrived: Int) {
+  (party, cy) = (gather(call, all_but_cy), join(call, "cy"))
+  expect post_reports(cy, [report(0, 30, [sent(stream, 1500)])]).status() == 200
+  ann = report(0, 30, [sent("mic", 1500)], [got("cy", stream, arrived)])
+  expect post_reports(party["ann"], [ann]).status() == 200
+  for name in ["bo", "di"] {
+    expect post_reports(party[name], mic_reports(name, [(0, 30, 1350)])).status() == 200
+  }
+}
+
+fn ann_or_fra() -> Text { any_of([uplink("ann"), relay_fra]) }
+
+test "a clean stream of the lost name clears its receiver's relay, though its sender's isn't known" {
+  with_server(() => {
+    play_unattached_sender("mic", "mic", arrived: 1500)
+    expect_episodes("mic", [(0, 30, uplink_of_ann)], percent: 10)
+    ann = person("ann")
+    expect_faults(faults_of("mic"), [60, 0, 0], [row(ann, (60, 0), 0, 30, [uplink("ann")])], [ann])
+
+    play_unattached_sender("cam", "cam", arrived: 1500)
+    expect_episodes("cam", [(0, 30, ann_or_fra())], percent: 10)
+  })
+}
+
+test "a loss with only one known relay has an unknown route, and clears nothing" {
+  with_server(() => {
+    play_unattached_sender("k", "mic", arrived: 1350)
+    expect_episodes("k", [(0, 30, "[]"), (0, 30, ann_or_fra())], percent: 10)
+    shown = timeline_of("k")
+    expect shown.text_at("episodes.0.outcome") == "route_unknown"
+    expect shown.json_at("participants.0.degraded_seconds_by_cause") == `{"unexplained":30}`
+  })
+}
