@@ -46,6 +46,13 @@ pub fn findings(flows: [Flow], whereabouts: Whereabouts, period: Span) -> List<L
     every finding in found { spares_clean(finding, flows, whereabouts, period.start + at) }
   }
 
+  // A relay isn't blamed while a stream of a name that its users lost came through it clean.
+  claim every at, found in result {
+    every finding in found {
+      spares_working_relays(finding, flows, whereabouts, period.start + at)
+    }
+  }
+
   // A lossy flow within the period is never dropped.
   claim every flow in flows {
     if is_lossy_within(flow, period) {
@@ -247,6 +254,37 @@ spec fn spares_clean(
 ) -> Bool {
   every links in finding.explanations {
     every link in links { not is_cleared(link, flows, whereabouts, second) }
+  }
+}
+
+spec fn spares_working_relays(
+  finding: Finding,
+  flows: [Flow],
+  whereabouts: Whereabouts,
+  second: Int,
+) -> Bool {
+  every links in finding.explanations {
+    every link in links {
+      if link is :relay(relay) { not is_working(relay, flows, whereabouts, second) }
+    }
+  }
+}
+
+spec fn is_working(relay: Int, flows: [Flow], whereabouts: Whereabouts, second: Int) -> Bool {
+  any name: Str {
+    any flow in flows {
+      has_clean(flow, name) and has_end_on(flow, relay, whereabouts, second)
+    }
+      and any flow in flows {
+        has_lossy(flow, name) and has_end_on(flow, relay, whereabouts, second)
+      }
+  }
+}
+
+// This goes by the attachments alone, so that it can't share a mistake about what a route crosses.
+spec fn has_end_on(flow: Flow, relay: Int, whereabouts: Whereabouts, second: Int) -> Bool {
+  flow.span.start <= second < flow.span.end and any end in [flow.sender, flow.receiver] {
+    whereabouts.relays.get((end, second)) is some(some(known)) and known == relay
   }
 }
 
