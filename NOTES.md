@@ -33,6 +33,8 @@
     has one.
 12. Once nothing is pending, and with no range given, an entry's `degraded_seconds` is the figure that
     support sees for that call, and a relay or a pair is in its verdict just when it's in support's.
+13. A relay isn't blamed for losing a stream while one of that name came through it clean, on a clean
+    route.
 
 ## Other rules
 Judging streams:
@@ -64,8 +66,10 @@ Explaining losses:
   packets too.
 - A participant's uplink and downlink are one place, as are the two directions between two relays.
 - Two relays are taken to be linked directly.
-- A route whose relays aren't known still crosses its uplink and its downlink, so its streams count in
-  clearing those. Streams' names are compared exactly, so `Cam` isn't `cam`.
+- A route always crosses its uplink, its downlink, and the relay of each end whose relay is known, so
+  its streams count in clearing those. Unless both are known, it crosses no link between relays, and its
+  own losses are `route_unknown`.
+- Streams' names are compared exactly, so `Cam` isn't `cam`.
 - A place that's the only suspect for some loss gets its own episode, and doesn't count toward the
   limit of four. Unrelated faults get separate episodes too, so episodes can overlap.
 - A loss that isn't explained still counts as degraded time.

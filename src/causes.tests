@@ -48,12 +48,12 @@ type Seat = Int where -1 <= it < 2
 // One second's findings, when each (sender, receiver) is heard and these links drop packets. A
 // participant on no known relay is really on relay 0.
 fn diagnosed(seats: [Seat], heard: [(Person, Person)], broken: [Link]) -> List<Finding> {
+  known = seats.map(seat => if seat >= 0 { some(Int(seat)) } else { none })
   var lossy = List<Carried>(), clean = List<Carried>()
   for (sender, receiver) in heard {
     if sender == receiver { continue }
     real = Route { sender, receiver, relays: (max(seats[sender], 0), max(seats[receiver], 0)) }
-    is_known = seats[sender] >= 0 and seats[receiver] >= 0
-    route = Route { ..real, relays: if is_known { real.relays } else { none } }
+    route = Route { ..real, relays: (known[sender], known[receiver]) }
     if real.links().any(link => broken.has(link)) {
       lossy.push(Carried { stream: "mic", route })
     } else {

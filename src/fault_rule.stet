@@ -11,9 +11,9 @@ pub spec fn is_right(finding: Finding, cleared: Cleared) -> Bool {
   }
 
   match finding.outcome {
-    :route_unknown => every loss in losses { loss.route.relays is none }
+    :route_unknown => every loss in losses { not has_both_relays(loss) }
     :reports_disagree => every loss in losses {
-      loss.route.relays is not none and not has_suspect(loss, cleared)
+      has_both_relays(loss) and not has_suspect(loss, cleared)
     }
     :too_many_faults => every places: List<Place> {
       if explains(places, losses, cleared) { places.size > 4 }
@@ -86,7 +86,11 @@ pub spec fn has_suspect(loss: Loss, cleared: Cleared) -> Bool {
 }
 
 pub spec fn is_suspect(link: Link, loss: Loss, cleared: Cleared) -> Bool {
-  loss.route.relays is not none and loss.route.crosses(link) and not cleared.links.has(link)
+  has_both_relays(loss) and loss.route.crosses(link) and not cleared.links.has(link)
+}
+
+pub spec fn has_both_relays(loss: Loss) -> Bool {
+  loss.route.relays.0 is not none and loss.route.relays.1 is not none
 }
 
 pub spec fn spares(finding: Finding, cleared: Cleared) -> Bool {

@@ -141,9 +141,9 @@ fn without_suspects(
   }
 
   var findings = List<Finding>()
-  unrouted = cases.filter(case => case.loss.route.relays is none)
+  unrouted = cases.filter(case => not case.loss.route.is_known())
   if not unrouted.is_empty() { findings.push(unexplained(unrouted, :route_unknown)) }
-  impossible = cases.filter(case => case.loss.route.relays is not none and case.places.is_empty())
+  impossible = cases.filter(case => case.loss.route.is_known() and case.places.is_empty())
   if not impossible.is_empty() { findings.push(unexplained(impossible, :reports_disagree)) }
   findings
 }

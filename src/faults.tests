@@ -2,8 +2,8 @@ import ./network { Carried, Route }
 
 // Participant p is on `relays[p]`, or on no known relay if that's negative.
 fn route(relays: [Int], sender: Int, receiver: Int) -> Route {
-  known = relays[sender] >= 0 and relays[receiver] >= 0
-  Route { sender, receiver, relays: if known { (relays[sender], relays[receiver]) } else { none } }
+  known = relays.map(relay => if relay >= 0 { some(relay) } else { none })
+  Route { sender, receiver, relays: (known[sender], known[receiver]) }
 }
 
 // Everyone sends to everyone else.

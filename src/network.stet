@@ -15,27 +15,35 @@ pub fn Link.place(self) -> Place {
   }
 }
 
-// `relays` is the sender's and then the receiver's, and is none unless both are known.
-pub data Route { sender: Int, receiver: Int, relays: (Int, Int)? }
+// `relays` is the sender's and then the receiver's. Each is none if it isn't known.
+pub data Route { sender: Int, receiver: Int, relays: (Int?, Int?) }
+
+pub fn Route.is_known(self) -> Bool { @relays is (some(_), some(_)) }
 
 // The links that the route is known to cross.
 pub fn Route.links(self) -> List<Link> {
   claim every link: Link { result.has(link) == @crosses(link) }
 
-  (first, last) = @relays else return [:uplink(@sender), :downlink(@receiver)]
-  if first == last {
-    return [:uplink(@sender), :relay(first), :downlink(@receiver)]
+  (up, down) = (Link.uplink(@sender), Link.downlink(@receiver))
+  match @relays {
+    (some(first), some(last)) if first != last => [
+      up,
+      :relay(first),
+      :between(first, last),
+      :relay(last),
+      down,
+    ]
+    (some(only), _) | (_, some(only)) => [up, :relay(only), down]
+    (none, none) => [up, down]
   }
-
-  [:uplink(@sender), :relay(first), :between(first, last), :relay(last), :downlink(@receiver)]
 }
 
 pub spec fn Route.crosses(self, link: Link) -> Bool {
   match link {
     :uplink(participant) => participant == @sender
     :downlink(participant) => participant == @receiver
-    :relay(relay) => @relays is some((first, last)) and (relay == first or relay == last)
-    :between(from, to) => from != to and @relays == some((from, to))
+    :relay(relay) => @relays.0 == relay or @relays.1 == relay
+    :between(from, to) => from != to and @relays.0 == from and @relays.1 == to
   }
 }
 
@@ -90,13 +98,13 @@ pub spec fn is_carried(stream: Str, link: Link, all: [Carried]) -> Bool {
   any one in all { one.stream == stream and one.route.crosses(link) }
 }
 
-// The links that could have lost a route's packets. If its relays aren't known, nothing is blamed,
+// The links that could have lost a route's packets. If either relay isn't known, nothing is blamed,
 // since a relay that's too sick to report would otherwise put the blame on its users.
 pub fn Cleared.suspects(self, lossy: Route) -> List<Link> {
   claim every link: Link {
-    result.has(link) == (lossy.relays is not none and lossy.crosses(link) and not @links.has(link))
+    result.has(link) == (lossy.is_known() and lossy.crosses(link) and not @links.has(link))
   }
 
-  if lossy.relays is none { return [] }
+  if not lossy.is_known() { return [] }
   lossy.links().filter(link => not @links.has(link))
 }

@@ -20,12 +20,12 @@ pub fn Whereabouts.add(edit self, participant: Int, relay: Int, span: Span) {
   }
 }
 
-fn Whereabouts.route(self, flow: Flow, second: Int) -> Route {
-  relays = match (@relays.get((flow.sender, second)), @relays.get((flow.receiver, second))) {
-    (some(some(first)), some(some(last))) => some((first, last))
-    else => none
-  }
+fn Whereabouts.relay_of(self, participant: Int, second: Int) -> Int? {
+  try @relays.get((participant, second))
+}
 
+fn Whereabouts.route(self, flow: Flow, second: Int) -> Route {
+  relays = (@relay_of(flow.sender, second), @relay_of(flow.receiver, second))
   Route { sender: flow.sender, receiver: flow.receiver, relays }
 }
 
@@ -51,6 +51,8 @@ pub fn findings(flows: [Flow], whereabouts: Whereabouts, period: Span) -> List<L
     every finding in found {
       spares_working_relays(finding, flows, whereabouts, period.start + at)
     }
+  } by {
+    working_is_cleared(flows, whereabouts, period.start + at)
   }
 
   // A lossy flow within the period is never dropped.
@@ -220,7 +222,7 @@ fn likely_seconds(
 
   for needed in reverse support.values().sorted() {
     likely = options.filter_map(((second, route, places)) => {
-      fits = route.relays is none or places.any(place => support[place] >= needed)
+      fits = not route.is_known() or places.any(place => support[place] >= needed)
       if fits { (second, route) } else { none }
     })
 

@@ -64,3 +64,19 @@ spec fn are_sorted_out(
     }
   }
 }
+
+proof fn working_is_cleared(flows: [Flow], whereabouts: Whereabouts, second: Int) {
+  claim every relay: Int {
+    if is_working(relay, flows, whereabouts, second) {
+      is_cleared(:relay(relay), flows, whereabouts, second)
+    }
+  }
+
+  prove every relay: Int {
+    every flow in flows {
+      if has_end_on(flow, relay, whereabouts, second) {
+        crosses(flow, :relay(relay), whereabouts, second)
+      }
+    }
+  }
+}
