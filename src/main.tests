@@ -1576,3 +1576,44 @@ test "a loss with only one known relay has an unknown route, and clears nothing"
     expect shown.json_at("participants.0.degraded_seconds_by_cause") == `{"unexplained":30}`
   })
 }
+
+// Ann sends `first` in 0-10 and 1,000 in 10-30. Cy gets them all, and Bo and Di each lose 200.
+fn play_quiet_start(call: Str, first: Int) {
+  ann: List<(Int, Int, Int)> = [(0, 10, first), (10, 30, 1000)]
+  short = intervals([first + 800], 30)
+  play_counts(call, [ann, short, ann, short], quartet)
+}
+
+test "a loss isn't put in seconds when nothing was sent" {
+  with_server(() => {
+    play_quiet_start("k", first: 0)
+    expect_two_downlinks("k", from: 10, percent: 20)
+  })
+}
+
+test "a second is left out of a loss just when all of the lossy streams were silent" {
+  (cam, from) = each((3000, 20), (2400, 0))
+  with_server(() => {
+    party = gather("k", trio)
+    for (start, end, audio, video) in [(0, 20, 0, 2000), (20, 30, 500, 1000)] {
+      ann = report(start, end, [sent("mic", audio), sent("cam", video)])
+      cy = report(start, end, [], from_ann(audio, video))
+      expect post_reports(party["ann"], [ann]).status() == 200
+      expect post_reports(party["cy"], [cy]).status() == 200
+    }
+
+    expect post_reports(party["bo"], [report(0, 30, [], from_ann(400, cam))]).status() == 200
+    expect_loss_at_bo("k", from, 30, percent: 20)
+    expect faults_of("k").json_at("verdict") == list_of([person("bo")])
+  })
+}
+
+test "silent seconds have no say in which of a loss's suspects are likeliest" {
+  with_server(() => {
+    // Only while Ann is silent could her uplink be behind both Bo's loss and Di's.
+    ann = intervals([0, 500, 500], 10)
+    play_counts("k", [ann, [(0, 30, 900)], copy ann[..2], [(0, 20, 400)]], quartet)
+    expect timeline_of("k").json_at("participants.1.degraded_seconds_by_cause")
+      == `{"ambiguous":10,"downlink":10}`
+  })
+}
