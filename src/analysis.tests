@@ -332,3 +332,85 @@ test "reading a span misses no report that overlaps it" (seed: u64, longest: Len
       .values()
       .filter(report => report.span.overlap(span) > 0)
 }
+
+const talk_span = Span { start: 0, end: 60 }
+
+// What a receiver lost of one stream in one interval. `sent` has each second's packets.
+type Dropped { receiver: Text, span: Span, sent: List<Int>, lost: Int }
+
+fn drawn_intervals(edit rng: random.Rng) -> List<Span> {
+  longest = [3, 10, 30][rng.below(3)]
+  var spans = List<Span>(), start = 0
+  while start < talk_span.end {
+    end = min(start + rng.between(1, longest), talk_span.end)
+    spans.push(Span { start, end })
+    start = end
+  }
+
+  spans
+}
+
+// Saves p0's reports of two streams that start and stop, and returns each second's packets.
+fn add_speaker(edit state: State, edit rng: random.Rng) -> Map<Text, List<Int>> {
+  var by_stream = Map<Text, List<Int>>()
+  for span in drawn_intervals(edit rng) {
+    var sent = List<Sent>()
+    for stream in ["cam", "mic"] {
+      rate = [0, 0, 1, 50, 300][rng.below(5)]
+      by_stream.get_or_insert(stream, []).grow_by(span.seconds(), rate)
+      sent.push(Sent { stream, packets: rate * span.seconds(), state: :active })
+    }
+
+    state.reports.put(("c", "p0", span.start), Report { span, sent, received: [] })
+  }
+
+  by_stream
+}
+
+// Three people listen to p0, and lose either nothing or enough to count. Now and then someone has
+// no relay. Returns what they lost, and who is found to be degraded in each second.
+fn drawn_talk(seed: u64) -> (List<Dropped>, List<List<Text>>) {
+  var rng = random.new(seed), state = State {}, dropped = List<Dropped>()
+  state.calls.put("c", Call { longest_interval: 30 })
+  for who in 0..4 {
+    state.participants.put(("c", "p{who}"), Participant { region: "eu", client_version: "1" })
+    for start in 0..talk_span.end by 5 {
+      if rng.chance(0.95) {
+        state.attachments.put(("c", start, "p{who}", "fra"), start + 5)
+      }
+    }
+  }
+
+  by_stream = add_speaker(edit state, edit rng)
+  for receiver in ["p1", "p2", "p3"] {
+    for span in drawn_intervals(edit rng) {
+      var received = List<Received>()
+      for stream, sent in by_stream {
+        all = sent[span.start..span.end].sum()
+        lost = if all >= 3 and rng.chance(0.3) { rng.between(max(all / 10, 3), all) } else { 0 }
+        if lost > 0 { dropped.push(Dropped { receiver, span, sent, lost }) }
+        received.push(Received { sender: "p0", stream, packets: all - lost, state: :active })
+      }
+
+      state.reports.put(("c", receiver, span.start), Report { span, sent: [], received })
+    }
+  }
+
+  degraded = List.filled_by(talk_span.end, second => {
+    found = analyze(state, "c", Span { start: second, end: second + 1 })
+    found.degraded.map(one => copy one.participant)
+  })
+
+  (dropped, degraded)
+}
+
+test "nobody is degraded in a second when none of the packets that they lost was sent" (seed: u64) {
+  (dropped, degraded) = drawn_talk(seed)
+  for second, names in degraded {
+    for name in names {
+      expect dropped.any(
+        one => one.receiver == name and one.span.has(second) and one.sent[second] > 0
+      )
+    }
+  }
+}
