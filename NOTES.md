@@ -35,6 +35,7 @@
     support sees for that call, and a relay or a pair is in its verdict just when it's in support's.
 13. A relay isn't blamed for losing a stream while one of that name came through it clean, on a clean
     route.
+14. A loss's seconds each had packets sent.
 
 ## Other rules
 Judging streams:
@@ -54,6 +55,9 @@ Judging streams:
 - A route is lossy if any of its streams is. It's clean if one is, and none that should have had 20
   packets or more is over 1% short.
 - An episode's edges are only as exact as the receivers' intervals.
+- A stream is silent throughout a sender's interval of 0 packets. A loss is never put in a second in
+  which all of its lossy streams were silent, and such a second has no say in which of that loss's
+  suspects are likeliest. Its route still counts as lossy then, in clearing links and for other losses.
 - A loss lasts at least as long as its packets took to send, at the sender's fastest in that interval.
   That's rounded down to whole seconds.
 

@@ -77,7 +77,9 @@ pub fn analyze(state: State, call: Str, period: Span) -> Analysis {
 
   // A loss that overlaps the period lies within this.
   window = period.widened(longest_interval(state, call))
-  flows = read_flows(state, call, participants, window, reach(state, call, period))
+  needed = reach(state, call, period)
+  outputs = read_outputs(state, call, participants, needed)
+  flows = read_flows(state, call, participants, outputs, window, needed)
   (whereabouts, relays) = read_attachments(state, call, participants, window)
   found = seconds.findings(flows, whereabouts, period)
   prove are_owed(found, state, call, participants, period)
@@ -149,23 +151,32 @@ fn summaries_in(found: [List<Finding>], start: Int, names: Names) -> Map<Text, S
   all
 }
 
-// Each participant's reports are read twice, so that only one's are ever in memory.
-fn read_flows(
-  state: State,
-  call: Str,
-  participants: [Text],
-  window: Span,
-  needed: Span,
-) -> List<Flow> {
-  claim every flow in result { is_owed(flow, state, call, participants) }
+fn read_outputs(state: State, call: Str, participants: [Text], needed: Span) -> Outputs {
+  claim are_saved(result.added, state, call)
 
-  var outputs = Outputs(), flows = List<Flow>()
+  var outputs = Outputs()
   for number, name in participants {
     invariant are_saved(outputs.added, state, call)
 
     for report in read_reports(state, call, name, needed) { outputs.add(name, number, report) }
   }
 
+  outputs
+}
+
+// Each participant's reports are read again, so that only one's are ever in memory.
+fn read_flows(
+  state: State,
+  call: Str,
+  participants: [Text],
+  outputs: Outputs,
+  window: Span,
+  needed: Span,
+) -> List<Flow> {
+  proved require are_saved(outputs.added, state, call)
+  claim every flow in result { is_owed(flow, state, call, participants) }
+
+  var flows = List<Flow>()
   for number, name in participants {
     flows.append(outputs.flows_to(number, read_reports(state, call, name, needed), window))
   }

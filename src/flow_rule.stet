@@ -25,13 +25,14 @@ pub spec fn is_verdict_on(
     and loss_rule.is_verdict(sent_counts(outputs, id), received, at, flow.verdict)
 }
 
-// Whether each stream that the flow lists has the rule's verdict on the sender's stream of that
-// name.
+// Whether each stream that the flow lists has the counts of the sender's stream of that name, and
+// the rule's verdict on it.
 pub spec fn lists_truly(flow: Flow, outputs: [Output], heard: [Report]) -> Bool {
   every stream in flow.streams {
     any id: StreamId {
       id.1 == stream.name.value
         and is_sender(outputs, id.0, flow.sender)
+        and stream.sent.counts == sent_counts(outputs, id)
         and is_verdict_in(
           flow.span,
           sent_counts(outputs, id),
@@ -45,6 +46,13 @@ pub spec fn lists_truly(flow: Flow, outputs: [Output], heard: [Report]) -> Bool 
 pub spec fn is_verdict_in(span: Span, sent: [Count], received: [Count], verdict: Verdict) -> Bool {
   any at, got in received {
     got.span == span and loss_rule.is_verdict(sent, received, at, verdict)
+  }
+}
+
+// Whether any of the flow's lossy streams wasn't silent in this second.
+pub spec fn had_packets(flow: Flow, second: Int) -> Bool {
+  any stream in flow.streams {
+    stream.verdict is :lossy(_) and loss_rule.has_packets(stream.sent.counts, second)
   }
 }
 

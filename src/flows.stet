@@ -21,7 +21,12 @@ pub data Flow {
 }
 
 // How one of a flow's streams fared. Names are shared, since a minute can have millions of these.
-pub data Judged { name: Frozen<Text>, verdict: Verdict }
+pub data Judged { name: Frozen<Text>, verdict: Verdict, sent: read Track }
+
+// Whether any of the lossy streams had packets to lose in this second.
+pub fn Flow.could_lose_at(self, second: Int) -> Bool {
+  @streams.any(stream => stream.verdict is :lossy(_) and stream.sent.has_packets_at(second))
+}
 
 // A sender's name, and the name of one of their streams.
 pub type StreamId = (Text, Text)
@@ -99,6 +104,8 @@ fn add_count(edit tracks: Map<StreamId, Track>, name: Str, stream: Str, count: C
 // The flows that overlap `window`. A stream that the receiver doesn't list isn't one that it was
 // meant to get. `heard` is in order of time.
 pub fn Outputs.flows_to(self, receiver: Int, heard: [Report], window: Span) -> List<Flow> {
+  from self
+
   // A flow has the rule's verdict on one of its streams, and none of its streams fared worse.
   claim every flow in result {
     flow.receiver == receiver and is_founded(flow, @added, heard)
@@ -127,14 +134,7 @@ pub fn Outputs.flows_to(self, receiver: Int, heard: [Report], window: Span) -> L
     prove counts_of(inputs, id) == received.counts
     sent = @tracks.get(id) else continue
     spec before = flows
-    add_stream(
-      edit flows,
-      @senders[id.0],
-      receiver,
-      @stream_names[id.1],
-      Comparison(sent, received),
-      window,
-    )
+    add_stream(edit flows, @senders[id.0], receiver, @stream_names[id.1], sent, received, window)
     prove every done: StreamId {
       if @has_judged(before, heard, window, done) { @has_judged(flows, heard, window, done) }
     }
@@ -164,29 +164,32 @@ fn add_stream(
   sender: Int,
   receiver: Int,
   name: Frozen<Text>,
-  stream: Comparison,
+  sent: Track,
+  received: Track,
   window: Span,
 ) {
+  from sent
+
   proved require is_keyed(flows, receiver)
-  claim is_keyed(flows, receiver) and only_worsens(old flows, flows, sender, stream)
-  claim only_lists(old flows, flows, sender, name.value, stream)
+  claim is_keyed(flows, receiver)
+    and only_worsens(old flows, flows, sender, sent.counts, received.counts)
+  claim only_lists(old flows, flows, sender, name.value, sent.counts, received.counts)
   claim has_verdicts(
-    flows, sender, name.value, stream.sent.counts, stream.received.counts,
-    stream.received.counts.size, window,
+    flows, sender, name.value, sent.counts, received.counts, received.counts.size, window,
   )
 
-  for at, got in stream.received.counts {
-    invariant is_keyed(flows, receiver) and only_worsens(old flows, flows, sender, stream)
-    invariant only_lists(old flows, flows, sender, name.value, stream)
-    invariant has_verdicts(
-      flows, sender, name.value, stream.sent.counts, stream.received.counts, at, window,
-    )
+  stream = Comparison(sent, received)
+  for at, got in received.counts {
+    invariant is_keyed(flows, receiver)
+      and only_worsens(old flows, flows, sender, sent.counts, received.counts)
+    invariant only_lists(old flows, flows, sender, name.value, sent.counts, received.counts)
+    invariant has_verdicts(flows, sender, name.value, sent.counts, received.counts, at, window)
 
     if got.span.overlap(window) == 0 { continue }
     judged = Flow { sender, receiver, span: got.span, verdict: stream.judge(at) }
     edit flow = flows.get_or_insert((sender, got.span), judged)
     flow.verdict = streams.worse(flow.verdict, judged.verdict)
-    flow.streams.push(Judged { name, verdict: judged.verdict })
+    flow.streams.push(Judged { name, verdict: judged.verdict, sent })
     flow.least_seconds = max(flow.least_seconds, stream.least_seconds(at, judged.verdict))
   }
 }

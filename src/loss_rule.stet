@@ -51,6 +51,12 @@ pub spec fn has_second(counts: [Count], second: Int) -> Bool {
   any count in counts { count.span.start <= second < count.span.end }
 }
 
+pub spec fn has_packets(counts: [Count], second: Int) -> Bool {
+  any count in counts {
+    count.span.start <= second < count.span.end and count.packets > 0
+  }
+}
+
 // The packets that were sent from `start` up to `end`, with each interval's share rounded down.
 pub spec fn sent_in(sent: [Count], start: Int, end: Int) -> Int {
   opaque

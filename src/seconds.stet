@@ -3,6 +3,7 @@ part proofs/seconds
 
 import ./fault_rule { is_found, is_right }
 import ./faults { Finding, Loss }
+import ./flow_rule { had_packets }
 import ./flows { Flow }
 import ./network { Carried, Cleared, is_carried, Link, Place, Route }
 import ./reports { Span }
@@ -192,24 +193,35 @@ fn deciding_streams(flow: Flow, route: Route) -> List<Carried> {
 // A clean interval was clean throughout, but a lossy one only lost packets at some time. So a loss
 // is put in the seconds when its best supported suspects weren't cleared. Otherwise a receiver
 // whose interval began just before someone's uplink failed would be blamed for those first seconds.
-// If those seconds are too few to have lost so much, the next best suspects' are taken too.
+// If those seconds are too few to have lost so much, the next best suspects' are taken too. Seconds
+// with nothing to lose are left out first, since nothing may have been sent to clear a link in
+// them.
 fn likely_seconds(
   flow: Flow,
   whereabouts: Whereabouts,
   evidence: Map<Int, Evidence>,
 ) -> List<(Int, Route)> {
-  claim not result.is_empty() and result.size >= min(flow.least_seconds, flow.span.seconds())
+  claim not result.is_empty()
+  claim result.size >= min(
+    flow.least_seconds,
+    range_list(flow.span.start, flow.span.end).count(second => had_packets(flow, second)),
+  )
+
   claim every (second, route) in result {
-    flow.span.has(second) and route == whereabouts.route(flow, second)
+    flow.span.has(second) and had_packets(flow, second) and route == whereabouts.route(flow, second)
   }
 
   // Each suspect's support is the most that it has in any of the seconds.
   var options = List<(Int, Route, List<Place>)>(), support = Map<Place, Int>()
   for second in flow.span.start..flow.span.end {
     invariant every (when, how, _) in options {
-      flow.span.has(when) and how == whereabouts.route(flow, when)
+      flow.span.has(when) and had_packets(flow, when) and how == whereabouts.route(flow, when)
     }
 
+    invariant options.size
+      == range_list(flow.span.start, second).count(when => had_packets(flow, when))
+
+    if not flow.could_lose_at(second) { continue }
     route = whereabouts.route(flow, second)
     seen = evidence[second]
     places = seen.cleared.suspects(route).map(link => link.place())
@@ -220,6 +232,7 @@ fn likely_seconds(
     options.push((second, route, places))
   }
 
+  if options.is_empty() { panic("something was sent in a lossy interval") }
   for needed in reverse support.values().sorted() {
     likely = options.filter_map(((second, route, places)) => {
       fits = not route.is_known() or places.any(place => support[place] >= needed)
@@ -293,6 +306,7 @@ spec fn has_end_on(flow: Flow, relay: Int, whereabouts: Whereabouts, second: Int
 pub spec fn is_loss_of(loss: Loss, flow: Flow, whereabouts: Whereabouts, second: Int) -> Bool {
   flow.span.start <= second < flow.span.end
     and flow.verdict == :lossy(loss.percent)
+    and had_packets(flow, second)
     and loss.route == whereabouts.route(flow, second)
 }
 

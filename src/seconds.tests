@@ -1,8 +1,18 @@
 import ./flows { Judged }
 import ./network { Link }
-import ./streams { Verdict }
+import ./streams { Count, Track, Verdict }
 
-fn judged(take name: Text, verdict: Verdict) -> Judged { Judged { name: Frozen.of(name), verdict } }
+fn sending(packets: Int) -> Track {
+  var sent = Track()
+  sent.push(Count { span: period, packets, state: :active })
+  sent
+}
+
+const steady = sending(1000)
+
+fn judged(take name: Text, verdict: Verdict) -> Judged {
+  Judged { name: Frozen.of(name), verdict, sent: steady }
+}
 
 fn flow(sender: Int, receiver: Int, start: Int, end: Int, is_lossy: Bool) -> Flow {
   verdict: Verdict = if is_lossy { :lossy(20) } else { :clean }

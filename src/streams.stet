@@ -55,6 +55,13 @@ fn Track.packets_in(self, span: Span) -> Int? {
   counts.sum(count => count.packets * count.span.overlap(span) / count.span.seconds())
 }
 
+// Whether this second is in an interval that had any packets.
+pub fn Track.has_packets_at(self, second: Int) -> Bool {
+  claim result == loss_rule.has_packets(@counts, second)
+
+  @during(second, second + 1).any(count => count.packets > 0)
+}
+
 fn Track.is_active_throughout(self, span: Span) -> Bool {
   claim result == loss_rule.is_active_in(@counts, span.start, span.end)
 

@@ -16,16 +16,17 @@ spec fn only_worsens(
   before: Map<(Int, Span), Flow>,
   after: Map<(Int, Span), Flow>,
   sender: Int,
-  stream: Comparison,
+  sent: [Count],
+  received: [Count],
 ) -> Bool {
   every key, was in before {
     after.get(key) is some(now) and is_as_bad(now.verdict, was.verdict)
   }
     and every key, now in after {
-      before.get(key)?.verdict == now.verdict or any at, got in stream.received.counts {
+      before.get(key)?.verdict == now.verdict or any at, got in received {
         now.sender == sender
           and now.span == got.span
-          and loss_rule.is_verdict(stream.sent.counts, stream.received.counts, at, now.verdict)
+          and loss_rule.is_verdict(sent, received, at, now.verdict)
       }
     }
 }
@@ -36,7 +37,8 @@ spec fn only_lists(
   after: Map<(Int, Span), Flow>,
   sender: Int,
   name: Str,
-  stream: Comparison,
+  sent: [Count],
+  received: [Count],
 ) -> Bool {
   every key, was in before {
     after.get(key) is some(now) and every one in was.streams { now.streams.has(one) }
@@ -46,9 +48,8 @@ spec fn only_lists(
         (before.get(key) is some(was) and was.streams.has(one))
           or (now.sender == sender
             and one.name.value == name
-            and flow_rule.is_verdict_in(
-              now.span, stream.sent.counts, stream.received.counts, one.verdict,
-            ))
+            and one.sent.counts == sent
+            and flow_rule.is_verdict_in(now.span, sent, received, one.verdict))
       }
     }
 }
