@@ -1617,3 +1617,57 @@ test "silent seconds have no say in which of a loss's suspects are likeliest" {
       == `{"ambiguous":10,"downlink":10}`
   })
 }
+
+test "seconds with only a few packets aren't silent, but can't hold a large loss" {
+  with_server(() => {
+    play_quiet_start("k", first: 10)
+    downlinks = ["bo", "di"].map(name => (10, 30, any_of([downlink(name)])))
+    expect_episodes("k", [(0, 10, ann_or_fra())] + downlinks, percent: 19)
+    shown = faults_of("k")
+    expect shown.int_at("degraded_seconds") == 60 and shown.json_at("verdict") == "[]"
+  })
+}
+
+// Ann sends 500 in each ten seconds, of which Cy loses 50 in 10-20. Bo gets `arrived` in 0-30.
+fn play_dip(call: Str, arrived: Int) {
+  counts = [intervals([500; 3], 10), intervals([arrived], 30), intervals([500, 450, 500], 10)]
+  play_counts(call, counts, trio)
+}
+
+test "a loss isn't squeezed into seconds in which fewer packets were sent" {
+  arrived = each(950, 999)
+  with_server(() => {
+    play_dip("k", arrived)
+    bo = any_of([downlink("bo")])
+    shown = timeline_of("k")
+    expect shown.int_at("episodes.size") == 3
+    for i, explanations in [bo, ann_or_fra(), bo] {
+      expect shown.text_at("episodes.{i}.start") == at(10 * i)
+      expect shown.text_at("episodes.{i}.end") == at(10 * i + 10)
+      expect shown.json_at("episodes.{i}.explanations") == explanations
+    }
+
+    expect shown.int_at("participants.1.degraded_seconds") == 30
+  })
+}
+
+test "seconds are enough for a loss of just as many packets as were sent in them" {
+  with_server(() => {
+    play_dip("k", arrived: 1000)
+    expect_episodes("k", [(10, 20, ann_or_fra())], percent: 33)
+    expect timeline_of("k").int_at("participants.1.degraded_seconds") == 10
+  })
+}
+
+test "two seconds' packets aren't lost in one" {
+  with_server(() => {
+    var packets = [50; 30]
+    ann = intervals(packets, length: 1)
+    packets[10] = 45
+    play_counts("k", [ann, [(0, 30, 1400)], intervals(packets, length: 1)], trio)
+    shown = faults_of("k")
+    expect shown.int_at("degraded_seconds") == 31
+    expect shown.json_at("rows.0") == row(person("bo"), (29, 0), 0, 30, [downlink("bo")])
+    expect shown.json_at("verdict") == list_of([person("bo")])
+  })
+}
