@@ -414,3 +414,15 @@ test "nobody is degraded in a second when none of the packets that they lost was
     }
   }
 }
+
+test "someone's degraded seconds had at least as many packets as they lost" (seed: u64) {
+  (dropped, degraded) = drawn_talk(seed)
+  for one in dropped {
+    var sent = 0
+    for second in one.span.start..one.span.end {
+      if degraded[second].has(one.receiver) { sent += one.sent[second] }
+    }
+
+    expect sent >= one.lost
+  }
+}
