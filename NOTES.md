@@ -35,7 +35,7 @@
     support sees for that call, and a relay or a pair is in its verdict just when it's in support's.
 13. A relay isn't blamed for losing a stream while one of that name came through it clean, on a clean
     route.
-14. A loss's seconds each had packets sent.
+14. A loss's seconds each had packets sent, and together enough to hold it.
 
 ## Other rules
 Judging streams:
@@ -58,8 +58,8 @@ Judging streams:
 - A stream is silent throughout a sender's interval of 0 packets. A loss is never put in a second in
   which all of its lossy streams were silent, and such a second has no say in which of that loss's
   suspects are likeliest. Its route still counts as lossy then, in clearing links and for other losses.
-- A loss lasts at least as long as its packets took to send, at the sender's fastest in that interval.
-  That's rounded down to whole seconds.
+- Seconds are too few for a loss if any lossy stream lost more packets than were sent of it in them.
+  The lost packets are those behind its percentage, and the sent ones aren't rounded.
 
 Explaining losses:
 - A clean interval can clear a link whatever its length.

@@ -150,9 +150,7 @@ test "someone who was cut off is degraded for that long, whatever else went wron
       cut_off = report.span.seconds() - fewest_packets / 100
       if cut_off < 2 { continue }
       theirs = analyze(state, "c", report.span).degraded.filter(one => one.participant == "p{who}")
-
-      // A loss's percentage is rounded down, which can cost a second.
-      expect theirs.sum(one => one.seconds) >= cut_off - 1
+      expect theirs.sum(one => one.seconds) >= cut_off
     }
   }
 }

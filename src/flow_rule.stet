@@ -1,5 +1,5 @@
 // What one receiver's flows have to be, given the reports. None of this runs.
-import ./flows { Flow, Output, StreamId }
+import ./flows { Flow, Judged, Output, StreamId }
 import ./loss_rule
 import ./reports { Received, Report, Sent, Span }
 import ./streams { Count, is_as_bad, Verdict }
@@ -25,27 +25,33 @@ pub spec fn is_verdict_on(
     and loss_rule.is_verdict(sent_counts(outputs, id), received, at, flow.verdict)
 }
 
-// Whether each stream that the flow lists has the counts of the sender's stream of that name, and
-// the rule's verdict on it.
+// Whether each stream that the flow lists is right about the sender's stream of that name.
 pub spec fn lists_truly(flow: Flow, outputs: [Output], heard: [Report]) -> Bool {
   every stream in flow.streams {
     any id: StreamId {
       id.1 == stream.name.value
         and is_sender(outputs, id.0, flow.sender)
-        and stream.sent.counts == sent_counts(outputs, id)
-        and is_verdict_in(
-          flow.span,
-          sent_counts(outputs, id),
-          heard_counts(heard, id),
-          stream.verdict,
-        )
+        and is_judged(stream, flow.span, sent_counts(outputs, id), heard_counts(heard, id))
     }
   }
 }
 
-pub spec fn is_verdict_in(span: Span, sent: [Count], received: [Count], verdict: Verdict) -> Bool {
-  any at, got in received {
-    got.span == span and loss_rule.is_verdict(sent, received, at, verdict)
+// Whether it has the sender's counts, and what the rule makes of the receiver's interval `span`.
+pub spec fn is_judged(stream: Judged, span: Span, sent: [Count], received: [Count]) -> Bool {
+  stream.sent.counts == sent and any at, got in received {
+    got.span == span
+      and loss_rule.is_verdict(sent, received, at, stream.verdict)
+      and if stream.verdict is :lossy(_) { stream.lost == loss_rule.lost_in(sent, received, at) }
+  }
+}
+
+// Whether enough of each of the flow's lossy streams was sent in these seconds for all that it
+// lost.
+pub spec fn hold_loss(seconds: [Int], flow: Flow) -> Bool {
+  every stream in flow.streams {
+    if stream.verdict is :lossy(_) {
+      loss_rule.are_enough(seconds, stream.sent.counts, stream.lost)
+    }
   }
 }
 

@@ -10,22 +10,31 @@ import ./reports { Report, Span }
 import ./streams { Comparison, Count, is_as_bad, Track, Verdict }
 
 // How all of one sender's streams fared on their way to one receiver, in one of the receiver's
-// intervals. Participants are numbered. Its losses can't have happened in under `least_seconds`.
+// intervals. Participants are numbered.
 pub data Flow {
   sender: Int,
   receiver: Int,
   span: Span,
   verdict: Verdict,
   streams: List<Judged> = [],
-  least_seconds: Int = 0,
 }
 
 // How one of a flow's streams fared. Names are shared, since a minute can have millions of these.
-pub data Judged { name: Frozen<Text>, verdict: Verdict, sent: read Track }
+// `lost` is in packets, and is 0 unless the stream is lossy.
+pub data Judged { name: Frozen<Text>, verdict: Verdict, sent: read Track, lost: Int }
 
 // Whether any of the lossy streams had packets to lose in this second.
 pub fn Flow.could_lose_at(self, second: Int) -> Bool {
   @streams.any(stream => stream.verdict is :lossy(_) and stream.sent.has_packets_at(second))
+}
+
+// Whether no stream lost more packets than were sent of it in these seconds.
+pub fn Flow.could_lose_all_in(self, seconds: [Int]) -> Bool {
+  claim result == flow_rule.hold_loss(seconds, self)
+
+  @streams.all(
+    stream => stream.verdict is not :lossy(_) or stream.sent.has_at_least(stream.lost, seconds)
+  )
 }
 
 // A sender's name, and the name of one of their streams.
@@ -189,7 +198,7 @@ fn add_stream(
     judged = Flow { sender, receiver, span: got.span, verdict: stream.judge(at) }
     edit flow = flows.get_or_insert((sender, got.span), judged)
     flow.verdict = streams.worse(flow.verdict, judged.verdict)
-    flow.streams.push(Judged { name, verdict: judged.verdict, sent })
-    flow.least_seconds = max(flow.least_seconds, stream.least_seconds(at, judged.verdict))
+    lost = if judged.verdict is :lossy(_) { stream.lost(at) } else { 0 }
+    flow.streams.push(Judged { name, verdict: judged.verdict, sent, lost })
   }
 }

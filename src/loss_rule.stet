@@ -9,7 +9,7 @@ pub spec fn is_verdict(sent: [Count], received: [Count], at: Int, verdict: Verdi
   if is_idle(sent, got) or not is_reported(sent, got) { return verdict == :unknown }
   expected = sent_in(sent, got.span.start, got.span.end)
   missing = expected - got.packets
-  lost = min(missing, smallest_shortfall(sent, received, at).floor_div(parts))
+  lost = lost_in(sent, received, at)
   blamed = lost - forgiven(sent, received, got)
   if blamed >= 3 and blamed * 100 >= expected * 5 and can_be_lossy(sent, received, got) {
     return verdict is :lossy(percent) and expected > 0 and percent == lost * 100 / expected
@@ -17,6 +17,13 @@ pub spec fn is_verdict(sent: [Count], received: [Count], at: Int, verdict: Verdi
 
   if expected < 20 { return verdict == :unknown }
   if missing * 100 <= expected { verdict == :clean } else { verdict == :doubtful }
+}
+
+// The packets that the receiver's interval `at` lost.
+pub spec fn lost_in(sent: [Count], received: [Count], at: Int) -> Int {
+  got = received.get(at) else return 0
+  missing = sent_in(sent, got.span.start, got.span.end) - got.packets
+  min(missing, smallest_shortfall(sent, received, at).floor_div(parts))
 }
 
 // Whether the receiver reported the stream as active for every second of each of the sender's
@@ -97,6 +104,20 @@ pub spec fn forgiven_at(sent: [Count], received: [Count], outside: Int, inside: 
 
 // Shortfalls are exact, since a packet has this many parts, which every length up to 30 divides.
 pub const parts = 16 * 27 * 25 * 7 * 11 * 13 * 17 * 19 * 23 * 29
+
+// Whether as many packets as were `lost` were sent in these seconds, without rounding.
+pub spec fn are_enough(seconds: [Int], sent: [Count], lost: Int) -> Bool {
+  parts_in(sent, seconds) >= lost * parts
+}
+
+pub spec fn parts_in(sent: [Count], seconds: [Int]) -> Int {
+  seconds.sum(second => parts_at(sent, second))
+}
+
+pub spec fn parts_at(sent: [Count], second: Int) -> Int {
+  during(sent, second, second + 1)
+    .sum(count => count.packets * (parts / (count.span.end - count.span.start)))
+}
 
 // What `got` adds to a run. A muted or paused interval's surplus counts, and its shortfall doesn't.
 pub spec fn shortfall(sent: [Count], got: Count) -> Int {

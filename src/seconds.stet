@@ -3,7 +3,7 @@ part proofs/seconds
 
 import ./fault_rule { is_found, is_right }
 import ./faults { Finding, Loss }
-import ./flow_rule { had_packets }
+import ./flow_rule { had_packets, hold_loss }
 import ./flows { Flow }
 import ./network { Carried, Cleared, is_carried, Link, Place, Route }
 import ./reports { Span }
@@ -201,12 +201,7 @@ fn likely_seconds(
   whereabouts: Whereabouts,
   evidence: Map<Int, Evidence>,
 ) -> List<(Int, Route)> {
-  claim not result.is_empty()
-  claim result.size >= min(
-    flow.least_seconds,
-    range_list(flow.span.start, flow.span.end).count(second => had_packets(flow, second)),
-  )
-
+  claim not result.is_empty() and hold_loss(seconds_of(result), flow)
   claim every (second, route) in result {
     flow.span.has(second) and had_packets(flow, second) and route == whereabouts.route(flow, second)
   }
@@ -217,9 +212,6 @@ fn likely_seconds(
     invariant every (when, how, _) in options {
       flow.span.has(when) and had_packets(flow, when) and how == whereabouts.route(flow, when)
     }
-
-    invariant options.size
-      == range_list(flow.span.start, second).count(when => had_packets(flow, when))
 
     if not flow.could_lose_at(second) { continue }
     route = whereabouts.route(flow, second)
@@ -232,18 +224,25 @@ fn likely_seconds(
     options.push((second, route, places))
   }
 
-  if options.is_empty() { panic("something was sent in a lossy interval") }
   for needed in reverse support.values().sorted() {
     likely = options.filter_map(((second, route, places)) => {
       fits = not route.is_known() or places.any(place => support[place] >= needed)
       if fits { (second, route) } else { none }
     })
 
-    if likely.size >= max(flow.least_seconds, 1) { return likely }
+    if are_enough(likely, flow) { return likely }
   }
 
-  options.map(((second, route, _)) => (second, route))
+  all = options.map(((second, route, _)) => (second, route))
+  if not are_enough(all, flow) { panic("an interval loses no more than was sent in it") }
+  all
 }
+
+fn are_enough(likely: [(Int, Route)], flow: Flow) -> Bool {
+  not likely.is_empty() and flow.could_lose_all_in(seconds_of(likely))
+}
+
+fn seconds_of(likely: [(Int, Route)]) -> List<Int> { likely.map(((second, _)) => second) }
 
 // Whether the finding's losses are those of lossy flows in this second, and it's right about them,
 // given just the links that this second's clean flows cleared.

@@ -11,7 +11,8 @@ fn sending(packets: Int) -> Track {
 const steady = sending(1000)
 
 fn judged(take name: Text, verdict: Verdict) -> Judged {
-  Judged { name: Frozen.of(name), verdict, sent: steady }
+  lost = if verdict is :lossy(_) { 20 } else { 0 }
+  Judged { name: Frozen.of(name), verdict, sent: steady, lost }
 }
 
 fn flow(sender: Int, receiver: Int, start: Int, end: Int, is_lossy: Bool) -> Flow {
@@ -58,9 +59,10 @@ test "a loss that's too large for its likeliest suspect's seconds takes the next
     flow(4, 1, 0, 10, false),
   ]
 
-  (least_seconds, first, count) = each((1, 4, 1), (2, 3, 3), (3, 3, 3), (4, 0, 10))
-  found =
-    findings(others + [Flow { ..flow(0, 1, 0, 10, true), least_seconds }], whereabouts, period)
+  (lost, first, count) = each((100, 4, 1), (101, 3, 3), (300, 3, 3), (301, 0, 10))
+  var lossy = flow(0, 1, 0, 10, true)
+  lossy.streams[0].lost = lost
+  found = findings(others + [lossy], whereabouts, period)
   expect seconds_with_findings(found) == List.filled_by(count, at => first + at)
 }
 

@@ -62,6 +62,27 @@ pub fn Track.has_packets_at(self, second: Int) -> Bool {
   @during(second, second + 1).any(count => count.packets > 0)
 }
 
+// Whether these seconds had at least this many packets, taking each interval's as evenly spread.
+pub fn Track.has_at_least(self, packets: Int, seconds: [Int]) -> Bool {
+  claim result == loss_rule.are_enough(seconds, @counts, packets)
+
+  var parts: i128 = 0
+  for at, second in seconds {
+    invariant parts == loss_rule.parts_in(@counts, seconds[..at])
+
+    parts += @parts_at(second)
+  }
+
+  parts >= i128(packets) * parts_per_packet
+}
+
+fn Track.parts_at(self, second: Int) -> i128 {
+  claim result == loss_rule.parts_at(@counts, second)
+
+  count = @during(second, second + 1).first() else return 0
+  i128(count.packets) * (parts_per_packet / count.span.seconds())
+}
+
 fn Track.is_active_throughout(self, span: Span) -> Bool {
   claim result == loss_rule.is_active_in(@counts, span.start, span.end)
 
@@ -162,8 +183,7 @@ pub fn Comparison.judge(self, at: Size) -> Verdict {
   // The missing packets may have been sent in any second of the sender's intervals.
   if is_loss(missing, expected)
       and sources.all(count => @received.is_active_throughout(count.span)) {
-    // The exact figure can be a packet over `missing`, which rounds each sender's interval down.
-    lost = min(missing, Int(@smallest_run(at).floor_div(parts_per_packet)))
+    lost = @lost(at)
     excused = @beside_idle(got.span.start - 1, got.span.start)
       + @beside_idle(got.span.end, got.span.end - 1)
     prove excused == loss_rule.forgiven(@sent.counts, @received.counts, got)
@@ -174,17 +194,16 @@ pub fn Comparison.judge(self, at: Size) -> Verdict {
   if missing * 100 <= expected * clean_percent { :clean } else { :doubtful }
 }
 
-// How long it would take to lose as much as `verdict` says of the interval `at`, if nothing arrived
-// while the sender was at their fastest. It's rounded down, which allows for delay.
-pub fn Comparison.least_seconds(self, at: Size, verdict: Verdict) -> Int {
+// The packets that the receiver's interval `at` lost. The sender has to have reported all of it.
+pub fn Comparison.lost(self, at: Size) -> Int {
   require at < @received.counts.size
+  claim result == loss_rule.lost_in(@sent.counts, @received.counts, at)
 
-  :lossy(percent) = verdict else return 0
-  span = @received.counts[at].span
-  lost = (@sent.packets_in(span) else panic("a lossy interval was reported")) * percent / 100
-  sending = @sent.during(span.start, span.end).filter(count => count.packets > 0)
-  durations = sending.map(count => lost * count.span.seconds() / count.packets)
-  durations.min() else panic("something was sent in a lossy interval")
+  got = @received.counts[at]
+  missing = (@sent.packets_in(got.span) else panic("the interval was reported")) - got.packets
+
+  // The exact figure can be a packet over `missing`, which rounds each sender's interval down.
+  min(missing, Int(@smallest_run(at).floor_div(parts_per_packet)))
 }
 
 // Whether both ends say that the stream was active in every second of `got`.

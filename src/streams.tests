@@ -91,12 +91,17 @@ test "an idle interval's surplus counts in a run, and its shortfall doesn't" {
   expect verdicts(track(sent), track(received, 10, idle))[0] == :lossy(8)
 }
 
-test "a loss takes at least as long as its packets took to send at the sender's fastest" {
-  (steady, burst) = (track([(0, 10, 1000)]), track([(0, 4, 0), (4, 6, 800), (6, 10, 200)]))
-  (sent, got, seconds) = each((steady, 0, 10), (steady, 610, 3), (steady, 1000, 0), (burst, 200, 2))
-  received = track([(0, 10, got)])
-  comparison = Comparison(sent, received)
-  expect comparison.least_seconds(0, comparison.judge(0)) == seconds
+test "some seconds' packets are their even shares, which aren't rounded" {
+  sent = track([(0, 4, 0), (4, 6, 801), (6, 10, 202), (10, 13, 100)])
+  (seconds, most): (List<Int>, Int) =
+    each(([0, 3], 0), ([4], 400), ([6, 7], 101), ([5, 9], 451), ([10, 11], 66), ([10, 11, 12], 100))
+  expect sent.has_at_least(most, seconds) and not sent.has_at_least(most + 1, seconds)
+}
+
+test "the packets lost leave out a surplus, but not what's forgiven beside a mute" {
+  sent = track([(0, 5, 0), (5, 10, 500), (10, 15, 500)], idle_at: 0)
+  received = track([(0, 5, 0), (5, 10, 99), (10, 15, 530)])
+  expect Comparison(sent, received).lost(1) == 371
 }
 
 test "rounding doesn't build up along a run" {

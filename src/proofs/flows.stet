@@ -48,8 +48,7 @@ spec fn only_lists(
         (before.get(key) is some(was) and was.streams.has(one))
           or (now.sender == sender
             and one.name.value == name
-            and one.sent.counts == sent
-            and flow_rule.is_verdict_in(now.span, sent, received, one.verdict))
+            and flow_rule.is_judged(one, now.span, sent, received))
       }
     }
 }
