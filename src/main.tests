@@ -1671,3 +1671,28 @@ test "two seconds' packets aren't lost in one" {
     expect shown.json_at("verdict") == list_of([person("bo")])
   })
 }
+
+// Everything is lossy for three people just before the hour, and then for two, which is a tie.
+fn play_shrinking_call(call: Str) {
+  var party = gather(call, trio, from: 3540)
+  play_round(party, 3590, (_, _) => true)
+  party.retain((name, _) => name != "cy")
+  play_round(party, 3600, (_, _) => true)
+}
+
+test "an entry says how many participants are in its verdict, for the hours that are asked for" {
+  with_server(() => {
+    play_shrinking_call("k")
+    for (query, seconds, people) in [
+      ("", 50, 0),
+      ("?to={at(3600)}", 30, 0),
+      ("?from={at(3600)}", 20, 2),
+    ] {
+      shown = relays(query)
+      expect shown.int_at("call_verdicts.0.degraded_seconds") == seconds
+      expect shown.json_at("call_verdicts.0.verdict") == list_of([relay_fra])
+      expect shown.int_at("call_verdicts.0.participants_in_verdict") == people
+      for name in trio { expect not (shown.body + totals(query).body).contains(name) }
+    }
+  })
+}
