@@ -1327,8 +1327,9 @@ test "whatever fails during an upgrade, old calls get their summaries" {
   }))
 }
 
-fn entry(call: Str, seconds: Int, verdict: [Text]) -> Text {
-  "\{\"call\":\"{call}\",\"degraded_seconds\":{seconds},\"verdict\":{list_of(verdict)}}"
+fn entry(call: Str, seconds: Int, verdict: [Text], participants: Int = 0) -> Text {
+  "\{\"call\":\"{call}\",\"degraded_seconds\":{seconds},\"verdict\":{list_of(verdict)},"
+    + "\"participants_in_verdict\":{participants}}"
 }
 
 fn expect_entries(entries: [Text], query: Str = "") {
@@ -1451,12 +1452,12 @@ test "engineers aren't shown the participants in a call's verdict" {
   with_server(() => {
     play_round(gather("k", ["yan", "zed"]), 0, (_, _) => true)
     expect faults_of("k").json_at("verdict") == list_of([person("yan"), person("zed"), relay_fra])
-    expect_entries([entry("k", 20, [relay_fra])])
-    for word in ["yan", "zed", "participant"] { expect not relays().contains(word) }
+    expect_entries([entry("k", 20, [relay_fra], participants: 2)])
+    for word in ["yan", "zed", `"participant"`] { expect not relays().contains(word) }
   })
 }
 
-// Each of the worst calls has one entry, with what support reads of it apart from participants.
+// Each of the worst calls has one entry, with what support reads of it apart from people's names.
 fn expect_entries_match_support() {
   shown = relays()
   var calls = List<Text>()
@@ -1470,7 +1471,7 @@ fn expect_entries_match_support() {
     theirs = faults_of(call)
     verdict = List.filled_by(theirs.int_at("verdict.size"), i => theirs.json_at("verdict.{i}"))
     at_relays = verdict.filter(place => not place.contains(`"kind":"participant"`))
-    entry(call, theirs.int_at("degraded_seconds"), at_relays)
+    entry(call, theirs.int_at("degraded_seconds"), at_relays, verdict.size - at_relays.size)
   }))
 }
 
@@ -1669,6 +1670,7 @@ test "two seconds' packets aren't lost in one" {
     expect shown.int_at("degraded_seconds") == 31
     expect shown.json_at("rows.0") == row(person("bo"), (29, 0), 0, 30, [downlink("bo")])
     expect shown.json_at("verdict") == list_of([person("bo")])
+    expect_entries([entry("k", 31, [], participants: 1)])
   })
 }
 
