@@ -1,10 +1,7 @@
 # Notes
 
 ## Open questions about the spec
-- Should engineers be told, without a name, that a participant is in a call's verdict? The ticket for
-  `call_verdicts` asks for the verdict as support reads it, but that can name participants, which
-  rule 10 forbids. So participants are left out. An engineer therefore can't tell a verdict of fra
-  alone from one that fra shares with participants, as it does in a two-person call's tie.
+None.
 
 ## Rules that must always hold
 1. A muted or deliberately paused stream never counts as loss. Nor do packets that may have been
@@ -27,12 +24,13 @@
    equally good explanation does without that place.
 9. Once nothing is pending, a call's `degraded_seconds` equals its timeline's total, and the
    engineers' rows add up the calls' rows, however late or often reports and attachments came.
-10. Nothing that engineers can read names a participant. They do see calls' ids, just as the
-    signaling server chose them.
+10. Nothing that engineers can read names a participant, but they can tell when a verdict includes
+    some. They do see calls' ids, just as the signaling server chose them.
 11. Every call in a row's `worst_calls` has exactly one entry in `call_verdicts`, and no other call
     has one.
 12. Once nothing is pending, and with no range given, an entry's `degraded_seconds` is the figure that
     support sees for that call, and a relay or a pair is in its verdict just when it's in support's.
+    Its `participants_in_verdict` is the number of participants in support's.
 13. A relay isn't blamed for losing a stream while one of that name came through it clean, on a clean
     route.
 14. A loss's seconds each had packets sent, and together enough to hold it.

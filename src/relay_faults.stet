@@ -6,7 +6,7 @@ import server/verbs { Verbs }
 import ./access { Engineer, Identity }
 import ./fault_rows
 import ./state { database, State }
-import ./summaries { Faults, NamedPlace }
+import ./summaries { Faults, NamedPlace, Summary }
 import ./times
 
 const max_worst_calls = 5
@@ -16,7 +16,14 @@ pub fn add_routes(edit router: http.Router<Identity>) { router.read("GET /relay-
 data Wanted is http.Query { from: Moment?, to: Moment? }
 
 data Row { fault: format.Flat<fault_rows.Row>, calls: Int, worst_calls: List<Text> }
-data CallVerdict { call: Text, degraded_seconds: Int, verdict: List<NamedPlace> }
+
+data CallVerdict {
+  call: Text,
+  degraded_seconds: Int,
+  verdict: List<NamedPlace>,
+  participants_in_verdict: Int,
+}
+
 data RelaysView is Json { pending_minutes: Int, rows: List<Row>, call_verdicts: List<CallVerdict> }
 
 fn show(_: Engineer, request: Request, wanted: Wanted) -> RelaysView {
@@ -69,36 +76,37 @@ fn verdicts_of(state: State, rows: [Row], from: Int, to: Int) -> List<CallVerdic
   calls.map(call => verdict_of(state, call, from, to))
 }
 
-// Support's verdict can name participants, which engineers mustn't read. So this one is taken from
-// the relays' faults alone, though they're still weighed against all of the degraded seconds.
+// Support's verdict can name participants, which engineers mustn't read, so those are only counted.
 fn verdict_of(state: State, call: Str, from: Int, to: Int) -> CallVerdict {
   claim result.call == call
 
-  // It names only places that were saved for engineers, for this call.
-  claim every place in result.verdict { is_saved(place, state, call) }
-
-  var degraded_seconds = 0, troubled_minutes = Set<Int>()
-  for row in state.tallies.all().from((call, from)).before((call, to)) {
-    (_, minute, _, _) = row.key()
-    degraded_seconds += row.value().seconds
-    troubled_minutes.add(minute)
+  // It names no participant, and only places that were saved for this call.
+  claim every place in result.verdict {
+    place is not :participant(_) and is_saved(place, state, call)
   }
 
-  var faults: Faults = Map()
-  for minute in troubled_minutes {
+  var summary = Summary {}
+  for row in state.summaries.all().under(call).from((call, from)).before((call, to)) {
     invariant every place: NamedPlace {
-      if faults.has(place) { is_saved(place, state, call) }
+      if summary.faults.has(place) { is_saved(place, state, call) }
     }
 
-    at_relays = state.relay_faults.get((minute, call)) else continue
-    summaries.add_faults(edit faults, at_relays.faults)
+    summary.add(row.value())
   }
 
-  CallVerdict { call, degraded_seconds, verdict: fault_rows.verdict(faults, degraded_seconds) }
+  degraded_seconds = summary.degraded_seconds()
+  places = fault_rows.verdict(summary.faults, degraded_seconds)
+  verdict = places.filter(place => place is not :participant(_))
+  CallVerdict {
+    call,
+    degraded_seconds,
+    verdict,
+    participants_in_verdict: places.size - verdict.size,
+  }
 }
 
 spec fn is_saved(place: NamedPlace, state: State, call: Str) -> Bool {
-  any minute: Int {
-    state.relay_faults.row((minute, call)) is some(saved) and saved.faults.has(place)
+  any key: (Text, Int, Text) {
+    key.0 == call and state.summaries.row(key) is some(saved) and saved.faults.has(place)
   }
 }

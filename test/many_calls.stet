@@ -12,7 +12,14 @@ const names: List<Text> = ["ann", "bo", "cy"]
 data Row { certain_seconds: Int, calls: Int? }
 data Faults is Json { rows: List<Row> }
 data Place { relay: Text }
-data CallVerdict { call: Text, degraded_seconds: Int, verdict: List<Place> }
+
+data CallVerdict {
+  call: Text,
+  degraded_seconds: Int,
+  verdict: List<Place>,
+  participants_in_verdict: Int,
+}
+
 data RelayFaults is Json { rows: List<Row>, call_verdicts: List<CallVerdict> }
 
 fn report(receiver: Str, start: Int) -> Report {
@@ -56,7 +63,12 @@ fn main() {
   }
 
   verdicts = ["c0", "c1", "c10", "c100", "c101"].map(call => {
-    CallVerdict { call, degraded_seconds: per_call, verdict: [Place { relay: "fra" }] }
+    CallVerdict {
+      call,
+      degraded_seconds: per_call,
+      verdict: [Place { relay: "fra" }],
+      participants_in_verdict: 0,
+    }
   })
 
   if of_all.call_verdicts != verdicts { panic("the worst calls' verdicts are wrong") }
