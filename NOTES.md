@@ -100,13 +100,11 @@ Reading:
 - Degraded minutes are rounded to two places. Degraded seconds are exact.
 - In a call's faults, an empty `participant` gets 404, like any other name that isn't in the call.
 - The engineers' `pending_minutes` counts every call's, whatever `from` and `to` are.
-- Calls that were analyzed before there were `call_verdicts` have their entries at once, without being
-  analyzed again.
 - The server won't start without all four lists of tokens, or if one token is in two of them.
 
-Calls that were stored before places were ranked:
-- Their minutes that had trouble are analyzed again by today's rules, once, and are pending until
-  then. So is the minute on each side, since those rules may put a loss across a minute's edge.
-  Their other minutes keep their results.
+Calls that were analyzed by earlier rules:
+- Their minutes that had trouble, or were still pending, are analyzed again by today's rules, once, and
+  are pending until then. So is the minute on each side, since those rules may put a loss across a
+  minute's edge. Their other minutes keep their results.
 - That work survives a crash, and doesn't hold up new calls. A late report for one of those minutes
   shows when the minute's turn comes.

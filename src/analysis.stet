@@ -14,6 +14,9 @@ import ./streams
 import ./summaries { Summary }
 import ./summary_rule { degraded_of }
 
+// Raise this when the same reports would give other results, so that stored calls get those too.
+pub const version = 1
+
 pub data Degraded { participant: Text, cause: Cause, seconds: Int }
 
 // `summaries` has one for each participant who was degraded.

@@ -22,3 +22,10 @@ test "each troubled minute and its neighbors are queued, wherever the batches en
     == [("a", 0), ("a", 60), ("a", 120), ("a", 180), ("b", 0), ("b", 60)]
   expect state.stale.get(("a", 120)) == waiting
 }
+
+test "a minute that was left pending has its neighbors queued, though it has no tally" {
+  var state = State {}, tx = saved_state.fake_tx("", Moment.epoch())
+  state.stale.put(("a", 120), Stale { revision: 0, due: none })
+  start_over(edit state, edit tx)
+  expect state.stale.all().keys() == [("a", 60), ("a", 120), ("a", 180)]
+}

@@ -12,6 +12,9 @@ import server/scenarios {
   send_sigterm, set_disk_fault, start, wait,
 }
 import server/two_worlds
+import ./episodes
+import ./reports
+import ./summaries
 
 with scenarios
 
@@ -1245,15 +1248,38 @@ fn places_in(shown: Reply) -> List<Text> {
   List.filled_by(shown.int_at("rows.size"), i => shown.json_at("rows.{i}.place"))
 }
 
-// Given an argument, this leaves the data as the release before summaries would have.
+fn drop_summaries(edit stored: state.State) {
+  _ = stored.summaries.remove_range(:all)
+  _ = stored.relay_faults.remove_range(:all)
+  stored.backfill_after = state.State {}.backfill_after
+}
+
+// Puts all of the saved trouble down to fra, and leaves nothing pending or to be queued.
+fn blame_fra(edit stored: state.State) {
+  fra = episodes.OfRelay { relay: "fra" }
+  link = episodes.Suspect.relay(fra)
+  for key in stored.episodes.all().keys() {
+    _ = stored.episodes.update(key, episode => episode.explanations = [[link]])
+  }
+
+  for (call, minute, name) in stored.summaries.all().keys() {
+    span = reports.Span { start: minute, end: minute + 3 }
+    fault = summaries.Fault { certain_seconds: 3, possible_seconds: 0, span, links: Set.of([link]) }
+    faults = Map.of_pairs([(summaries.NamedPlace.relay(fra), fault)])
+    stored.summaries.put((call, minute, name), summaries.Summary { located_seconds: 3, faults })
+    stored.relay_faults.put((minute, call), state.RelayFaults { faults })
+  }
+}
+
+// Given an argument, this leaves the data as an earlier release might have: with the wrong place
+// blamed if it's `misjudge`, and otherwise without summaries.
 fn main_or_downgrade() -> u8 {
-  if Env.args().is_empty() { return main() }
+  [command] = Env.args() else return main()
   {
     with saved_state.Store = saved_state_disk.open(database) {
       database.change(rules.no_caller(), (stored, _) => {
-        _ = stored.summaries.remove_range(:all)
-        _ = stored.relay_faults.remove_range(:all)
-        stored.backfill_after = state.State {}.backfill_after
+        stored.analysis_version = state.State {}.analysis_version
+        if command == "misjudge" { blame_fra(edit stored) } else { drop_summaries(edit stored) }
       })
     }
   } catch _ {
@@ -1696,5 +1722,30 @@ test "an entry says how many participants are in its verdict, for the hours that
       expect shown.int_at("call_verdicts.0.participants_in_verdict") == people
       for name in trio { expect not (shown.body + totals(query).body).contains(name) }
     }
+  })
+}
+
+fn all_replies(calls: [Text]) -> List<Text> {
+  calls.map(call => timeline_of(call).body + faults_of(call).body) + [totals().body, relays().body]
+}
+
+test "calls that an earlier version analyzed get today's answers, with nothing more posted" {
+  scenarios.run(main_or_downgrade, settings: all_tokens(), () => {
+    calls: List<Text> = ["unattached", "quiet", "dip", "shrinking"]
+    play_unattached_listener(calls[0])
+    play_quiet_start(calls[1], first: 0)
+    play_dip(calls[2], arrived: 950)
+    play_shrinking_call(calls[3])
+    fresh = all_replies(calls)
+    send_sigterm()
+    expect run_command("misjudge").exit_code == 0
+
+    set_disk_fault(:slow(100ms))  // so that the work is still under way when it's asked about
+    start([])
+    expect all_pending() > 0
+    power_loss()
+    set_disk_fault(:ok)
+    start([])
+    expect all_replies(calls) == fresh
   })
 }

@@ -81,6 +81,9 @@ pub type State {
   // The last call and minute that src/backfill.stet has queued, or none once it has queued them
   // all.
   pub backfill_after: (Text, Int)? = ("", 0),
+
+  // The version of the analysis that the saved results are from, or are being brought up to.
+  pub analysis_version: Int = 0,
 }
 
 pub State is store.Tables
@@ -121,6 +124,7 @@ pub State is saved_state.Stored {
       summaries: _,
       relay_faults,
       backfill_after: _,
+      analysis_version: _,
     } = after
 
     same_labels = participants.all_changes(before.participants, (_, earlier, later) => {
