@@ -1,5 +1,6 @@
 // The rule in README.md for one stream, written as plainly as it can be. None of this runs.
 // streams.stet is proved to give these verdicts, so share no helper or threshold with it.
+import ./reports { Span }
 import ./streams { Count, Verdict }
 
 // The verdict on the receiver's interval `at`.
@@ -64,6 +65,10 @@ pub spec fn has_packets(counts: [Count], second: Int) -> Bool {
   }
 }
 
+pub spec fn sending_seconds(sent: [Count], span: Span) -> [Int] {
+  range_list(span.start, span.end).filter(second => has_packets(sent, second))
+}
+
 // The packets that were sent from `start` up to `end`, with each interval's share rounded down.
 pub spec fn sent_in(sent: [Count], start: Int, end: Int) -> Int {
   opaque
@@ -115,8 +120,11 @@ pub spec fn parts_in(sent: [Count], seconds: [Int]) -> Int {
 }
 
 pub spec fn parts_at(sent: [Count], second: Int) -> Int {
-  during(sent, second, second + 1)
-    .sum(count => count.packets * (parts / (count.span.end - count.span.start)))
+  during(sent, second, second + 1).sum(count => parts_per_second(count))
+}
+
+pub spec fn parts_per_second(count: Count) -> Int {
+  count.packets * (parts / (count.span.end - count.span.start))
 }
 
 // What `got` adds to a run. A muted or paused interval's surplus counts, and its shortfall doesn't.

@@ -1,5 +1,7 @@
 // Lines up a receiver's intervals with a sender's, and decides whether one stream lost packets.
-import ./loss_rule { has_second, is_run, run_shortfall }
+part proofs/streams
+
+import ./loss_rule { has_second, is_run, run_shortfall, sending_seconds }
 import ./reports { max_interval, Packets, Span, StreamState }
 
 // A stream is lossy if it lost at least this share, and at least this many packets.
@@ -198,6 +200,15 @@ pub fn Comparison.judge(self, at: Size) -> Verdict {
 pub fn Comparison.lost(self, at: Size) -> Int {
   require at < @received.counts.size
   claim result == loss_rule.lost_in(@sent.counts, @received.counts, at)
+
+  // The seconds that weren't silent are always enough for it.
+  claim loss_rule.are_enough(
+    sending_seconds(@sent.counts, @received.counts[at].span),
+    @sent.counts,
+    result,
+  ) by {
+    interval_holds_its_loss(@sent.counts, @received.counts, at)
+  }
 
   got = @received.counts[at]
   missing = (@sent.packets_in(got.span) else panic("the interval was reported")) - got.packets
