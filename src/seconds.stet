@@ -67,6 +67,19 @@ pub fn findings(flows: [Flow], whereabouts: Whereabouts, period: Span) -> List<L
     }
   }
 
+  // And it's put in seconds that had enough packets for all that it lost.
+  claim every flow in flows {
+    if is_lossy_within(flow, period) {
+      any seconds: List<Int> {
+        are_in_order(seconds) and hold_loss(seconds, flow) and every second in seconds {
+          period.has(second) and any finding in result[second - period.start] {
+            any loss in finding.losses { is_loss_of(loss, flow, whereabouts, second) }
+          }
+        }
+      }
+    }
+  }
+
   (losses, evidence) = losses_by_second(flows, whereabouts, period)
   var all = List<List<Finding>>()
   for at, lost in losses {
@@ -113,7 +126,11 @@ fn losses_by_second(
     likely = likely_seconds(flow, whereabouts, evidence)
     add_losses(edit losses, likely, percent, period)
     prove if is_lossy_within(flow, period) { is_placed(flow, losses, whereabouts, period) } by {
-      prove losses[likely[0].0 - period.start].has(Loss { route: likely[0].1, percent })
+      prove every (second, route) in likely {
+        losses[second - period.start].has(Loss { route, percent })
+      }
+
+      prove is_placed_in(seconds_of(likely), flow, losses, whereabouts, period)
     }
   }
 
@@ -193,15 +210,15 @@ fn deciding_streams(flow: Flow, route: Route) -> List<Carried> {
 // A clean interval was clean throughout, but a lossy one only lost packets at some time. So a loss
 // is put in the seconds when its best supported suspects weren't cleared. Otherwise a receiver
 // whose interval began just before someone's uplink failed would be blamed for those first seconds.
-// If those seconds are too few to have lost so much, the next best suspects' are taken too. Seconds
-// with nothing to lose are left out first, since nothing may have been sent to clear a link in
-// them.
+// If those seconds are too few to have lost so much, the next best suspects' are taken too. Silent
+// seconds are left out first, or the lack of anything to clear a link would draw the loss to them.
 fn likely_seconds(
   flow: Flow,
   whereabouts: Whereabouts,
   evidence: Map<Int, Evidence>,
 ) -> List<(Int, Route)> {
   claim not result.is_empty() and hold_loss(seconds_of(result), flow)
+  claim are_in_order(seconds_of(result))
   claim every (second, route) in result {
     flow.span.has(second) and had_packets(flow, second) and route == whereabouts.route(flow, second)
   }
@@ -211,6 +228,10 @@ fn likely_seconds(
   for second in flow.span.start..flow.span.end {
     invariant every (when, how, _) in options {
       flow.span.has(when) and had_packets(flow, when) and how == whereabouts.route(flow, when)
+    }
+
+    invariant every later, option in options {
+      option.0 < second and every earlier in 0..later { options[earlier].0 < option.0 }
     }
 
     if not flow.could_lose_at(second) { continue }
@@ -364,4 +385,11 @@ spec fn has_lossy(flow: Flow, name: Str) -> Bool {
 
 spec fn is_lossy_within(flow: Flow, period: Span) -> Bool {
   flow.verdict is :lossy(_) and period.start <= flow.span.start and flow.span.end <= period.end
+}
+
+// No second is listed twice, so its packets can't count twice.
+spec fn are_in_order(seconds: [Int]) -> Bool {
+  every later in 0..seconds.size {
+    every earlier in 0..later { seconds[earlier] < seconds[later] }
+  }
 }

@@ -20,9 +20,23 @@ spec fn is_placed(
   whereabouts: Whereabouts,
   period: Span,
 ) -> Bool {
-  any at, lost in losses {
-    any loss in lost { is_loss_of(loss, flow, whereabouts, period.start + at) }
-  }
+  any seconds: List<Int> { is_placed_in(seconds, flow, losses, whereabouts, period) }
+}
+
+spec fn is_placed_in(
+  seconds: [Int],
+  flow: Flow,
+  losses: [List<Loss>],
+  whereabouts: Whereabouts,
+  period: Span,
+) -> Bool {
+  not seconds.is_empty()
+    and are_in_order(seconds)
+    and hold_loss(seconds, flow)
+    and every second in seconds {
+      losses.get(second - period.start) is some(lost)
+        and any loss in lost { is_loss_of(loss, flow, whereabouts, second) }
+    }
 }
 
 spec fn is_evidence(evidence: Map<Int, Evidence>, flows: [Flow], whereabouts: Whereabouts) -> Bool {
