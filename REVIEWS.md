@@ -1,5 +1,8 @@
 # Reviews
 
+The three bugs in the first two reviews are fixed. The owner has decided that their nine questions all
+stand as built, and README.md gives those limits.
+
 ## 2027-01-08, of bc2b752
 
 One bug was found. In the cases below, times are seconds from a whole hour, everyone is attached to
