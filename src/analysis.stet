@@ -159,8 +159,6 @@ fn read_outputs(state: State, call: Str, participants: [Text], needed: Span) -> 
 
   var outputs = Outputs()
   for number, name in participants {
-    invariant are_saved(outputs.added, state, call)
-
     for report in read_reports(state, call, name, needed) { outputs.add(name, number, report) }
   }
 

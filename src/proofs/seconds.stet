@@ -85,12 +85,4 @@ proof fn working_is_cleared(flows: [Flow], whereabouts: Whereabouts, second: Int
       is_cleared(:relay(relay), flows, whereabouts, second)
     }
   }
-
-  prove every relay: Int {
-    every flow in flows {
-      if has_end_on(flow, relay, whereabouts, second) {
-        crosses(flow, :relay(relay), whereabouts, second)
-      }
-    }
-  }
 }

@@ -14,9 +14,7 @@ proof fn interval_holds_its_loss(sent: [Count], received: [Count], at: Int) {
   seconds_add_up(sent, got)
   silence_adds_nothing(sent, all)
   prove loss_rule.shortfall(sent, got) <= loss_rule.parts_in(sent, all)
-  prove is_run(sent, received, at, at, at)
   prove run_shortfall(sent, received, at, at) == loss_rule.shortfall(sent, got)
-  prove loss_rule.smallest_shortfall(sent, received, at) <= loss_rule.shortfall(sent, got)
 }
 
 proof fn silence_adds_nothing(sent: [Count], seconds: [Int]) {
@@ -35,14 +33,6 @@ proof fn seconds_add_up(sent: [Count], got: Count) {
       .sum(count => loss_rule.parts_sent(count, got))
 
   range_adds_up(sent, got.span.start, got.span.end)
-  prove every count in sent {
-    parts_between(count, got.span.start, got.span.end)
-      == if count.span.meets(got.span.start, got.span.end) {
-        loss_rule.parts_sent(count, got)
-      } else {
-        0
-      }
-  }
 }
 
 spec fn parts_between(count: Count, start: Int, end: Int) -> Int {
@@ -55,9 +45,7 @@ proof fn range_adds_up(sent: [Count], start: Int, end: Int) {
     == sent.sum(count => parts_between(count, start, end))
   decreases end - start
 
-  if start == end {
-    prove every count in sent { parts_between(count, start, end) == 0 }
-  } else {
+  if start < end {
     range_adds_up(sent, start, end - 1)
     second_adds_on(sent, start, end - 1)
   }
