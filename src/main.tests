@@ -3,17 +3,20 @@ import json
 import random
 import sim
 import tasks
-import time
 import server/access_test { Customer }
 import server/request_search
 import server/rules
 import server/scenarios {
-  Reply, TestClient, anonymous, as_user, becomes_true, day, kill, power_loss, run_command,
-  send_sigterm, set_disk_fault, start, wait,
+  Reply, TestClient, anonymous, becomes_true, day, kill, power_loss, run_command, send_sigterm,
+  set_disk_fault, start, wait,
 }
 import server/two_worlds
 import ./episodes
 import ./reports
+import ./scenes/support/requests {
+  at, attach, attachment, caller, enroll, faults_of, got, join, post_reports, relays, report, sent,
+  timeline_of, totals,
+}
 import ./summaries
 
 with scenarios
@@ -31,15 +34,6 @@ fn all_tokens() -> List<Text> {
 
 fn listed(role: Str, names: [Str]) -> Text {
   "{role}_TOKENS={names.map(name => "{name}:[REDACTED]{name}").join(",")}"
-}
-
-fn caller(name: Str) -> TestClient {
-  as_user(name).with_header("authorization", "Bearer [REDACTED]{name}")
-}
-
-fn enroll(call: Str, name: Str, region: Str = "eu", version: Str = "1.0") -> Reply {
-  body = json.object().put("participant", name).put("region", region).put("client_version", version)
-  caller("hub").post("/calls/{call}/participants", body.finish())
 }
 
 test "a participant can be enrolled again, but not with other labels, even after a crash" {
@@ -69,32 +63,6 @@ test "when two people want the last place in a call, only one gets it" {
     expect replies.sorted() == [201, 409]
     expect enroll("town-hall", "p0").status() == 201
   })
-}
-
-fn join(call: Str, name: Str, region: Str = "eu", version: Str = "1.0") -> TestClient {
-  as_user(name).with_login(enroll(call, name, region, version), token_at: "key")
-}
-
-// A time, counted in seconds from an hour before the scene begins.
-fn at(second: Int) -> Text {
-  "{(time.parse("2027-03-01T08:00:00Z") else panic("it's a time")) + Duration.from_seconds(second)}"
-}
-
-fn sent(stream: Str, packets: Int, state: Str = "active") -> Text {
-  json.object().put("stream", stream).put("packets", packets).put("state", state).finish()
-}
-
-fn got(sender: Str, stream: Str, packets: Int, state: Str = "active") -> Text {
-  "\{\"sender\":\"{sender}\",{sent(stream, packets, state)[1..]}"
-}
-
-fn report(from: Int, to: Int, sends: [Text] = [], receives: [Text] = []) -> Text {
-  lists = "\"sent\":[{sends.join(",")}],\"received\":[{receives.join(",")}]"
-  "\{\"start\":\"{at(from)}\",\"end\":\"{at(to)}\",{lists}}"
-}
-
-fn post_reports(client: TestClient, batch: [Text]) -> Reply {
-  client.post("/reports", "\{\"reports\":[{batch.join(",")}]}")
 }
 
 test "a key works until it's replaced or a day old" {
@@ -177,14 +145,6 @@ test "when two different reports for the same seconds arrive together, only one 
   })
 }
 
-fn attachment(from: Int, to: Int, names: [Text]) -> Text {
-  json.object().put("start", at(from)).put("end", at(to)).put("participants", names).finish()
-}
-
-fn attach(relay: Str, call: Str, from: Int, to: Int, names: [Text]) -> Reply {
-  caller(relay).post("/calls/{call}/attachments", attachment(from, to, names))
-}
-
 test "a relay says who was attached, and may repeat itself" {
   with_server(() => {
     _ = join("standup", "ann")
@@ -196,20 +156,6 @@ test "a relay says who was attached, and may repeat itself" {
     expect attach("fra", "standup", 0, 5, ["ann", "bo"]).text_at("error") == "unknown_participant"
     expect attach("fra", "retro", 0, 5, ["ann"]).status() == 404
   })
-}
-
-// The call's timeline, once every report has been analyzed.
-fn timeline_of(call: Str) -> Reply {
-  path = "/calls/{call}/timeline"
-  expect becomes_true(30m, () => caller("sue").get(path).int_at("pending_minutes") == 0)
-  caller("sue").get(path)
-}
-
-// The engineers' totals, once every report has been analyzed.
-fn totals(query: Str = "") -> Reply {
-  path = "/degraded-minutes{query}"
-  expect becomes_true(30m, () => caller("eve").get(path).int_at("pending_minutes") == 0)
-  caller("eve").get(path)
 }
 
 const trio: List<Text> = ["ann", "bo", "cy"]
@@ -948,13 +894,6 @@ test "a whole call gives the same timeline when its posts are late, shuffled and
   })
 }
 
-// The call's faults, once every report has been analyzed.
-fn faults_of(call: Str, query: Str = "") -> Reply {
-  path = "/calls/{call}/faults{query}"
-  expect becomes_true(30m, () => caller("sue").get(path).int_at("pending_minutes") == 0)
-  caller("sue").get(path)
-}
-
 const quartet: List<Text> = ["ann", "bo", "cy", "di"]
 
 // A call's clients, by name.
@@ -1127,13 +1066,6 @@ test "a second counts only for the places on its own participant's lossy routes"
     rows[0] = row(places[0], (0, 10), 0, 10, [uplink("ann")])
     expect_faults(faults_of("standup", "?participant=bo"), [0, 10, 0], rows[..2], places[..2])
   })
-}
-
-// The engineers' faults, once every report has been analyzed.
-fn relays(query: Str = "") -> Reply {
-  path = "/relay-faults{query}"
-  expect becomes_true(30m, () => caller("eve").get(path).int_at("pending_minutes") == 0)
-  caller("eve").get(path)
 }
 
 fn with_calls(plain_row: Str, calls: Int, worst: [Text]) -> Text {
