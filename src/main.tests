@@ -1,5 +1,4 @@
 // These tests run the real server on a simulated network, disk and clock.
-import json
 import random
 import sim
 import tasks
@@ -13,6 +12,11 @@ import server/scenarios {
 import server/two_worlds
 import ./episodes
 import ./reports
+import ./scenes/support/replies {
+  ann_or_fra, any_of, downlink, entry, expect_entries, expect_entries_match_support,
+  expect_episodes, expect_faults, expect_loss_at_bo, expect_no_loss, expect_two_downlinks, list_of,
+  pair, person, places_in, relay_fra, relay_iad, row, uplink, uplink_of_ann, with_calls,
+}
 import ./scenes/support/requests {
   at, attach, attachment, caller, enroll, faults_of, got, join, post_reports, relays, report, sent,
   timeline_of, totals,
@@ -168,8 +172,6 @@ fn trio_report(name: Str, from: Int) -> Text {
 
   report(from, from + 10, [sent("cam", 1000), sent("mic", 1000)], receives)
 }
-
-const uplink_of_ann = `[[{"kind":"uplink","participant":"ann"}]]`
 
 test "the timeline has one episode for a bad uplink that spans two minutes" {
   with_server(() => {
@@ -444,23 +446,6 @@ fn play_mic(call: Str, counts: [List<(Int, Int, Int)>], muted_at: Int = -1) -> L
   clients
 }
 
-fn expect_no_loss(call: Str) {
-  shown = timeline_of(call)
-  expect shown.json_at("episodes") == "[]"
-  for i in 0..3 {
-    expect shown.int_at("participants.{i}.degraded_seconds") == 0
-  }
-}
-
-fn expect_loss_at_bo(call: Str, from: Int, to: Int, percent: Int) {
-  shown = timeline_of(call)
-  expect shown.int_at("episodes.size") == 1
-  expect shown.text_at("episodes.0.start") == at(from) and shown.text_at("episodes.0.end") == at(to)
-  expect shown.json_at("episodes.0.explanations") == `[[{"kind":"downlink","participant":"bo"}]]`
-  expect shown.int_at("episodes.0.worst_loss_percent") == percent
-  expect shown.int_at("participants.1.degraded_seconds") == to - from
-}
-
 test "talking for ten seconds isn't loss" {
   with_server(() => {
     heard = intervals([12, 17, 250, 250, 17, 12])
@@ -621,31 +606,6 @@ test "a pause excuses only the intervals that share one of the sender's with it"
     expect_loss_at_bo("lined-up", 10, 20, percent: 20)
   })
 }
-
-// Each of `expected` is an episode's start, end and explanations.
-fn expect_episodes(call: Str, expected: [(Int, Int, Text)], percent: Int) {
-  shown = timeline_of(call)
-  expect shown.int_at("episodes.size") == expected.size
-  for i, (from, to, explanations) in expected {
-    expect shown.text_at("episodes.{i}.start") == at(from)
-    expect shown.text_at("episodes.{i}.end") == at(to)
-    expect shown.json_at("episodes.{i}.explanations") == explanations
-    expect shown.int_at("episodes.{i}.worst_loss_percent") == percent
-  }
-}
-
-fn uplink(name: Str) -> Text {
-  json.object().put("kind", "uplink").put("participant", name).finish()
-}
-
-fn downlink(name: Str) -> Text {
-  json.object().put("kind", "downlink").put("participant", name).finish()
-}
-
-const relay_fra = `{"kind":"relay","relay":"fra"}`
-
-// The explanations of a loss that any one of these links accounts for.
-fn any_of(links: [Text]) -> Text { "[{links.map(link => "[{link}]").join(",")}]" }
 
 test "an interval beside a pause can still clear a link" {
   with_server(() => {
@@ -920,29 +880,6 @@ fn play_round(party: Party, from: Int, loses: fn(Str, Str) -> Bool) {
   }
 }
 
-fn person(name: Str) -> Text {
-  json.object().put("kind", "participant").put("participant", name).finish()
-}
-
-fn list_of(items: [Text]) -> Text { "[{items.join(",")}]" }
-
-// `seconds` is the certain and the possible ones.
-fn row(place: Str, seconds: (Int, Int), from: Int, to: Int, links: [Text]) -> Text {
-  "\{\"place\":{place},\"certain_seconds\":{seconds.0},\"possible_seconds\":{seconds.1},"
-    + "\"start\":\"{at(from)}\",\"end\":\"{at(to)}\",\"links\":{list_of(links)}}"
-}
-
-// `seconds` is the located, the tied and the unexplained ones.
-fn expect_faults(shown: Reply, seconds: [Int; 3], rows: [Text], verdict: [Text]) {
-  for i, part in ["located", "tied", "unexplained"] {
-    expect shown.int_at("{part}_seconds") == seconds[i]
-  }
-
-  expect shown.int_at("degraded_seconds") == seconds.sum()
-  expect shown.json_at("rows") == list_of(rows)
-  expect shown.json_at("verdict") == list_of(verdict)
-}
-
 test "a call's faults add up its episodes, for everyone or for one participant" {
   with_server(() => {
     party = gather("standup", trio)
@@ -1068,10 +1005,6 @@ test "a second counts only for the places on its own participant's lossy routes"
   })
 }
 
-fn with_calls(plain_row: Str, calls: Int, worst: [Text]) -> Text {
-  "{plain_row.trim_suffix("}")},\"calls\":{calls},\"worst_calls\":{json.encode(copy worst)}}"
-}
-
 test "the relays' faults are only for engineers, by whole hours" {
   with_server(() => {
     ann = join("standup", "ann")
@@ -1088,8 +1021,6 @@ test "the relays' faults are only for engineers, by whole hours" {
     expect caller("eve").get("/relay-faults?from={at(3600)}").int_at("pending_minutes") == 3
   })
 }
-
-const pair = `{"kind":"relay_pair","relays":["fra","iad"]}`
 
 const both_ways: List<Text> = [
   `{"kind":"relay_link","from":"fra","to":"iad"}`,
@@ -1174,10 +1105,6 @@ test "rows that rank equally go by kind and name, and engineers' then go by poss
     expect places_in(relays()) == [nyc, relay_fra, iad, fra_nyc, iad_nyc]
     expect not relays().contains("zed")
   })
-}
-
-fn places_in(shown: Reply) -> List<Text> {
-  List.filled_by(shown.int_at("rows.size"), i => shown.json_at("rows.{i}.place"))
 }
 
 fn drop_summaries(edit stored: state.State) {
@@ -1284,17 +1211,6 @@ test "whatever fails during an upgrade, old calls get their summaries" {
     wait(2s)
   }))
 }
-
-fn entry(call: Str, seconds: Int, verdict: [Text], participants: Int = 0) -> Text {
-  "\{\"call\":\"{call}\",\"degraded_seconds\":{seconds},\"verdict\":{list_of(verdict)},"
-    + "\"participants_in_verdict\":{participants}}"
-}
-
-fn expect_entries(entries: [Text], query: Str = "") {
-  expect relays(query).json_at("call_verdicts") == list_of(entries)
-}
-
-const relay_iad = `{"kind":"relay","relay":"iad"}`
 
 test "a worst call has its verdict beside the rows" {
   with_server(() => {
@@ -1415,24 +1331,6 @@ test "engineers aren't shown the participants in a call's verdict" {
   })
 }
 
-// Each of the worst calls has one entry, with what support reads of it apart from people's names.
-fn expect_entries_match_support() {
-  shown = relays()
-  var calls = List<Text>()
-  for i in 0..shown.int_at("rows.size") {
-    for j in 0..shown.int_at("rows.{i}.worst_calls.size") {
-      calls.push_unique(shown.text_at("rows.{i}.worst_calls.{j}"))
-    }
-  }
-
-  expect_entries(calls.sorted().map(call => {
-    theirs = faults_of(call)
-    verdict = List.filled_by(theirs.int_at("verdict.size"), i => theirs.json_at("verdict.{i}"))
-    at_relays = verdict.filter(place => not place.contains(`"kind":"participant"`))
-    entry(call, theirs.int_at("degraded_seconds"), at_relays, verdict.size - at_relays.size)
-  }))
-}
-
 // Four people on any of three relays, with a new fault every ten seconds as the hour turns.
 fn play_changing_faults(call: Str, edit rng: random.Rng) {
   relay_of = Map.of(quartet, name => (copy name, ["fra", "iad", "nyc"][rng.below(3)]))
@@ -1477,15 +1375,6 @@ fn play_unattached_listener(call: Str) {
   play_counts(call, [1500, 1350, 1500, 1350].map(packets => intervals([packets], 30)), all_but_cy)
 }
 
-// Bo's and Di's downlinks are to blame from `from` to 30, and nothing else is.
-fn expect_two_downlinks(call: Str, from: Int, percent: Int) {
-  (names, seconds) = (["bo", "di"], 30 - from)
-  expect_episodes(call, names.map(name => (from, 30, any_of([downlink(name)]))), percent)
-  rows = names.map(name => row(person(name), (seconds, 0), from, 30, [downlink(name)]))
-  expect_faults(faults_of(call), [2 * seconds, 0, 0], rows, names.map(name => person(name)))
-  expect relays().json_at("rows") == "[]"
-}
-
 test "a clean stream clears its sender's relay, though its receiver's isn't known" {
   stays: List<(Text, Int, Int)> = each(
     [],
@@ -1511,8 +1400,6 @@ fn play_unattached_sender(call: Str, stream: Str, arrived: Int) {
     expect post_reports(party[name], mic_reports(name, [(0, 30, 1350)])).status() == 200
   }
 }
-
-fn ann_or_fra() -> Text { any_of([uplink("ann"), relay_fra]) }
 
 test "a clean stream of the lost name clears its receiver's relay, though its sender's isn't known" {
   with_server(() => {
