@@ -12,6 +12,7 @@ import server/scenarios {
 import server/two_worlds
 import ./episodes
 import ./reports
+import ./scenes/support/calls { idle_report, intervals, quartet, trio }
 import ./scenes/support/replies {
   ann_or_fra, any_of, downlink, entry, expect_entries, expect_entries_match_support,
   expect_episodes, expect_faults, expect_loss_at_bo, expect_no_loss, expect_two_downlinks, list_of,
@@ -25,7 +26,7 @@ import ./summaries
 
 with scenarios
 
-fn with_server(scenario: fn()) { scenarios.run(main, settings: all_tokens(), scenario) }
+pub fn with_server(scenario: fn()) { scenarios.run(main, settings: all_tokens(), scenario) }
 
 fn all_tokens() -> List<Text> {
   [
@@ -161,8 +162,6 @@ test "a relay says who was attached, and may repeat itself" {
     expect attach("fra", "retro", 0, 5, ["ann"]).status() == 404
   })
 }
-
-const trio: List<Text> = ["ann", "bo", "cy"]
 
 // What one of the trio reports for 10 s in which Ann's uplink drops 30% of both her streams.
 fn trio_report(name: Str, from: Int) -> Text {
@@ -409,23 +408,6 @@ test "a report in one minute can change what was found in the minute before" {
   })
 }
 
-test "muted and paused streams leave no trace" {
-  with_server(() => {
-    (ann, bo) = (join("standup", "ann"), join("standup", "bo"))
-    _ = post_reports(ann, [report(0, 10, [sent("mic", 500, "muted"), sent("cam", 900)])])
-    _ = post_reports(bo, [
-      report(0, 10, [], [got("ann", "mic", 0), got("ann", "cam", 0, "paused")]),
-    ])
-    expect timeline_of("standup").int_at("episodes.size") == 0
-    expect totals().int_at("degraded_seconds") == 0
-  })
-}
-
-// The (start, end, packets) of intervals that follow one another from second 0.
-fn intervals(packets: [Int], length: Int = 5) -> List<(Int, Int, Int)> {
-  List.filled_by(packets.size, i => (i * length, (i + 1) * length, packets[i]))
-}
-
 // Reports of Ann's mic: what she sent, or else what someone got.
 fn mic_reports(name: Str, counts: [(Int, Int, Int)], muted_at: Int = -1) -> List<Text> {
   counts.map(((from, to, packets)) => {
@@ -444,61 +426,6 @@ fn play_mic(call: Str, counts: [List<(Int, Int, Int)>], muted_at: Int = -1) -> L
   }
 
   clients
-}
-
-test "talking for ten seconds isn't loss" {
-  with_server(() => {
-    heard = intervals([12, 17, 250, 250, 17, 12])
-    _ = play_mic("standup", [intervals([12, 22, 250, 250, 12, 12]), heard, heard])
-    expect_no_loss("standup")
-  })
-}
-
-test "short remarks aren't loss to someone who reports at other seconds" {
-  with_server(() => {
-    ann = intervals([10, 106, 106, 106, 10, 10])
-    (edges, packets) = ([0, 3, 8, 13, 18, 23, 28, 30], [6, 10, 106, 106, 106, 10, 4])
-    _ = play_mic("standup", [
-      ann,
-      List.filled_by(7, i => (edges[i], edges[i + 1], packets[i])),
-      ann,
-    ])
-    expect_no_loss("standup")
-  })
-}
-
-test "a surplus makes up for only as many packets as it has" {
-  with_server(() => {
-    ann = intervals([250; 6])
-    _ = play_mic("part", [ann, intervals([250, 200, 250, 250, 270, 250]), ann])
-    expect_loss_at_bo("part", 5, 10, percent: 12)
-    _ = play_mic("one-of-two", [ann, intervals([250, 200, 200, 300, 250, 250]), ann])
-    expect_loss_at_bo("one-of-two", 5, 10, percent: 20)
-  })
-}
-
-test "a surplus counts for 30 seconds each way, and no further" {
-  with_server(() => {
-    ann = intervals([250; 10])
-    for (call, short, over) in [("after", 1, 7), ("before", 7, 1), ("too-far", 1, 8)] {
-      var bo = [250; 10]
-      bo[short] = 200
-      bo[over] = 300
-      _ = play_mic(call, [ann, intervals(bo), ann])
-    }
-
-    expect_no_loss("after")
-    expect_no_loss("before")
-    expect_loss_at_bo("too-far", 5, 10, percent: 20)
-  })
-}
-
-test "packets that turn up after a mute has begun aren't lost" {
-  with_server(() => {
-    heard = intervals([12, 17, 250, 250, 5])
-    _ = play_mic("standup", [intervals([12, 22, 250, 250, 0]), heard, heard], muted_at: 20)
-    expect_no_loss("standup")
-  })
 }
 
 test "a surplus that's reported late takes back a loss 25 seconds before it" {
@@ -567,22 +494,6 @@ fn play_with_absence(call: Str, counts: [List<(Int, Int, Int)>], away: [Text]) {
   expect post_reports(play_mic(call, counts)[1], away).status() == 200
 }
 
-fn idle_report(from: Int, to: Int, state: Str = "paused") -> Text {
-  report(from, to, [], [got("ann", "mic", 0, state)])
-}
-
-test "what may have been sent while Bo wasn't listening isn't loss" {
-  with_server(() => {
-    (ann, bo) = (intervals([540], length: 30), intervals([20; 3], length: 10))
-    play_with_absence("paused", [ann, copy bo[..2], ann], [idle_report(20, 30)])
-    play_with_absence("muted", [ann, copy bo[..2], ann], [idle_report(20, 30, "muted")])
-    play_with_absence("unlisted", [ann, copy bo[..2], ann], [report(20, 30)])
-    play_with_absence("left", [ann, copy bo[..2], ann], [])
-    play_with_absence("paused-first", [ann, copy bo[1..], ann], [idle_report(0, 10)])
-    for call in ["paused", "muted", "unlisted", "left", "paused-first"] { expect_no_loss(call) }
-  })
-}
-
 test "a late report that shows Bo was listening reveals a loss in the minute before" {
   with_server(() => {
     clients = play_mic("standup", [[(45, 75, 540)], [(45, 55, 20), (55, 65, 20)], [(45, 75, 540)]])
@@ -591,19 +502,6 @@ test "a late report that shows Bo was listening reveals a loss in the minute bef
     expect post_reports(clients[1], mic_reports("bo", [(65, 75, 20)])).status() == 200
     expect_loss_at_bo("standup", 45, 75, percent: 88)
     expect totals().int_at("degraded_seconds") == 30
-  })
-}
-
-test "a pause excuses only the intervals that share one of the sender's with it" {
-  with_server(() => {
-    ann = intervals([500; 3], length: 10)
-    bo: List<(Int, Int, Int)> = [(0, 5, 250), (5, 15, 400), (15, 25, 400)]
-    play_with_absence("offset", [ann, bo, ann], [idle_report(25, 30)])
-    expect_loss_at_bo("offset", 5, 15, percent: 20)
-
-    lined_up = intervals([500, 400], length: 10)
-    play_with_absence("lined-up", [ann, lined_up, ann], [idle_report(20, 30)])
-    expect_loss_at_bo("lined-up", 10, 20, percent: 20)
   })
 }
 
@@ -853,8 +751,6 @@ test "a whole call gives the same timeline when its posts are late, shuffled and
     expect_entries_match_support()
   })
 }
-
-const quartet: List<Text> = ["ann", "bo", "cy", "di"]
 
 // A call's clients, by name.
 type Party = Map<Text, TestClient>

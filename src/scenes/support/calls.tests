@@ -1,0 +1,63 @@
+// Sets a call up and plays it. Every request that's made here has to be accepted.
+import server/scenarios { TestClient }
+import ./requests { attach, got, join, post_reports, report, sent }
+
+pub const trio: List<Text> = ["ann", "bo", "cy"]
+
+pub const quartet: List<Text> = ["ann", "bo", "cy", "di"]
+
+pub type Call { id: Text, start: Int, pub readonly clients: Map<Text, TestClient> = Map() }
+
+// A call that begins at the second `start`, with `names` added to it.
+pub fn Call.new(id: Str, names: [Text], relay: Str? = "fra", start: Int = 0) -> Call {
+  var call = Call { id, start }
+  call.add(names, relay)
+  call
+}
+
+// Enrolls them, and attaches them to `relay`, unless that's none, for the call's first two minutes.
+pub fn Call.add(
+  edit self,
+  names: [Text],
+  relay: Str? = "fra",
+  region: Str = "eu",
+  version: Str = "1.0",
+) {
+  for name in names { @clients[name] = join(@id, name, region, version) }
+  if relay is some(known) { @attach(known, @start, @start + 120, names) }
+}
+
+pub fn Call.attach(self, relay: Str, from: Int, to: Int, names: [Text]) {
+  expect attach(relay, @id, from, to, names).status() == 204
+}
+
+pub fn Call.post(self, name: Str, batch: [Text]) {
+  expect post_reports(@clients[name], batch).status() == 200
+}
+
+// Each interval's start, end and packets.
+pub type Counts = List<(Int, Int, Int)>
+
+// Intervals that follow one another from second 0.
+pub fn intervals(packets: [Int], length: Int = 5) -> Counts {
+  List.filled_by(packets.size, i => (i * length, (i + 1) * length, packets[i]))
+}
+
+// Reports Ann's mic: what she sent, or else what someone got.
+pub fn Call.post_counts(self, name: Str, counts: [(Int, Int, Int)], muted_at: Int? = none) {
+  @post(name, counts.map(((from, to, packets)) => {
+    state = if from == muted_at { "muted" } else { "active" }
+    if name == "ann" { return report(from, to, [sent("mic", packets, state)]) }
+    report(from, to, [], [got("ann", "mic", packets, state)])
+  }))
+}
+
+// Only Ann sends. `counts` is hers, and then Bo's and perhaps Cy's and Di's.
+pub fn Call.play_counts(self, counts: [Counts], muted_at: Int? = none) {
+  for i, theirs in counts { @post_counts(quartet[i], theirs, muted_at) }
+}
+
+// A report of not listening to Ann's mic.
+pub fn idle_report(from: Int, to: Int, state: Str = "paused") -> Text {
+  report(from, to, [], [got("ann", "mic", 0, state)])
+}
