@@ -12,7 +12,8 @@ import server/scenarios {
 import server/two_worlds
 import ./episodes
 import ./reports
-import ./scenes/support/calls { idle_report, intervals, quartet, trio }
+import ./scenes/clearing { play_unattached_listener }
+import ./scenes/support/calls { from_ann, intervals, quartet, trio }
 import ./scenes/support/replies {
   ann_or_fra, any_of, downlink, entry, expect_entries, expect_entries_match_support,
   expect_episodes, expect_faults, expect_loss_at_bo, expect_no_loss, expect_two_downlinks, list_of,
@@ -489,11 +490,6 @@ test "one missing report doesn't move two bad downlinks' loss to the sender" {
   })
 }
 
-// Plays a call like `play_mic`, in which Bo also posts the reports in `away`.
-fn play_with_absence(call: Str, counts: [List<(Int, Int, Int)>], away: [Text]) {
-  expect post_reports(play_mic(call, counts)[1], away).status() == 200
-}
-
 test "a late report that shows Bo was listening reveals a loss in the minute before" {
   with_server(() => {
     clients = play_mic("standup", [[(45, 75, 540)], [(45, 55, 20), (55, 65, 20)], [(45, 75, 540)]])
@@ -502,15 +498,6 @@ test "a late report that shows Bo was listening reveals a loss in the minute bef
     expect post_reports(clients[1], mic_reports("bo", [(65, 75, 20)])).status() == 200
     expect_loss_at_bo("standup", 45, 75, percent: 88)
     expect totals().int_at("degraded_seconds") == 30
-  })
-}
-
-test "an interval beside a pause can still clear a link" {
-  with_server(() => {
-    bo = intervals([500, 500], length: 10)
-    play_with_absence("standup", [[(0, 30, 1500)], bo, [(0, 30, 1050)]], [idle_report(20, 30)])
-    tie = any_of([uplink("ann"), relay_fra, downlink("cy")])
-    expect_episodes("standup", [(0, 20, any_of([downlink("cy")])), (20, 30, tie)], percent: 30)
   })
 }
 
@@ -544,71 +531,6 @@ test "a second is ambiguous if two bad uplinks fit as well as an uplink and a do
     play_four(trio + ["di"], heard)
     expect timeline_of("standup").json_at("participants.1.degraded_seconds_by_cause")
       == `{"ambiguous":10}`
-  })
-}
-
-// Ann, Bo, Cy and Di each post one report for 0-5. `others` is what Bo, Cy and Di send and receive.
-fn play_video(call: Str, others: [(List<Text>, List<Text>)], ann_receives: [Text] = []) {
-  names = trio + ["di"]
-  clients = names.map(name => join(call, name))
-  expect attach("fra", call, 0, 5, names).status() == 204
-  ann = report(0, 5, [sent("mic", 250), sent("cam", 750)], ann_receives)
-  expect post_reports(clients[0], [ann]).status() == 200
-  for i, (sends, receives) in others {
-    expect post_reports(clients[i + 1], [report(0, 5, sends, receives)]).status() == 200
-  }
-}
-
-// What someone got of Ann's two streams. They've paused her cam if that's none.
-fn from_ann(mic: Int, cam: Int?) -> List<Text> {
-  video = if cam is some(packets) {
-    got("ann", "cam", packets)
-  } else {
-    got("ann", "cam", 0, "paused")
-  }
-
-  [got("ann", "mic", mic), video]
-}
-
-test "someone who takes only audio doesn't clear an uplink that drops video" {
-  with_server(() => {
-    (stutters, listens) = (from_ann(250, 600), from_ann(250, none))
-    play_video("tie", [([], stutters), ([], listens), ([], stutters)])
-    expect_episodes("tie", [(0, 5, any_of([uplink("ann"), relay_fra]))], percent: 20)
-    for i in [1, 3] {
-      expect timeline_of("tie").json_at("participants.{i}.degraded_seconds_by_cause")
-        == `{"ambiguous":5}`
-    }
-
-    // Someone else's video clears the relay.
-    play_video(
-      "uplink",
-      [([], stutters), ([sent("cam", 750)], listens), ([], stutters)],
-      [got("cy", "cam", 750)],
-    )
-    expect_episodes("uplink", [(0, 5, uplink_of_ann)], percent: 20)
-  })
-}
-
-test "someone else's audio doesn't clear a downlink that drops video" {
-  with_server(() => {
-    bo = from_ann(250, 600) + [got("cy", "mic", 250)]
-    play_video("tie", [([], bo), ([sent("mic", 250)], [])])
-    expect_episodes(
-      "tie",
-      [(0, 5, any_of([uplink("ann"), relay_fra, downlink("bo")]))],
-      percent: 20,
-    )
-
-    play_video("downlink", [([], bo), ([sent("mic", 250)], []), ([], from_ann(250, 750))])
-    expect_episodes("downlink", [(0, 5, any_of([downlink("bo")]))], percent: 20)
-  })
-}
-
-test "audio clears a link if audio was lost too" {
-  with_server(() => {
-    play_video("standup", [([], from_ann(200, 600)), ([], from_ann(250, none))])
-    expect_episodes("standup", [(0, 5, any_of([downlink("bo")]))], percent: 20)
   })
 }
 
@@ -1264,61 +1186,6 @@ fn play_counts(call: Str, counts: [List<(Int, Int, Int)>], on_fra: [Text]) {
   expect attach("fra", call, 0, 120, on_fra).status() == 204
 }
 
-const all_but_cy: List<Text> = ["ann", "bo", "di"]
-
-// Bo and Di lose 10%. Cy loses nothing, and no relay has said that Cy is attached.
-fn play_unattached_listener(call: Str) {
-  play_counts(call, [1500, 1350, 1500, 1350].map(packets => intervals([packets], 30)), all_but_cy)
-}
-
-test "a clean stream clears its sender's relay, though its receiver's isn't known" {
-  stays: List<(Text, Int, Int)> = each(
-    [],
-    [("fra", 0, 30), ("iad", 0, 30)],
-    [("fra", 0, 13), ("iad", 10, 30)],
-    [("fra", 0, 10), ("iad", 13, 30)],
-  )
-
-  with_server(() => {
-    play_unattached_listener("k")
-    for (relay, from, to) in stays { expect attach(relay, "k", from, to, ["cy"]).status() == 204 }
-    expect_two_downlinks("k", from: 0, percent: 10)
-  })
-}
-
-// Bo and Di lose 10% of Ann's mic. Cy, who is on no relay, sends 1,500 of `stream`, just to Ann.
-fn play_unattached_sender(call: Str, stream: Str, arrived: Int) {
-  (party, cy) = (gather(call, all_but_cy), join(call, "cy"))
-  expect post_reports(cy, [report(0, 30, [sent(stream, 1500)])]).status() == 200
-  ann = report(0, 30, [sent("mic", 1500)], [got("cy", stream, arrived)])
-  expect post_reports(party["ann"], [ann]).status() == 200
-  for name in ["bo", "di"] {
-    expect post_reports(party[name], mic_reports(name, [(0, 30, 1350)])).status() == 200
-  }
-}
-
-test "a clean stream of the lost name clears its receiver's relay, though its sender's isn't known" {
-  with_server(() => {
-    play_unattached_sender("mic", "mic", arrived: 1500)
-    expect_episodes("mic", [(0, 30, uplink_of_ann)], percent: 10)
-    ann = person("ann")
-    expect_faults(faults_of("mic"), [60, 0, 0], [row(ann, (60, 0), 0, 30, [uplink("ann")])], [ann])
-
-    play_unattached_sender("cam", "cam", arrived: 1500)
-    expect_episodes("cam", [(0, 30, ann_or_fra())], percent: 10)
-  })
-}
-
-test "a loss with only one known relay has an unknown route, and clears nothing" {
-  with_server(() => {
-    play_unattached_sender("k", "mic", arrived: 1350)
-    expect_episodes("k", [(0, 30, "[]"), (0, 30, ann_or_fra())], percent: 10)
-    shown = timeline_of("k")
-    expect shown.text_at("episodes.0.outcome") == "route_unknown"
-    expect shown.json_at("participants.0.degraded_seconds_by_cause") == `{"unexplained":30}`
-  })
-}
-
 // Ann sends `first` in 0-10 and 1,000 in 10-30. Cy gets them all, and Bo and Di each lose 200.
 fn play_quiet_start(call: Str, first: Int) {
   ann: List<(Int, Int, Int)> = [(0, 10, first), (10, 30, 1000)]
@@ -1447,7 +1314,7 @@ fn all_replies(calls: [Text]) -> List<Text> {
 test "calls that an earlier version analyzed get today's answers, with nothing more posted" {
   scenarios.run(main_or_downgrade, settings: all_tokens(), () => {
     calls: List<Text> = ["unattached", "quiet", "dip", "shrinking"]
-    play_unattached_listener(calls[0])
+    _ = play_unattached_listener(calls[0])
     play_quiet_start(calls[1], first: 0)
     play_dip(calls[2], arrived: 950)
     play_shrinking_call(calls[3])

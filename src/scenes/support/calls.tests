@@ -61,3 +61,14 @@ pub fn Call.play_counts(self, counts: [Counts], muted_at: Int? = none) {
 pub fn idle_report(from: Int, to: Int, state: Str = "paused") -> Text {
   report(from, to, [], [got("ann", "mic", 0, state)])
 }
+
+// What someone got of Ann's two streams. They've paused her cam if that's none.
+pub fn from_ann(mic: Int, cam: Int?) -> List<Text> {
+  video = if cam is some(packets) {
+    got("ann", "cam", packets)
+  } else {
+    got("ann", "cam", 0, "paused")
+  }
+
+  [got("ann", "mic", mic), video]
+}
