@@ -13,16 +13,17 @@ import server/two_worlds
 import ./episodes
 import ./reports
 import ./scenes/clearing { play_unattached_listener }
-import ./scenes/support/calls { from_ann, intervals, quartet, trio }
+import ./scenes/support/calls { intervals, quartet, trio }
 import ./scenes/support/replies {
-  ann_or_fra, any_of, downlink, entry, expect_entries, expect_entries_match_support,
-  expect_episodes, expect_faults, expect_loss_at_bo, expect_no_loss, expect_two_downlinks, list_of,
-  pair, person, places_in, relay_fra, relay_iad, row, uplink, uplink_of_ann, with_calls,
+  downlink, entry, expect_entries, expect_entries_match_support, expect_faults, expect_loss_at_bo,
+  expect_no_loss, list_of, pair, person, places_in, relay_fra, relay_iad, row, uplink,
+  uplink_of_ann, with_calls,
 }
 import ./scenes/support/requests {
   at, attach, attachment, caller, enroll, faults_of, got, join, post_reports, relays, report, sent,
   timeline_of, totals,
 }
+import ./scenes/timing { play_dip, play_quiet_start }
 import ./summaries
 
 with scenarios
@@ -464,29 +465,6 @@ test "the furthest report that can change a minute does so when it comes late" {
     expect timeline_of("standup").text_at("episodes.0.start") == at(68)
     expect post_reports(clients[0], mic_reports("ann", ann[6..])).status() == 200
     expect timeline_of("standup").text_at("episodes.0.start") == at(59)
-  })
-}
-
-test "half a minute of silence isn't put down to one second's trouble elsewhere" {
-  with_server(() => {
-    var packets = [50; 30]
-    ann = intervals(packets, length: 1)
-    packets[10] = 45
-    _ = play_mic("standup", [ann, [(0, 30, 0)], intervals(packets, length: 1)])
-    shown = timeline_of("standup")
-    expect shown.int_at("participants.1.degraded_seconds") == 30
-    expect shown.json_at("episodes.0.explanations") == `[[{"kind":"downlink","participant":"bo"}]]`
-  })
-}
-
-test "one missing report doesn't move two bad downlinks' loss to the sender" {
-  with_server(() => {
-    _ = play_mic("standup", [[(0, 30, 1500)], [(0, 30, 750)], [(0, 30, 750)]])
-    di = join("standup", "di")
-    expect attach("fra", "standup", 0, 30, ["di"]).status() == 204
-    expect post_reports(di, mic_reports("di", [(0, 10, 500), (11, 30, 950)])).status() == 200
-    expect totals("?by=cause").json_at("rows.0")
-      == `{"cause":"downlink","degraded_seconds":58,"degraded_minutes":0.97}`
   })
 }
 
@@ -1174,111 +1152,6 @@ test "whatever the faults, engineers and support agree on each of the worst call
     // Each id begins with the one before it.
     for size in 1..=7 { play_changing_faults("k".repeat(size), edit rng) }
     expect_entries_match_support()
-  })
-}
-
-// Plays a call in which Ann sends her mic. `counts` is hers, and then Bo's, Cy's and perhaps Di's.
-fn play_counts(call: Str, counts: [List<(Int, Int, Int)>], on_fra: [Text]) {
-  for i, theirs in counts {
-    expect post_reports(join(call, quartet[i]), mic_reports(quartet[i], theirs)).status() == 200
-  }
-
-  expect attach("fra", call, 0, 120, on_fra).status() == 204
-}
-
-// Ann sends `first` in 0-10 and 1,000 in 10-30. Cy gets them all, and Bo and Di each lose 200.
-fn play_quiet_start(call: Str, first: Int) {
-  ann: List<(Int, Int, Int)> = [(0, 10, first), (10, 30, 1000)]
-  short = intervals([first + 800], 30)
-  play_counts(call, [ann, short, ann, short], quartet)
-}
-
-test "a loss isn't put in seconds when nothing was sent" {
-  with_server(() => {
-    play_quiet_start("k", first: 0)
-    expect_two_downlinks("k", from: 10, percent: 20)
-  })
-}
-
-test "a second is left out of a loss just when all of the lossy streams were silent" {
-  (cam, from) = each((3000, 20), (2400, 0))
-  with_server(() => {
-    party = gather("k", trio)
-    for (start, end, audio, video) in [(0, 20, 0, 2000), (20, 30, 500, 1000)] {
-      ann = report(start, end, [sent("mic", audio), sent("cam", video)])
-      cy = report(start, end, [], from_ann(audio, video))
-      expect post_reports(party["ann"], [ann]).status() == 200
-      expect post_reports(party["cy"], [cy]).status() == 200
-    }
-
-    expect post_reports(party["bo"], [report(0, 30, [], from_ann(400, cam))]).status() == 200
-    expect_loss_at_bo("k", from, 30, percent: 20)
-    expect faults_of("k").json_at("verdict") == list_of([person("bo")])
-  })
-}
-
-test "silent seconds have no say in which of a loss's suspects are likeliest" {
-  with_server(() => {
-    // Only while Ann is silent could her uplink be behind both Bo's loss and Di's.
-    ann = intervals([0, 500, 500], 10)
-    play_counts("k", [ann, [(0, 30, 900)], copy ann[..2], [(0, 20, 400)]], quartet)
-    expect timeline_of("k").json_at("participants.1.degraded_seconds_by_cause")
-      == `{"ambiguous":10,"downlink":10}`
-  })
-}
-
-test "seconds with only a few packets aren't silent, but can't hold a large loss" {
-  with_server(() => {
-    play_quiet_start("k", first: 10)
-    downlinks = ["bo", "di"].map(name => (10, 30, any_of([downlink(name)])))
-    expect_episodes("k", [(0, 10, ann_or_fra())] + downlinks, percent: 19)
-    shown = faults_of("k")
-    expect shown.int_at("degraded_seconds") == 60 and shown.json_at("verdict") == "[]"
-  })
-}
-
-// Ann sends 500 in each ten seconds, of which Cy loses 50 in 10-20. Bo gets `arrived` in 0-30.
-fn play_dip(call: Str, arrived: Int) {
-  counts = [intervals([500; 3], 10), intervals([arrived], 30), intervals([500, 450, 500], 10)]
-  play_counts(call, counts, trio)
-}
-
-test "a loss isn't squeezed into seconds in which fewer packets were sent" {
-  arrived = each(950, 999)
-  with_server(() => {
-    play_dip("k", arrived)
-    bo = any_of([downlink("bo")])
-    shown = timeline_of("k")
-    expect shown.int_at("episodes.size") == 3
-    for i, explanations in [bo, ann_or_fra(), bo] {
-      expect shown.text_at("episodes.{i}.start") == at(10 * i)
-      expect shown.text_at("episodes.{i}.end") == at(10 * i + 10)
-      expect shown.json_at("episodes.{i}.explanations") == explanations
-    }
-
-    expect shown.int_at("participants.1.degraded_seconds") == 30
-  })
-}
-
-test "seconds are enough for a loss of just as many packets as were sent in them" {
-  with_server(() => {
-    play_dip("k", arrived: 1000)
-    expect_episodes("k", [(10, 20, ann_or_fra())], percent: 33)
-    expect timeline_of("k").int_at("participants.1.degraded_seconds") == 10
-  })
-}
-
-test "two seconds' packets aren't lost in one" {
-  with_server(() => {
-    var packets = [50; 30]
-    ann = intervals(packets, length: 1)
-    packets[10] = 45
-    play_counts("k", [ann, [(0, 30, 1400)], intervals(packets, length: 1)], trio)
-    shown = faults_of("k")
-    expect shown.int_at("degraded_seconds") == 31
-    expect shown.json_at("rows.0") == row(person("bo"), (29, 0), 0, 30, [downlink("bo")])
-    expect shown.json_at("verdict") == list_of([person("bo")])
-    expect_entries([entry("k", 31, [], participants: 1)])
   })
 }
 
