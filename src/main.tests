@@ -13,7 +13,7 @@ import server/two_worlds
 import ./episodes
 import ./reports
 import ./scenes/clearing { play_unattached_listener }
-import ./scenes/support/calls { intervals, quartet, trio }
+import ./scenes/support/calls { intervals, quartet, trio, trio_report }
 import ./scenes/support/replies {
   downlink, entry, expect_entries, expect_entries_match_support, expect_faults, expect_loss_at_bo,
   expect_no_loss, list_of, pair, person, places_in, relay_fra, relay_iad, row, uplink,
@@ -165,62 +165,6 @@ test "a relay says who was attached, and may repeat itself" {
   })
 }
 
-// What one of the trio reports for 10 s in which Ann's uplink drops 30% of both her streams.
-fn trio_report(name: Str, from: Int) -> Text {
-  receives = trio.filter(other => other != name).flat_map(other => {
-    ["cam", "mic"].map(stream => got(other, stream, if other == "ann" { 700 } else { 1000 }))
-  })
-
-  report(from, from + 10, [sent("cam", 1000), sent("mic", 1000)], receives)
-}
-
-test "the timeline has one episode for a bad uplink that spans two minutes" {
-  with_server(() => {
-    for i, client in trio.map(name => join("standup", name)) {
-      _ = post_reports(client, [trio_report(trio[i], 50), trio_report(trio[i], 60)])
-    }
-
-    _ = attach("fra", "standup", 0, 120, trio)
-    shown = timeline_of("standup")
-    expect shown.int_at("episodes.size") == 1 and shown.json_at("next") == "null"
-    expect shown.text_at("episodes.0.start") == at(50) and shown.text_at("episodes.0.end") == at(70)
-    expect shown.json_at("episodes.0.explanations") == uplink_of_ann
-    expect shown.json_at("episodes.0.senders") == `["ann"]`
-    expect shown.json_at("episodes.0.receivers") == `["bo","cy"]`
-    expect shown.int_at("episodes.0.worst_loss_percent") == 30
-    expect shown.int_at("participants.0.degraded_seconds") == 0
-    expect shown.json_at("participants.1")
-      == `{"participant":"bo","region":"eu","client_version":"1.0","reported_seconds":20,`
-        + `"degraded_seconds":20,"degraded_seconds_by_cause":{"uplink":20}}`
-    expect caller("sue").get("/calls/standup/timeline?from={at(60)}").text_at("episodes.0.start")
-      == at(60)
-    expect caller("sue").get("/calls/retro/timeline").status() == 404
-  })
-}
-
-test "the timeline shows all five places that fit a loss between two relays" {
-  with_server(() => {
-    (ann, bo) = (join("standup", "ann"), join("standup", "bo"))
-    _ = attach("fra", "standup", 0, 10, ["ann"])
-    _ = attach("nyc", "standup", 0, 10, ["bo"])
-    _ = post_reports(ann, [report(0, 10, [sent("mic", 500)])])
-    _ = post_reports(bo, [report(0, 10, [], [got("ann", "mic", 100)])])
-    expect timeline_of("standup").json_at("episodes.0.explanations")
-      == `[[{"kind":"uplink","participant":"ann"}],[{"kind":"relay","relay":"fra"}],`
-        + `[{"kind":"relay","relay":"nyc"}],[{"kind":"relay_link","from":"fra","to":"nyc"}],`
-        + `[{"kind":"downlink","participant":"bo"}]]`
-  })
-}
-
-test "a timeline counts only its own call's pending minutes" {
-  with_server(() => {
-    (ann, _) = (join("standup", "ann"), join("retro", "bo"))
-    _ = post_reports(ann, [report(0, 5)])
-    expect caller("sue").get("/calls/standup/timeline").int_at("pending_minutes") == 2
-    expect caller("sue").get("/calls/retro/timeline").int_at("pending_minutes") == 0
-  })
-}
-
 test "each late report revises the diagnosis" {
   with_server(() => {
     clients = trio.map(name => join("standup", name))
@@ -239,33 +183,6 @@ test "each late report revises the diagnosis" {
     shown = timeline_of("standup")
     expect shown.json_at("episodes.0.explanations") == uplink_of_ann
     expect shown.json_at("participants.1.degraded_seconds_by_cause") == `{"uplink":10}`
-  })
-}
-
-test "engineers see degraded minutes by cause, region and client version" {
-  with_server(() => {
-    for (call, from) in [("standup", -10), ("retro", 0)] {
-      clients = [join(call, "ann"), join(call, "bo", "eu", call), join(call, "cy", "us")]
-      _ = attach("fra", call, -10, 10, trio)
-      for i, client in clients { _ = post_reports(client, [trio_report(trio[i], from)]) }
-    }
-
-    all = totals()
-    expect all.int_at("degraded_seconds") == 40 and all.json_at("degraded_minutes") == "0.67"
-    expect all.int_at("rows.size") == 3
-    expect all.json_at("rows.0")
-      == `{"cause":"uplink","region":"us","client_version":"1.0","degraded_seconds":20,"degraded_minutes":0.33}`
-    expect totals("?by=region").json_at("rows.0")
-      == `{"region":"eu","degraded_seconds":20,"degraded_minutes":0.33}`
-    for (range, version) in [("from", "retro"), ("to", "standup")] {
-      hour = totals("?{range}={at(0)}&by=client_version&by=cause")
-      expect hour.int_at("degraded_seconds") == 20
-        and hour.text_at("rows.1.client_version") == version
-    }
-
-    for query in ["from={at(60)}", "from={at(0)}&to={at(0)}", "by=call"] {
-      expect caller("eve").get("/degraded-minutes?{query}").status() == 400
-    }
   })
 }
 
@@ -488,49 +405,6 @@ fn play_four(attached: [Text], heard: [(Text, Text, Int)]) {
     receives = heard.filter(one => one.0 == names[i]).map(one => got(one.1, "mic", one.2))
     expect post_reports(client, [report(0, 10, [sent("mic", 500)], receives)]).status() == 200
   }
-}
-
-test "one bad downlink isn't several faults just because a sender's relay is unknown" {
-  with_server(() => {
-    play_four(trio, [("bo", "ann", 250), ("bo", "di", 250), ("cy", "ann", 500), ("cy", "di", 500)])
-    expect timeline_of("standup").json_at("participants.1.degraded_seconds_by_cause")
-      == `{"downlink":10}`
-  })
-}
-
-test "a second is ambiguous if two bad uplinks fit as well as an uplink and a downlink" {
-  with_server(() => {
-    heard: List<(Text, Text, Int)> = [
-      ("bo", "ann", 250),
-      ("bo", "di", 250),
-      ("cy", "ann", 250),
-      ("cy", "bo", 500),
-    ]
-    play_four(trio + ["di"], heard)
-    expect timeline_of("standup").json_at("participants.1.degraded_seconds_by_cause")
-      == `{"ambiguous":10}`
-  })
-}
-
-test "everyone who hears a bad uplink is degraded, and named in its episode" {
-  with_server(() => {
-    names = List.filled_by(12, i => "p{i + 10}")
-    _ = post_reports(join("town-hall", "ann"), [report(0, 10, [sent("mic", 500)])])
-    for i, name in names {
-      _ = post_reports(join("town-hall", name), [
-        report(0, 10, [], [got("ann", "mic", 450 - 5 * i)]),
-      ])
-    }
-
-    _ = attach("fra", "town-hall", 0, 10, names + ["ann"])
-    shown = timeline_of("town-hall")
-    expect shown.int_at("episodes.size") == 1 and shown.int_at("episodes.0.receivers.size") == 12
-    expect shown.int_at("episodes.0.worst_loss_percent") == 21
-    for i, name in names {
-      expect shown.text_at("episodes.0.receivers.{i}") == name
-      expect shown.int_at("participants.{i + 1}.degraded_seconds") == 10
-    }
-  })
 }
 
 test "episodes that begin together are in the same order, whichever report came first" {

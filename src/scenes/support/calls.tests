@@ -72,3 +72,28 @@ pub fn from_ann(mic: Int, cam: Int?) -> List<Text> {
 
   [got("ann", "mic", mic), video]
 }
+
+// Reports ten seconds of sending 500 packets. `heard` has each sender, and how many of theirs came.
+pub fn Call.post_round(self, name: Str, from: Int, heard: [(Text, Int)] = []) {
+  receives = heard.map(((sender, packets)) => got(sender, "mic", packets))
+  @post(name, [report(from, from + 10, [sent("mic", 500)], receives)])
+}
+
+// Everyone reports ten seconds of everyone else. `loses` is given a receiver and a sender.
+pub fn Call.play_round(self, from: Int, loses: fn(Str, Str) -> Bool) {
+  names = @clients.keys()
+  for name in names {
+    others = names.filter(other => other != name)
+    heard = others.map(other => (copy other, if loses(name, other) { 400 } else { 500 }))
+    @post_round(name, from, heard)
+  }
+}
+
+// What one of the trio reports for 10 s in which Ann's uplink drops 30% of both her streams.
+pub fn trio_report(name: Str, from: Int) -> Text {
+  receives = trio.filter(other => other != name).flat_map(other => {
+    ["cam", "mic"].map(stream => got(other, stream, if other == "ann" { 700 } else { 1000 }))
+  })
+
+  report(from, from + 10, [sent("cam", 1000), sent("mic", 1000)], receives)
+}
