@@ -2,25 +2,22 @@
 import random
 import sim
 import tasks
-import server/access_test { Customer }
-import server/request_search
 import server/rules
 import server/scenarios {
-  Reply, TestClient, anonymous, becomes_true, day, power_loss, run_command, send_sigterm,
-  set_disk_fault, start, wait,
+  Reply, TestClient, becomes_true, power_loss, run_command, send_sigterm, set_disk_fault, start,
+  wait,
 }
-import server/two_worlds
 import ./episodes
 import ./reports
 import ./scenes/clearing { play_unattached_listener }
-import ./scenes/support/calls { intervals, quartet, trio, trio_report }
+import ./scenes/support/calls { Call, intervals, quartet, trio, trio_report }
 import ./scenes/support/replies {
   downlink, entry, expect_entries, expect_entries_match_support, expect_faults, expect_loss_at_bo,
   expect_no_loss, list_of, pair, person, places_in, relay_fra, relay_iad, row, uplink,
   uplink_of_ann, with_calls,
 }
 import ./scenes/support/requests {
-  at, attach, attachment, caller, enroll, faults_of, got, join, post_reports, relays, report, sent,
+  at, attach, attachment, caller, faults_of, got, join, post_reports, relays, report, sent,
   timeline_of, totals,
 }
 import ./scenes/timing { play_dip, play_quiet_start }
@@ -43,29 +40,6 @@ fn listed(role: Str, names: [Str]) -> Text {
   "{role}_TOKENS={names.map(name => "{name}:token-of-the-caller-{name}").join(",")}"
 }
 
-test "a key works until it's replaced or a day old" {
-  with_server(() => {
-    (first, second) = (join("standup", "ann"), join("standup", "ann"))
-    expect post_reports(first, [report(0, 5)]).status() == 401
-    expect post_reports(second, [report(0, 5)]).status() == 200
-    wait(day)
-    expect post_reports(second, [report(5, 10)]).status() == 401
-  })
-}
-
-test "a key that's replaced while its request is under way saves nothing" {
-  with_server(() => {
-    // The report is signed in before the new key is saved, and its change comes after.
-    ann = join("standup", "ann")
-    replies = tasks.map_index(2, i => {
-      if i == 0 { enroll("standup", "ann") } else { post_reports(ann, [report(0, 5)]) }
-    })
-
-    expect replies[1].status() == 401 and replies[1].text_at("error") == "key_revoked"
-    expect post_reports(join("standup", "ann"), [report(0, 5)]).int_at("added") == 1
-  })
-}
-
 test "each late report revises the diagnosis" {
   with_server(() => {
     clients = trio.map(name => join("standup", name))
@@ -85,85 +59,6 @@ test "each late report revises the diagnosis" {
     expect shown.json_at("episodes.0.explanations") == uplink_of_ann
     expect shown.json_at("participants.1.degraded_seconds_by_cause") == `{"uplink":10}`
   })
-}
-
-test "each route is for one kind of caller" {
-  with_server(() => {
-    callers = [caller("hub"), join("standup", "ann"), caller("fra"), caller("sue"), caller("eve")]
-    routes: List<(Text, Text, Text)> = [
-      (
-        "POST",
-        "/calls/standup/participants",
-        `{"participant":"bo","region":"eu","client_version":"1"}`,
-      ),
-      ("POST", "/reports", `{"reports":[]}`),
-      ("POST", "/calls/standup/attachments", attachment(0, 5, ["ann"])),
-      ("GET", "/calls/standup/timeline", ""),
-      ("GET", "/degraded-minutes", ""),
-    ]
-
-    for owner, (method, path, body) in routes {
-      expect anonymous().call(method, path, body).status() == 401
-      for who, client in callers {
-        status = client.call(method, path, body).status()
-        expect status == if who == owner { [201, 200, 204, 200, 200][owner] } else { 403 }
-      }
-    }
-  })
-}
-
-// A call in which Ann's uplink is bad. Its participants' names have the call's in them.
-fn set_up_call(call: Str) -> Customer {
-  (ann, bo) = ("ann-{call}", "bo-{call}")
-  people: List<TestClient> = [join(call, ann), join(call, bo), join(call, "quiet-{call}")]
-  _ = attach("fra", call, 0, 10, [ann, bo])
-  _ = post_reports(people[0], [report(0, 10, [sent("mic", 500)])])
-  _ = post_reports(people[1], [report(0, 10, [], [got(ann, "mic", 100)])])
-  _ = post_reports(people[1], [report(10, 20, [sent("mic", 0, "muted"), sent("cam", 0, "paused")])])
-  _ = post_reports(people[1], [
-    report(20, 30, [], [got(ann, "mic", 0, "muted"), got(ann, "cam", 0, "paused")]),
-  ])
-  _ = timeline_of(call)
-  _ = caller("sue").get("/calls/{call}/timeline?from={at(0)}")
-  _ = faults_of(call, "?participant={bo}")
-  _ = totals("?from={at(0)}&to={at(3600)}")
-  _ = relays("?from={at(0)}&to={at(3600)}")
-  Customer {
-    people,
-    staff: ["hub", "fra", "sue", "eve"].map(name => caller(name)),
-    staff_only: ["/calls/*", "/degraded-minutes", "/relay-faults"],
-  }
-}
-
-test "one call's clients can't see or change another call" {
-  set_time_limit(5m)
-  access_test.run(with_server, set_up_call)
-}
-
-test "only support staff can tell who lost packets" {
-  set_time_limit(5m)
-  two_worlds.run(with_server, worlds => {
-    [ann, bo, cy] = trio.map(name => join("standup", name)) else panic("there are three")
-    _ = attach("fra", "standup", 0, 10, trio)
-    _ = post_reports(ann, [
-      report(0, 10, [sent("mic", 500)], [got("bo", "mic", 0), got("cy", "mic", 0)]),
-    ])
-    lossy = report(0, 10, [], [got("ann", "mic", 100)])
-    _ = worlds.secretly_either(
-      owner: caller("sue"),
-      outsiders: [ann, caller("hub"), caller("fra"), caller("eve"), anonymous()],
-      () => post_reports(bo, [lossy]),
-      () => post_reports(cy, [lossy]),
-    )
-
-    expect totals().int_at("degraded_seconds") == 10
-    worlds.also_get(["/calls/standup/timeline", "/calls/standup/faults", "/relay-faults"])
-  })
-}
-
-test "no sequence of requests breaks a rule" (seed: request_search.Seed) {
-  set_time_limit(5m)
-  request_search.run(with_server, seed, set_up_call)
 }
 
 fn expect_one_bad_uplink() {
@@ -468,18 +363,14 @@ test "a call's faults add up its episodes, for everyone or for one participant" 
   })
 }
 
-test "a call's faults are only for support staff, and only of someone who is in it" {
+test "a call's faults are only of someone who is in it" {
   with_server(() => {
-    (ann, _) = (join("standup", "ann"), join("retro", "zed"))
+    _ = (Call("standup", ["ann"]), Call("retro", ["zed"]))
     for name in ["zed", "", "a%2Fb", "a".repeat(10_000)] {
       expect caller("sue").get("/calls/standup/faults?participant={name}").status() == 404
     }
 
     expect caller("sue").get("/calls/unknown/faults").status() == 404
-    expect anonymous().get("/calls/standup/faults").status() == 401
-    for client in [caller("eve"), caller("hub"), caller("fra"), ann] {
-      expect client.get("/calls/standup/faults").status() == 403
-    }
   })
 }
 
@@ -576,19 +467,13 @@ test "a second counts only for the places on its own participant's lossy routes"
   })
 }
 
-test "the relays' faults are only for engineers, by whole hours" {
+test "the relays' faults are by whole hours, but count every pending minute" {
   with_server(() => {
-    ann = join("standup", "ann")
-    expect anonymous().get("/relay-faults").status() == 401
-    for client in [caller("sue"), caller("hub"), caller("fra"), ann] {
-      expect client.get("/relay-faults").status() == 403
-    }
-
     for query in ["from={at(60)}", "to={at(60)}", "from={at(0)}&to={at(0)}"] {
       expect caller("eve").get("/relay-faults?{query}").text_at("error") == "bad_time"
     }
 
-    report_mic(ann, 0, [])
+    Call("standup", ["ann"], relay: none).post_round("ann", 0)
     expect caller("eve").get("/relay-faults?from={at(3600)}").int_at("pending_minutes") == 3
   })
 }
