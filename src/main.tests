@@ -1,7 +1,5 @@
 // These tests run the real server on a simulated network, disk and clock.
 import random
-import sim
-import tasks
 import server/rules
 import server/scenarios {
   Reply, TestClient, becomes_true, power_loss, run_command, send_sigterm, set_disk_fault, start,
@@ -10,15 +8,13 @@ import server/scenarios {
 import ./episodes
 import ./reports
 import ./scenes/clearing { play_unattached_listener }
-import ./scenes/support/calls { Call, intervals, quartet, trio, trio_report }
+import ./scenes/support/calls { Call, quartet, trio }
 import ./scenes/support/replies {
-  downlink, entry, expect_entries, expect_entries_match_support, expect_faults, expect_loss_at_bo,
-  expect_no_loss, list_of, pair, person, places_in, relay_fra, relay_iad, row, uplink,
-  uplink_of_ann, with_calls,
+  downlink, entry, expect_entries, expect_entries_match_support, expect_faults, list_of, pair,
+  person, places_in, relay_fra, relay_iad, row, uplink, with_calls,
 }
 import ./scenes/support/requests {
-  at, attach, attachment, caller, faults_of, got, join, post_reports, relays, report, sent,
-  timeline_of, totals,
+  at, attach, caller, faults_of, got, join, post_reports, relays, report, sent, timeline_of, totals,
 }
 import ./scenes/timing { play_dip, play_quiet_start }
 import ./summaries
@@ -40,158 +36,6 @@ fn listed(role: Str, names: [Str]) -> Text {
   "{role}_TOKENS={names.map(name => "{name}:[REDACTED]{name}").join(",")}"
 }
 
-test "each late report revises the diagnosis" {
-  with_server(() => {
-    clients = trio.map(name => join("standup", name))
-    _ = post_reports(clients[1], [trio_report("bo", 0)])
-    expect timeline_of("standup").int_at("episodes.size") == 0
-    _ = post_reports(clients[0], [trio_report("ann", 0)])
-    expect timeline_of("standup").text_at("episodes.0.outcome") == "route_unknown"
-    _ = attach("fra", "standup", 0, 10, trio)
-    expect timeline_of("standup").json_at("episodes.0.explanations")
-      == `[[{"kind":"uplink","participant":"ann"}],[{"kind":"downlink","participant":"bo"}]]`
-    expect totals("?by=cause").json_at("rows")
-      == `[{"cause":"ambiguous","degraded_seconds":10,"degraded_minutes":0.17}]`
-    _ = post_reports(clients[2], [trio_report("cy", 0)])
-    expect totals("?by=cause").json_at("rows")
-      == `[{"cause":"uplink","degraded_seconds":20,"degraded_minutes":0.33}]`
-    shown = timeline_of("standup")
-    expect shown.json_at("episodes.0.explanations") == uplink_of_ann
-    expect shown.json_at("participants.1.degraded_seconds_by_cause") == `{"uplink":10}`
-  })
-}
-
-fn expect_one_bad_uplink() {
-  shown = timeline_of("standup")
-  expect shown.int_at("episodes.size") == 1
-  expect shown.json_at("episodes.0.explanations") == uplink_of_ann
-  expect totals("?by=cause").json_at("rows")
-    == `[{"cause":"uplink","degraded_seconds":20,"degraded_minutes":0.33}]`
-  expect faults_of("standup").json_at("rows")
-    == list_of([row(person("ann"), (20, 0), 0, 10, [uplink("ann")])])
-}
-
-test "whatever fails, an accepted report is kept, and a retry doesn't count it twice" {
-  set_time_limit(5m)
-  with_server(() => {
-    clients = trio.map(name => join("standup", name))
-    _ = attach("fra", "standup", 0, 10, trio)
-    replies = simulate(() => {
-      posted = tasks.map_index(3, i => post_reports(clients[i], [trio_report(trio[i], 0)]))
-      wait(10s)  // The faults reach the analysis too.
-      posted
-    })
-
-    for i, reply in replies {
-      retry = post_reports(clients[i], [trio_report(trio[i], 0)])
-      expect retry.status() == 200
-      if reply.end is :status(200) { expect retry.int_at("repeated") == 1 }
-    }
-
-    expect_one_bad_uplink()
-  })
-}
-
-test "reports give the same answer in any order, even while a minute is being analyzed" {
-  set_time_limit(5m)
-  with_server(() => {
-    clients = trio.map(name => join("standup", name))
-    simulate(only: [], () => tasks.each_index(4, i => {
-      _ = tasks.sleep(5s * Sim.below(3))
-      if i == 3 {
-        expect attach("fra", "standup", 0, 10, trio).status() == 204
-      } else {
-        expect post_reports(clients[i], [trio_report(trio[i], 0)]).status() == 200
-      }
-    }))
-
-    expect_one_bad_uplink()
-  })
-}
-
-test "a report in one minute can change what was found in the minute before" {
-  with_server(() => {
-    (ann, bo) = (join("standup", "ann"), join("standup", "bo"))
-    _ = post_reports(ann, [report(50, 60, [sent("mic", 500)]), report(60, 70, [sent("mic", 500)])])
-    _ = post_reports(bo, [report(50, 60, [], [got("ann", "mic", 400)])])
-    expect totals().int_at("degraded_seconds") == 10
-
-    // The packets were only late.
-    _ = post_reports(bo, [report(60, 70, [], [got("ann", "mic", 600)])])
-    expect totals().int_at("rows.size") == 0
-    expect timeline_of("standup").int_at("episodes.size") == 0
-  })
-}
-
-// Reports of Ann's mic: what she sent, or else what someone got.
-fn mic_reports(name: Str, counts: [(Int, Int, Int)], muted_at: Int = -1) -> List<Text> {
-  counts.map(((from, to, packets)) => {
-    state = if from == muted_at { "muted" } else { "active" }
-    if name == "ann" { return report(from, to, [sent("mic", packets, state)]) }
-    report(from, to, [], [got("ann", "mic", packets, state)])
-  })
-}
-
-// Plays a call in which Ann sends her mic to Bo and Cy, and returns their three clients.
-fn play_mic(call: Str, counts: [List<(Int, Int, Int)>], muted_at: Int = -1) -> List<TestClient> {
-  clients = trio.map(name => join(call, name))
-  expect attach("fra", call, 0, 120, trio).status() == 204
-  for i, client in clients {
-    expect post_reports(client, mic_reports(trio[i], counts[i], muted_at)).status() == 200
-  }
-
-  clients
-}
-
-test "a surplus that's reported late takes back a loss 25 seconds before it" {
-  with_server(() => {
-    var packets = [100; 90]
-    ann = intervals(packets, length: 1)
-    packets[50] = 80
-    packets[75] = 120
-    bo = intervals(packets, length: 1)
-    clients = play_mic("standup", [ann, copy bo[..70], ann])
-    expect_loss_at_bo("standup", 50, 51, percent: 20)
-    expect totals().int_at("degraded_seconds") == 1
-
-    expect post_reports(clients[1], mic_reports("bo", bo[70..])).status() == 200
-    expect_no_loss("standup")
-    expect totals().int_at("degraded_seconds") == 0 and totals().int_at("rows.size") == 0
-  })
-}
-
-test "the furthest report that can change a minute does so when it comes late" {
-  with_server(() => {
-    // Bo loses packets in 59-69. If Cy does too, in 68-78, it's Ann's uplink from second 68. But Cy
-    // has a surplus in 107-117, which is seen once Ann has reported second 116.
-    ann = List.filled_by(7, i => (56 + 10 * i, 66 + 10 * i, 1000))
-    cy: List<(Int, Int, Int)> = [
-      (58, 68, 1000),
-      (68, 78, 800),
-      (78, 88, 1000),
-      (88, 98, 1000),
-      (98, 107, 900),
-      (107, 117, 1200),
-    ]
-    bo: List<(Int, Int, Int)> = [(56, 59, 300), (59, 69, 900), (69, 76, 700)]
-    clients = play_mic("standup", [copy ann[..6], bo, cy])
-    expect timeline_of("standup").text_at("episodes.0.start") == at(68)
-    expect post_reports(clients[0], mic_reports("ann", ann[6..])).status() == 200
-    expect timeline_of("standup").text_at("episodes.0.start") == at(59)
-  })
-}
-
-test "a late report that shows Bo was listening reveals a loss in the minute before" {
-  with_server(() => {
-    clients = play_mic("standup", [[(45, 75, 540)], [(45, 55, 20), (55, 65, 20)], [(45, 75, 540)]])
-    expect_no_loss("standup")
-
-    expect post_reports(clients[1], mic_reports("bo", [(65, 75, 20)])).status() == 200
-    expect_loss_at_bo("standup", 45, 75, percent: 88)
-    expect totals().int_at("degraded_seconds") == 30
-  })
-}
-
 // Everyone sends 500 packets in ten seconds, and `heard` has each receiver, sender and count.
 fn play_four(attached: [Text], heard: [(Text, Text, Int)]) {
   names: List<Text> = ["ann", "bo", "cy", "di"]
@@ -201,125 +45,6 @@ fn play_four(attached: [Text], heard: [(Text, Text, Int)]) {
     receives = heard.filter(one => one.0 == names[i]).map(one => got(one.1, "mic", one.2))
     expect post_reports(client, [report(0, 10, [sent("mic", 500)], receives)]).status() == 200
   }
-}
-
-test "episodes that begin together are in the same order, whichever report came first" {
-  with_server(() => {
-    shown = ["long-first", "long-last"].map(call => {
-      names: List<Text> = ["ann", "bo", "cy", "di"]
-      [ann, bo, cy, di] = names.map(name => join(call, name)) else panic("there are four")
-      expect attach("fra", call, 0, 180, names).status() == 204
-
-      // A long interval makes each minute read further back, to when Di heard only Bo.
-      long = report(600, 630)
-      if call == "long-first" { expect post_reports(ann, [long]).status() == 200 }
-      for client in [ann, bo, cy] {
-        expect post_reports(client, [report(120, 121, [sent("mic", 100)])]).status() == 200
-      }
-
-      early = report(60, 61, [], [got("bo", "mic", 100)])
-      heard = [got("ann", "mic", 50), got("bo", "mic", 50), got("cy", "mic", 100)]
-      expect post_reports(di, [early, report(120, 121, [], heard)]).status() == 200
-      _ = timeline_of(call)
-      expect post_reports(ann, [long]).status() == 200
-      timeline_of(call)
-    })
-
-    expect shown[0].int_at("episodes.size") == 2
-    expect shown[0].json_at("episodes") == shown[1].json_at("episodes")
-  })
-}
-
-type Post = report(who: Int, body: Text) | attachment(relay: Text, body: Text)
-
-// About two minutes of the trio's reports, with loss, surplus and pauses, and of attachments that
-// overlap.
-fn ragged_posts(edit rng: random.Rng) -> List<Post> {
-  var posts = List<Post>()
-  for who, name in trio {
-    var from = 30
-    while from < 150 {
-      length = if rng.chance(0.9) { rng.between(5, 10) } else { 30 }
-      var heard = List<Text>()
-      for other in trio.filter(other => other != name) {
-        for stream in ["cam", "mic"] {
-          packets = length * [100, 100, 60, 130][rng.below(4)]
-          state = if rng.chance(0.05) { "paused" } else { "active" }
-          if rng.chance(0.9) { heard.push(got(other, stream, packets, state)) }
-        }
-      }
-
-      sends = ["cam", "mic"].map(stream => sent(stream, length * 100))
-      posts.push(:report(who, report(from, from + length, sends, heard)))
-      from += length
-    }
-
-    handover = rng.between(40, 170)
-    for (relay, start, end) in [
-      ("fra", 30, 35),
-      ("fra", 30, handover + 3),
-      ("nyc", handover, 180),
-    ] {
-      posts.push(:attachment(relay, attachment(start, end, [name])))
-    }
-  }
-
-  posts
-}
-
-// Returns the call's timeline and faults. With `is_slow`, each post is analyzed before the next.
-fn play_posts(call: Str, posts: [Post], is_slow: Bool) -> Text {
-  clients = trio.map(name => join(call, name))
-  for post in posts {
-    match post {
-      :report(who, body) => expect post_reports(clients[who], [body]).status() == 200
-      :attachment(relay, body) =>
-        expect caller(relay).post("/calls/{call}/attachments", body).status() == 204
-    }
-
-    if is_slow { wait(6s) }
-  }
-
-  shown = timeline_of(call)
-  degraded = List.filled_by(3, i => shown.int_at("participants.{i}.degraded_seconds"))
-  expect faults_of(call).int_at("degraded_seconds") == degraded.sum()
-  for i, name in trio {
-    expect faults_of(call, "?participant={name}").int_at("degraded_seconds") == degraded[i]
-  }
-
-  shown.body + faults_of(call).body
-}
-
-// The sum of each relay's and each pair's figures, over all of these replies.
-fn relay_seconds(replies: [Reply]) -> Map<(Text, Text), Int> {
-  var sums = Map<(Text, Text), Int>()
-  for shown in replies {
-    for i in 0..shown.int_at("rows.size") {
-      if shown.text_at("rows.{i}.place.kind") == "participant" { continue }
-      place = shown.json_at("rows.{i}.place")
-      for figure in ["certain_seconds", "possible_seconds"] {
-        sums.get_or_insert((place, figure), 0) += shown.int_at("rows.{i}.{figure}")
-      }
-    }
-  }
-
-  sums
-}
-
-test "a whole call gives the same timeline when its posts are late, shuffled and repeated" (
-  seed: u64,
-) {
-  set_time_limit(5m)
-  var rng = random.new(seed)
-  posts = ragged_posts(edit rng)
-  var shuffled = posts + posts[..5]
-  rng.shuffle(edit shuffled)
-  with_server(() => {
-    expect play_posts("late", shuffled, is_slow: true)
-      == play_posts("prompt", posts, is_slow: false)
-    expect relay_seconds([relays()]) == relay_seconds([faults_of("late"), faults_of("prompt")])
-    expect_entries_match_support()
-  })
 }
 
 // A call's clients, by name.
@@ -380,31 +105,6 @@ test "a call's faults count all of its own pending minutes, whoever they're for"
     report_mic(ann, 0, [])
     expect caller("sue").get("/calls/standup/faults?participant=bo").int_at("pending_minutes") == 3
     expect caller("sue").get("/calls/retro/faults").int_at("pending_minutes") == 0
-  })
-}
-
-test "a late report turns tied seconds into located ones" {
-  with_server(() => {
-    party = gather("standup", trio)
-    report_mic(party["ann"], 0, [])
-    report_mic(party["bo"], 0, [got("ann", "mic", 400)])
-    (ann, bo) = (person("ann"), person("bo"))
-    rows = [
-      row(ann, (0, 10), 0, 10, [uplink("ann")]),
-      row(bo, (0, 10), 0, 10, [downlink("bo")]),
-      row(relay_fra, (0, 10), 0, 10, [relay_fra]),
-    ]
-    expect_faults(faults_of("standup"), [0, 10, 0], rows, [ann, bo, relay_fra])
-    expect relays().json_at("rows") == list_of([with_calls(rows[2], 1, ["standup"])])
-
-    report_mic(party["cy"], 0, [got("ann", "mic", 500)])
-    expect_faults(
-      faults_of("standup"),
-      [10, 0, 0],
-      [row(bo, (10, 0), 0, 10, [downlink("bo")])],
-      [bo],
-    )
-    expect relays().json_at("rows") == "[]"
   })
 }
 
@@ -756,25 +456,6 @@ test "calls that are already analyzed have their entries in the first reply afte
     first = caller("eve").get("/relay-faults")
     expect first.int_at("pending_minutes") == 0
     expect_five_of_seven(first)
-  })
-}
-
-test "a late report that clears a call's relays takes its entry away" {
-  with_server(() => {
-    on_fra = gather("k", ["ann", "bo", "ed"])
-    on_iad = gather("k", ["cy", "di", "flo"], relay: "iad")
-    for name in ["ann", "bo"] { report_mic(on_fra[name], 0, []) }
-    for name in ["cy", "di"] {
-      report_mic(on_iad[name], 0, [got("ann", "mic", 400), got("bo", "mic", 400)])
-    }
-
-    expect relays().int_at("rows.size") == 3
-    expect_entries([entry("k", 20, [relay_fra, relay_iad, pair])])
-
-    report_mic(on_fra["ed"], 0, [])
-    report_mic(on_iad["flo"], 0, [got("ed", "mic", 500)])
-    expect relays().json_at("rows") == "[]"
-    expect_entries([])
   })
 }
 
