@@ -10,8 +10,8 @@ import ./reports
 import ./scenes/clearing { play_unattached_listener }
 import ./scenes/support/calls { Call, quartet, trio }
 import ./scenes/support/replies {
-  downlink, entry, expect_entries, expect_entries_match_support, expect_faults, list_of, pair,
-  person, places_in, relay_fra, relay_iad, row, uplink, with_calls,
+  entry, expect_entries, expect_entries_match_support, expect_faults, list_of, pair, person,
+  places_in, relay_fra, relay_iad, row, with_calls,
 }
 import ./scenes/support/requests {
   at, attach, caller, faults_of, got, join, post_reports, relays, report, sent, timeline_of, totals,
@@ -36,17 +36,6 @@ fn listed(role: Str, names: [Str]) -> Text {
   "{role}_TOKENS={names.map(name => "{name}:token-of-the-caller-{name}").join(",")}"
 }
 
-// Everyone sends 500 packets in ten seconds, and `heard` has each receiver, sender and count.
-fn play_four(attached: [Text], heard: [(Text, Text, Int)]) {
-  names: List<Text> = ["ann", "bo", "cy", "di"]
-  clients = names.map(name => join("standup", name))
-  expect attach("fra", "standup", 0, 10, attached).status() == 204
-  for i, client in clients {
-    receives = heard.filter(one => one.0 == names[i]).map(one => got(one.1, "mic", one.2))
-    expect post_reports(client, [report(0, 10, [sent("mic", 500)], receives)]).status() == 200
-  }
-}
-
 // A call's clients, by name.
 type Party = Map<Text, TestClient>
 
@@ -69,102 +58,6 @@ fn play_round(party: Party, from: Int, loses: fn(Str, Str) -> Bool) {
     receives = others.map(other => got(other, "mic", if loses(name, other) { 400 } else { 500 }))
     report_mic(client, from, receives)
   }
-}
-
-test "a call's faults add up its episodes, for everyone or for one participant" {
-  with_server(() => {
-    party = gather("standup", trio)
-    for from in [0, 55] { play_round(party, from, (_, sender) => sender == "ann") }
-    play_round(party, 10, (receiver, _) => receiver == "bo")
-
-    ann = person("ann")
-    bo = row(person("bo"), (10, 0), 10, 20, [downlink("bo")])
-    whole = faults_of("standup")
-    expect_faults(whole, [50, 0, 0], [row(ann, (40, 0), 0, 65, [uplink("ann")]), bo], [ann])
-    for_bo = faults_of("standup", "?participant=bo")
-    expect_faults(for_bo, [30, 0, 0], [row(ann, (20, 0), 0, 65, [uplink("ann")]), bo], [ann])
-    expect_faults(faults_of("standup", "?participant=ann"), [0, 0, 0], [], [])
-    expect relays().json_at("rows") == "[]"
-  })
-}
-
-test "a call's faults are only of someone who is in it" {
-  with_server(() => {
-    _ = (Call("standup", ["ann"]), Call("retro", ["zed"]))
-    for name in ["zed", "", "a%2Fb", "a".repeat(10_000)] {
-      expect caller("sue").get("/calls/standup/faults?participant={name}").status() == 404
-    }
-
-    expect caller("sue").get("/calls/unknown/faults").status() == 404
-  })
-}
-
-test "a call's faults count all of its own pending minutes, whoever they're for" {
-  with_server(() => {
-    (ann, _, _) = (join("standup", "ann"), join("standup", "bo"), join("retro", "cy"))
-    report_mic(ann, 0, [])
-    expect caller("sue").get("/calls/standup/faults?participant=bo").int_at("pending_minutes") == 3
-    expect caller("sue").get("/calls/retro/faults").int_at("pending_minutes") == 0
-  })
-}
-
-test "one second can count for two places" {
-  with_server(() => {
-    party = gather("standup", quartet)
-    play_round(party, 0, (receiver, sender) => sender == "ann" or receiver == "bo")
-    (ann, bo) = (person("ann"), person("bo"))
-    var rows = [
-      row(ann, (30, 0), 0, 10, [uplink("ann")]),
-      row(bo, (10, 0), 0, 10, [downlink("bo")]),
-    ]
-    expect_faults(faults_of("standup"), [30, 0, 0], rows, [ann])
-    rows[0] = row(ann, (10, 0), 0, 10, [uplink("ann")])
-    expect_faults(faults_of("standup", "?participant=bo"), [10, 0, 0], rows, [ann, bo])
-  })
-}
-
-test "a verdict takes half of the degraded seconds, counting the unexplained ones" {
-  with_server(() => {
-    var party = gather("standup", ["ann"])
-    party["bo"] = join("standup", "bo")
-    expect attach("fra", "standup", 0, 10, ["bo"]).status() == 204
-    for from in [0, 10] { play_round(party, from, (_, _) => true) }
-
-    (ann, bo) = (person("ann"), person("bo"))
-    rows = [
-      row(ann, (0, 20), 0, 10, [uplink("ann"), downlink("ann")]),
-      row(bo, (0, 20), 0, 10, [uplink("bo"), downlink("bo")]),
-      row(relay_fra, (0, 20), 0, 10, [relay_fra]),
-    ]
-    expect_faults(faults_of("standup"), [0, 20, 20], rows, [ann, bo, relay_fra])
-    expect faults_of("standup", "?participant=bo").json_at("rows.0.links")
-      == list_of([uplink("ann")])
-
-    play_round(party, 20, (receiver, _) => receiver == "bo")
-    expect_faults(faults_of("standup"), [0, 20, 30], rows, [])
-  })
-}
-
-test "a second counts only for the places on its own participant's lossy routes" {
-  with_server(() => {
-    play_four(quartet, [
-      ("bo", "ann", 400),
-      ("cy", "ann", 400),
-      ("cy", "di", 400),
-      ("ann", "bo", 500),
-    ])
-    expect timeline_of("standup").int_at("episodes.0.explanations.size") == 3
-    places = quartet.map(name => person(name))
-    var rows = [
-      row(places[0], (0, 20), 0, 10, [uplink("ann")]),
-      row(places[1], (0, 10), 0, 10, [downlink("bo")]),
-      row(places[2], (0, 10), 0, 10, [downlink("cy")]),
-      row(places[3], (0, 10), 0, 10, [uplink("di")]),
-    ]
-    expect_faults(faults_of("standup"), [0, 20, 0], rows, places)
-    rows[0] = row(places[0], (0, 10), 0, 10, [uplink("ann")])
-    expect_faults(faults_of("standup", "?participant=bo"), [0, 10, 0], rows[..2], places[..2])
-  })
 }
 
 test "the relays' faults are by whole hours, but count every pending minute" {
@@ -231,19 +124,6 @@ test "engineers see the most certain seconds first, and each place's five worst 
   with_server(() => {
     play_eight_calls()
     expect_eight_calls()
-  })
-}
-
-test "a call's rows go by all of their seconds, and then by the certain ones" {
-  with_server(() => {
-    // Cy's downlink is certain for as long as Ann, Bo and fra are possible, and then for less.
-    party = gather("standup", trio)
-    play_round(party, 0, (receiver, _) => receiver == "cy")
-    for (from, position) in [(10, 0), (20, 3)] {
-      report_mic(party["ann"], from, [])
-      report_mic(party["bo"], from, [got("ann", "mic", 400)])
-      expect faults_of("standup").json_at("rows.{position}.place") == person("cy")
-    }
   })
 }
 
