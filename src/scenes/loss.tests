@@ -103,3 +103,15 @@ test "a pause excuses only the intervals that share one of the sender's with it"
     expect_loss_at_bo("lined-up", 10, 20, percent: 20)
   })
 }
+
+test "a stream that the receiver misnames is accepted, and isn't loss" {
+  with_server(() => {
+    call = Call("standup", ["ann", "bo"])
+    call.post_round("ann", 0)
+    call.post("bo", [report(0, 10, [sent("mic", 500)], [got("ann", "Mic", 0)])])
+    shown = timeline_of("standup")
+    expect shown.json_at("episodes") == "[]"
+    expect shown.int_at("participants.1.reported_seconds") == 10
+    expect shown.int_at("participants.1.degraded_seconds") == 0
+  })
+}

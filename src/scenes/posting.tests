@@ -2,7 +2,10 @@
 import tasks
 import server/scenarios { anonymous, kill, start }
 import ../main { with_server }
-import ./support/requests { attach, caller, enroll, got, join, post_reports, report, sent }
+import ./support/calls { Call }
+import ./support/requests {
+  attach, caller, enroll, got, join, post_reports, report, sent, timeline_of,
+}
 
 with scenarios
 
@@ -23,6 +26,15 @@ test "enrolling takes a token and a proper name" {
     expect anonymous().post("/calls/standup/participants", `{}`).status() == 401
     expect caller("stranger").post("/calls/standup/participants", `{}`).status() == 401
     expect enroll("standup", "ann/bo").status() == 400
+  })
+}
+
+test "a name and a region can each have 64 bytes" {
+  with_server(() => {
+    expect enroll("standup", "a".repeat(65)).status() == 400
+    expect enroll("standup", "ann", region: "é".repeat(33)).status() == 400
+    expect enroll("standup", "a".repeat(64)).status() == 201
+    expect enroll("standup", "ann", region: "é".repeat(32)).status() == 201
   })
 }
 
@@ -78,6 +90,28 @@ test "a report that makes no sense is refused" {
 
     expect post_reports(ann, [report(0, 5, [sent("mic", -1)])]).status() == 400
     expect post_reports(ann, [report(0, 5, [sent("mic", 1, "asleep")])]).status() == 400
+  })
+}
+
+// A batch for each of the three counts, at times that don't overlap.
+fn batches_of(sends: Size, receives: Size, reports: Size) -> List<List<Text>> {
+  [
+    [report(0, 10, List.filled_by(sends, i => sent("s{i}", 500)))],
+    [report(10, 20, [], List.filled_by(receives, i => got("bo", "s{i}", 500)))],
+    List.filled_by(reports, i => report(20 + i, 21 + i)),
+  ]
+}
+
+test "a report can list 16 sent and 200 received streams, and a batch can have 120 reports" {
+  with_server(() => {
+    call = Call("standup", ["ann", "bo"])
+    for batch in batches_of(sends: 17, receives: 201, reports: 121) {
+      expect post_reports(call.clients["ann"], batch).status() == 400
+    }
+
+    expect timeline_of("standup").int_at("participants.0.reported_seconds") == 0
+    for batch in batches_of(sends: 16, receives: 200, reports: 120) { call.post("ann", batch) }
+    expect timeline_of("standup").int_at("participants.0.reported_seconds") == 140
   })
 }
 

@@ -1,9 +1,11 @@
 // What support staff read in a call's timeline.
 import server/scenarios
 import ../main { with_server }
-import ./support/calls { Call, quartet, trio, trio_report }
-import ./support/replies { uplink_of_ann }
-import ./support/requests { at, caller, got, report, sent, timeline_of }
+import ./support/calls { Call, intervals, quartet, trio, trio_report }
+import ./support/replies {
+  downlink, expect_episodes, expect_faults, list_of, person, row, uplink, uplink_of_ann,
+}
+import ./support/requests { at, caller, faults_of, got, relays, report, sent, timeline_of, totals }
 
 with scenarios
 
@@ -92,5 +94,82 @@ test "a timeline counts only its own call's pending minutes" {
     call.post("ann", [report(0, 5)])
     expect caller("sue").get("/calls/standup/timeline").int_at("pending_minutes") == 2
     expect caller("sue").get("/calls/retro/timeline").int_at("pending_minutes") == 0
+  })
+}
+
+// Each of a ring loses packets from the one before. Ann's all reach Bo, which clears the relay.
+fn play_ring(size: Size) {
+  ring = List.filled_by(size, i => "p{i}")
+  call = Call("ring", ring + ["ann", "bo"])
+  for i, name in ring {
+    call.post_round(name, 0, [(ring[(i + size - 1) % size], 400)])
+  }
+
+  call.post_round("ann", 0)
+  call.post_round("bo", 0, [("ann", 500)])
+}
+
+test "losses that would take five places to explain are too many faults" {
+  with_server(() => {
+    play_ring(10)
+    expect_episodes("ring", [(0, 10, "[]")], percent: 20)
+    expect timeline_of("ring").text_at("episodes.0.outcome") == "too_many_faults"
+    expect_faults(faults_of("ring"), [0, 0, 100], [], [])
+  })
+}
+
+test "two explanations of four places each are both shown" {
+  with_server(() => {
+    play_ring(8)
+    explanations = [["p0", "p2", "p4", "p6"], ["p1", "p3", "p5", "p7"]].map(names => {
+      list_of(names.map(name => uplink(name)) + names.map(name => downlink(name)))
+    })
+
+    expect_episodes("ring", [(0, 10, list_of(explanations))], percent: 20)
+    expect totals("?by=cause").json_at("rows")
+      == `[{"cause":"ambiguous","degraded_seconds":80,"degraded_minutes":1.33}]`
+
+    ring = List.filled_by(8, i => "p{i}")
+    rows = ring.map(name => row(person(name), (0, 20), 0, 10, [uplink(name), downlink(name)]))
+    expect_faults(faults_of("ring"), [0, 80, 0], rows, [])
+  })
+}
+
+test "a loss whose links were all cleared is degraded time, but counts for no place" {
+  with_server(() => {
+    Call("standup", trio).play_round(0, (receiver, sender) => receiver == "bo" and sender == "ann")
+    expect_episodes("standup", [(0, 10, "[]")], percent: 20)
+    shown = timeline_of("standup")
+    expect shown.text_at("episodes.0.outcome") == "reports_disagree"
+    expect shown.json_at("participants.1.degraded_seconds_by_cause") == `{"unexplained":10}`
+    expect totals("?by=cause").json_at("rows")
+      == `[{"cause":"unexplained","degraded_seconds":10,"degraded_minutes":0.17}]`
+    expect_faults(faults_of("standup"), [0, 0, 10], [], [])
+    expect relays().json_at("rows") == "[]"
+  })
+}
+
+test "a page ends with the minute that takes it to 500 episodes, and the next carries on" {
+  with_server(() => {
+    call = Call("long", ["ann", "bo"], relay: none)
+    call.attach("fra", 0, 1100, ["ann", "bo"])
+    heard = List.filled_by(1100, second => if second % 2 == 0 or second == 1019 { 40 } else { 50 })
+    for batch in intervals([50; 1100], length: 1).chunks(120) { call.post_counts("ann", batch) }
+    for batch in intervals(heard, length: 1).chunks(120) { call.post_counts("bo", batch) }
+
+    first = timeline_of("long")
+    expect first.int_at("episodes.size") == 510 and first.text_at("next") == at(1020)
+    expect first.text_at("episodes.509.start") == at(1018)
+    expect first.text_at("episodes.509.end") == at(1020)
+
+    last = timeline_of("long", "?from={first.text_at("next")}")
+    expect last.int_at("episodes.size") == 40 and last.json_at("next") == "null"
+    expect last.text_at("episodes.0.start") == at(1020)
+    expect last.text_at("episodes.0.end") == at(1021)
+
+    for page in [first, last] {
+      expect page.int_at("participants.1.reported_seconds") == 1100
+      expect page.int_at("participants.1.degraded_seconds") == 551
+    }
   })
 }

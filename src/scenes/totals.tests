@@ -33,3 +33,19 @@ test "engineers see degraded minutes by cause, region and client version" {
     }
   })
 }
+
+test "two kinds of fault at once are one cause, and equal rows go by cause and then region" {
+  with_server(() => {
+    var call = Call("standup", ["ann", "cy"])
+    call.add(["bo"], region: "us")
+    call.add(["di"], region: "ap")
+    call.play_round(0, (receiver, sender) => sender == "ann" or receiver == "bo")
+    shown = totals()
+    expect shown.int_at("rows.size") == 3
+    for i, (cause, region) in [("multiple", "us"), ("uplink", "ap"), ("uplink", "eu")] {
+      expect shown.text_at("rows.{i}.cause") == cause and shown.text_at("rows.{i}.region") == region
+      expect shown.text_at("rows.{i}.client_version") == "1.0"
+      expect shown.int_at("rows.{i}.degraded_seconds") == 10
+    }
+  })
+}
