@@ -3,9 +3,10 @@ part proofs/analysis
 
 import ./analysis_rule { is_saved, seconds_of, was_owed_packets }
 import ./causes { Cause }
-import ./episodes { Episode, Names }
+import ./episodes { Episode }
 import ./faults { Finding }
 import ./flows { Flow, Output, Outputs }
+import ./named { Names }
 import ./reach_rule { bears_on, is_in_reach, longest_of }
 import ./reports { Report, Span }
 import ./seconds { Whereabouts }
@@ -108,7 +109,7 @@ pub fn analyze(state: State, call: Str, period: Span) -> Analysis {
 
   names = Names { participants, relays }
   Analysis {
-    episodes: names.episodes(found, period.start),
+    episodes: episodes.of_findings(found, period.start, names),
     degraded,
     summaries: summaries_in(found, period.start, names),
   }

@@ -1,6 +1,7 @@
 // These tests play out a call second by second, and let each client count it in its own intervals.
 import random
-import ./episodes { Between, OfParticipant, OfRelay, Suspect, Timeline }
+import ./episodes { Timeline }
+import ./named { Between, NamedLink, OfParticipant, OfRelay }
 import ./reports { Received, Sent, StreamState }
 import ./state { Call, Participant }
 
@@ -95,7 +96,7 @@ test "a bad uplink is found, and nothing else is blamed, however the intervals f
 ) {
   spells = [Spell { event: :bad_uplink(who), start, length: 30 }]
   found = analyze(played(clocks, spells), "c", whole_call)
-  uplink = Suspect.uplink(OfParticipant { participant: "p{who}" })
+  uplink = NamedLink.uplink(OfParticipant { participant: "p{who}" })
   expect found.episodes.any(episode => episode.span.has(start + 15))
   expect found.episodes.all(episode => episode.explanations == [[uplink]])
   expect found.degraded.size == 3 and found.degraded.all(one => one.cause == :uplink)
@@ -158,9 +159,9 @@ test "someone who was cut off is degraded for that long, whatever else went wron
 const stream_names: List<Text> = ["cam", "mic", "screen"]
 
 // The links from one person to another, given each person's relay.
-fn links_between(relays: [Text], sender: Int, receiver: Int) -> List<Suspect> {
+fn links_between(relays: [Text], sender: Int, receiver: Int) -> List<NamedLink> {
   (from, to) = (relays[sender], relays[receiver])
-  var links: List<Suspect> = [
+  var links: List<NamedLink> = [
     :uplink(OfParticipant { participant: "p{sender}" }),
     :relay(OfRelay { relay: from }),
     :downlink(OfParticipant { participant: "p{receiver}" }),

@@ -5,9 +5,10 @@ import server/http { Request }
 import server/verbs { Verbs }
 import ./access { Identity, Support }
 import ./fault_rows { Row }
+import ./named { NamedPlace }
 import ./names { Name }
 import ./state { database, State }
-import ./summaries { NamedPlace, Summary }
+import ./summaries { Summary }
 
 pub fn add_routes(edit router: http.Router<Identity>) {
   router.read("GET /calls/:call/faults", show)

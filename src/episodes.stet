@@ -1,39 +1,24 @@
 // A call's trouble as support staff read it, with names in place of numbers.
-import json { Json }
 import ./faults { Finding, Outcome }
+import ./named { NamedLink, Names }
 import ./network { Link }
 import ./reports { Span }
-
-pub data OfParticipant { participant: Text }
-pub data OfRelay { relay: Text }
-pub data Between { from: Text, to: Text }
-
-pub type Suspect =
-  | uplink(OfParticipant)
-  | downlink(OfParticipant)
-  | relay(OfRelay)
-  | relay_link(Between)
-
-pub Suspect is Json { tag = :member("kind") }
 
 // An unbroken run of seconds whose losses have the same explanations.
 pub data Episode {
   span: Span,
   outcome: Outcome,
-  explanations: List<List<Suspect>>,
+  explanations: List<List<NamedLink>>,
   senders: List<Text>,
   receivers: List<Text>,
   worst_loss_percent: Int,
 }
 
-// The names that participants' and relays' numbers stand for.
-pub data Names { participants: List<Text>, relays: List<Text> }
-
 // The episodes of `found`, which has the findings for each second from `start`.
-pub fn Names.episodes(self, found: [List<Finding>], start: Int) -> List<Episode> {
+pub fn of_findings(found: [List<Finding>], start: Int, names: Names) -> List<Episode> {
   // Each finding is told in full by an episode that has its second, and an episode has no others.
   claim every at, findings in found {
-    every finding in findings { @is_told(finding, start + at, result) }
+    every finding in findings { is_told(finding, start + at, result, names) }
   }
 
   claim every episode in result { is_troubled(episode.span, found, start) }
@@ -42,57 +27,57 @@ pub fn Names.episodes(self, found: [List<Finding>], start: Int) -> List<Episode>
   for at, findings in found {
     for done, finding in findings {
       invariant every i in 0..at {
-        every one in found[i] { @is_told(one, start + i, timeline.episodes) }
+        every one in found[i] { is_told(one, start + i, timeline.episodes, names) }
       }
 
-      invariant every one in findings[..done] { @is_told(one, start + at, timeline.episodes) }
+      invariant every one in findings[..done] { is_told(one, start + at, timeline.episodes, names) }
       invariant every episode in timeline.episodes {
         episode.span.start <= start + at and is_troubled(episode.span, found, start)
       }
 
-      timeline.add(@episode(finding, start + at))
+      timeline.add(of_finding(finding, start + at, names))
     }
   }
 
   timeline.episodes
 }
 
-spec fn Names.is_told(self, finding: Finding, second: Int, episodes: [Episode]) -> Bool {
+spec fn is_told(finding: Finding, second: Int, episodes: [Episode], names: Names) -> Bool {
   any episode in episodes {
     episode.span.start <= second < episode.span.end
       and episode.outcome == finding.outcome
-      and @names_all(episode.explanations, finding.explanations)
+      and names_all(episode.explanations, finding.explanations, names)
   }
 }
 
-// Whether `named` has each of the explanations, and no other.
-spec fn Names.names_all(self, named: [List<Suspect>], explanations: [List<Link>]) -> Bool {
+// Whether `shown` has each of the explanations, and no other.
+spec fn names_all(shown: [List<NamedLink>], explanations: [List<Link>], names: Names) -> Bool {
   opaque
-  named.size == explanations.size
+  shown.size == explanations.size
     and every links in explanations {
-      any suspects in named { @names_links(suspects, links) }
+      any listed in shown { names_links(listed, links, names) }
     }
-    and every suspects in named {
-      any links in explanations { @names_links(suspects, links) }
+    and every listed in shown {
+      any links in explanations { names_links(listed, links, names) }
     }
 }
 
-spec fn Names.names_links(self, suspects: [Suspect], links: [Link]) -> Bool {
+spec fn names_links(listed: [NamedLink], links: [Link], names: Names) -> Bool {
   every link in links {
-    any suspect in suspects { @is_name_of(suspect, link) }
+    any one in listed { is_name_of(one, link, names) }
   }
-    and every suspect in suspects {
-      any link in links { @is_name_of(suspect, link) }
+    and every one in listed {
+      any link in links { is_name_of(one, link, names) }
     }
 }
 
-spec fn Names.is_name_of(self, suspect: Suspect, link: Link) -> Bool {
-  match (suspect, link) {
-    (:uplink(named), :uplink(who)) | (:downlink(named), :downlink(who)) =>
-      @participants.get(who) == named.participant
-    (:relay(named), :relay(which)) => @relays.get(which) == named.relay
-    (:relay_link(named), :between(from, to)) =>
-      @relays.get(from) == named.from and @relays.get(to) == named.to
+spec fn is_name_of(one: NamedLink, link: Link, names: Names) -> Bool {
+  match (one, link) {
+    (:uplink(name), :uplink(who)) | (:downlink(name), :downlink(who)) =>
+      names.participants.get(who) == name.participant
+    (:relay(name), :relay(which)) => names.relays.get(which) == name.relay
+    (:relay_link(name), :between(from, to)) =>
+      names.relays.get(from) == name.from and names.relays.get(to) == name.to
     else => false
   }
 }
@@ -105,55 +90,37 @@ pub spec fn is_troubled(span: Span, found: [List<Finding>], start: Int) -> Bool 
 }
 
 // One second's finding. Everything in it is sorted, so that equal findings make equal episodes.
-fn Names.episode(self, finding: Finding, second: Int) -> Episode {
+fn of_finding(finding: Finding, second: Int, names: Names) -> Episode {
   claim result.span.start == second and result.span.end == second + 1
-  claim result.outcome == finding.outcome and @names_all(result.explanations, finding.explanations)
+  claim result.outcome == finding.outcome
+    and names_all(result.explanations, finding.explanations, names)
 
-  explanations = finding.explanations.map(links => @suspects(links))
+  explanations = finding.explanations.map(links => named_links(links, names))
   Episode {
     span: Span { start: second, end: second + 1 },
     outcome: finding.outcome,
-    explanations: explanations.sorted_by(suspects => suspects.map(suspect => suspect.order())),
-    senders: @people(finding.losses.map(loss => loss.route.sender)),
-    receivers: @people(finding.losses.map(loss => loss.route.receiver)),
+    explanations: explanations.sorted_by(links => links.map(link => link.order())),
+    senders: people(finding.losses.map(loss => loss.route.sender), names),
+    receivers: people(finding.losses.map(loss => loss.route.receiver), names),
     worst_loss_percent: finding.losses.map(loss => loss.percent).max()
       else panic("a finding has a loss"),
   }
 }
 
-fn Names.people(self, numbers: [Int]) -> List<Text> {
-  Set.of(numbers).map(number => copy @participants[number]).sorted()
+fn people(numbers: [Int], names: Names) -> List<Text> {
+  Set.of(numbers).map(number => copy names.participants[number]).sorted()
 }
 
-fn Names.suspects(self, links: [Link]) -> List<Suspect> {
-  claim @names_links(result, links)
+fn named_links(links: [Link], names: Names) -> List<NamedLink> {
+  claim names_links(result, links, names)
 
-  links.map(link => @suspect(link)).sorted_by(suspect => suspect.order())
-}
-
-pub fn Names.suspect(self, link: Link) -> Suspect {
-  match link {
-    :uplink(who) => :uplink(OfParticipant { participant: @participants[who] })
-    :downlink(who) => :downlink(OfParticipant { participant: @participants[who] })
-    :relay(which) => :relay(OfRelay { relay: @relays[which] })
-    :between(from, to) => :relay_link(Between { from: @relays[from], to: @relays[to] })
-  }
-}
-
-// The order in which a packet meets them.
-pub fn Suspect.order(self) -> (Int, Text, Text) {
-  match self {
-    :uplink(link) => (0, link.participant, "")
-    :relay(link) => (1, link.relay, "")
-    :relay_link(link) => (2, link.from, link.to)
-    :downlink(link) => (3, link.participant, "")
-  }
+  links.map(link => names.link(link)).sorted_by(link => link.order())
 }
 
 // Episodes in the order that they began. `latest` has the position of each diagnosis's last one.
 pub type Timeline {
   pub readonly episodes: List<Episode> = [],
-  latest: Map<(Outcome, List<List<Suspect>>), Int> = Map(),
+  latest: Map<(Outcome, List<List<NamedLink>>), Int> = Map(),
 }
   claim every diagnosis, at in @latest {
     @episodes.get(at) is some(episode)

@@ -1,3 +1,4 @@
+import json
 import ./faults { Loss }
 import ./network { Route }
 
@@ -5,7 +6,7 @@ const names = Names { participants: ["cy", "ann", "bo"], relays: ["fra", "nyc"] 
 
 fn episode(second: Int, receiver: Int, percent: Int, explanations: List<List<Link>>) -> Episode {
   loss = Loss { route: Route { sender: 1, receiver, relays: (0, 1) }, percent }
-  names.episode(Finding { losses: [loss], outcome: :explained, explanations }, second)
+  of_finding(Finding { losses: [loss], outcome: :explained, explanations }, second, names)
 }
 
 test "every tied explanation is named, in the order that a packet meets them" {
@@ -38,6 +39,6 @@ test "an episode has every sender, and the worst of all its losses" {
     List.filled(1, Finding { losses, outcome: :explained, explanations: [[:relay(0)]] })
   })
 
-  [only] = names.episodes(found, 0) else panic("there's one episode")
+  [only] = of_findings(found, 0, names) else panic("there's one episode")
   expect only.senders == ["ann", "bo", "cy"] and only.worst_loss_percent == 30
 }

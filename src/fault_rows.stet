@@ -1,7 +1,7 @@
 // A place's row and a call's verdict, as both support staff and engineers read them.
 import json { Json }
-import ./episodes { Suspect }
-import ./summaries { Fault, Faults, NamedPlace }
+import ./named { NamedLink, NamedPlace }
+import ./summaries { Fault, Faults }
 import ./summary_rule { certain_at, possible_at }
 
 pub data Row is Json {
@@ -10,14 +10,14 @@ pub data Row is Json {
   possible_seconds: Int,
   start: Moment,
   end: Moment,
-  links: List<Suspect>,
+  links: List<NamedLink>,
 }
 
 // The highest score comes first.
 pub fn ranked(faults: Faults, score: fn(Fault) -> (Int, Int)) -> List<Row> {
   places = faults.keys().sorted_by(place => {
     (first, second) = score(faults[place])
-    (-first, -second, order_of(place))
+    (-first, -second, place.order())
   })
 
   places.map(place => row_of(place, faults[place]))
@@ -47,14 +47,6 @@ pub fn verdict(faults: Faults, degraded_seconds: Int) -> List<NamedPlace> {
   ranked_in_call(faults)
     .filter(row => 2 * (row.certain_seconds + row.possible_seconds) >= degraded_seconds)
     .map(row => copy row.place)
-}
-
-fn order_of(place: NamedPlace) -> (Int, Text, Text) {
-  match place {
-    :participant(whose) => (0, whose.participant, "")
-    :relay(which) => (1, which.relay, "")
-    :relay_pair(pair) => (2, pair.relays.0, pair.relays.1)
-  }
 }
 
 fn row_of(place: NamedPlace, fault: Fault) -> Row {

@@ -4,7 +4,7 @@ import server/rules
 import server/scenarios {
   becomes_true, power_loss, run_command, send_sigterm, set_disk_fault, start, wait,
 }
-import ./episodes
+import ./named { NamedLink, NamedPlace, OfRelay }
 import ./reports
 import ./scenes/call_verdicts { play_shrinking_call }
 import ./scenes/clearing { play_unattached_listener }
@@ -40,8 +40,8 @@ fn drop_summaries(edit stored: state.State) {
 
 // Puts all of the saved trouble down to fra, and leaves nothing pending or to be queued.
 fn blame_fra(edit stored: state.State) {
-  fra = episodes.OfRelay { relay: "fra" }
-  link = episodes.Suspect.relay(fra)
+  fra = OfRelay { relay: "fra" }
+  link = NamedLink.relay(fra)
   for key in stored.episodes.all().keys() {
     _ = stored.episodes.update(key, episode => episode.explanations = [[link]])
   }
@@ -49,7 +49,7 @@ fn blame_fra(edit stored: state.State) {
   for (call, minute, name) in stored.summaries.all().keys() {
     span = reports.Span { start: minute, end: minute + 3 }
     fault = summaries.Fault { certain_seconds: 3, possible_seconds: 0, span, links: Set.of([link]) }
-    faults = Map.of_pairs([(summaries.NamedPlace.relay(fra), fault)])
+    faults = Map.of_pairs([(NamedPlace.relay(fra), fault)])
     stored.summaries.put((call, minute, name), summaries.Summary { located_seconds: 3, faults })
     stored.relay_faults.put((minute, call), state.RelayFaults { faults })
   }

@@ -5,8 +5,9 @@ import server/http { Request }
 import server/verbs { Verbs }
 import ./access { Engineer, Identity }
 import ./fault_rows
+import ./named { NamedPlace }
 import ./state { database, State }
-import ./summaries { Faults, NamedPlace, Summary }
+import ./summaries { Faults, Summary }
 import ./times
 
 const max_worst_calls = 5

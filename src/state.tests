@@ -1,8 +1,8 @@
 // These tests break each rule in `State.rules` on purpose. The routes never do, so nothing else
 // would notice if a rule were weakened or removed.
-import ./episodes { OfParticipant, OfRelay, Suspect }
+import ./named { NamedLink, NamedPlace, OfParticipant, OfRelay }
 import ./reports { Span }
-import ./summaries { Fault, NamedPlace }
+import ./summaries { Fault }
 
 const report = Report { span: Span { start: 0, end: 5 }, sent: [], received: [] }
 const ann = "client:standup/ann"
@@ -59,7 +59,7 @@ test "the engineers' totals are the sum of the calls' tallies" {
   expect not is_allowed("", s => s.totals.put((0, "uplink", "eu", "1"), 1))
 }
 
-fn save_relay_fault(edit state: State, place: NamedPlace, link: Suspect) {
+fn save_relay_fault(edit state: State, place: NamedPlace, link: NamedLink) {
   fault = Fault {
     certain_seconds: 5,
     possible_seconds: 0,

@@ -1,32 +1,15 @@
 // Adds up degraded seconds by the place at fault, from one second to any number of calls.
-import json { Json }
 import ./blame { Blamed }
 import ./causes { is_degraded }
-import ./episodes { Names, OfParticipant, OfRelay, Suspect }
 import ./faults { Finding }
+import ./named { NamedLink, NamedPlace, Names }
 import ./reports { Span }
 import ./summary_rule {
   adds_up, adds_up_relays, certain_at, is_at, is_certain_for, is_possible_for, possible_at,
 }
 
-pub data OfPair { relays: (Text, Text) }
-
-// A `network.Place`, with names in place of numbers.
-pub type NamedPlace = participant(OfParticipant) | relay(OfRelay) | relay_pair(OfPair)
-pub NamedPlace is Json { tag = :member("kind") }
-
-pub fn place_of(link: Suspect) -> NamedPlace {
-  match link {
-    :uplink(whose) | :downlink(whose) => :participant(whose)
-    :relay(which) => :relay(which)
-    :relay_link(ends) => :relay_pair(OfPair {
-      relays: if ends.from < ends.to { (ends.from, ends.to) } else { (ends.to, ends.from) },
-    })
-  }
-}
-
 // What counts against one place. `span` runs from its first second to its last.
-pub data Fault { certain_seconds: Int, possible_seconds: Int, span: Span, links: Set<Suspect> }
+pub data Fault { certain_seconds: Int, possible_seconds: Int, span: Span, links: Set<NamedLink> }
 
 pub fn Fault.seconds(self) -> Int { @certain_seconds + @possible_seconds }
 
@@ -144,8 +127,8 @@ fn faults_in(blamed: [Blamed], second: Span, names: Names) -> Faults {
   var faults: Faults = Map()
   possible = Fault { certain_seconds: 0, possible_seconds: 1, span: second, links: Set() }
   for one in blamed {
-    link = names.suspect(one.link)
-    edit fault = faults.get_or_insert(place_of(link), possible)
+    link = names.link(one.link)
+    edit fault = faults.get_or_insert(link.place(), possible)
     fault.links.add(link)
     if one.is_certain {
       fault.certain_seconds = 1

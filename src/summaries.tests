@@ -1,5 +1,5 @@
-import ./episodes { Between }
 import ./faults { Loss }
+import ./named { OfParticipant, OfRelay }
 import ./network { Link, Route }
 
 // A participant may have a relay's name.
@@ -25,7 +25,7 @@ test "each degraded second is located, tied or unexplained" {
     certain_seconds: 2,
     possible_seconds: 0,
     span: Span { start: 101, end: 105 },
-    links: Set.of([names.suspect(:uplink(0))]),
+    links: Set.of([names.link(:uplink(0))]),
   }
 
   expect summary.faults[relay].possible_seconds == 2 and summary.faults.size == 3
@@ -36,11 +36,4 @@ test "a place that two findings blame gets the second once, as certain if either
   (sure, tie) = (finding([[:uplink(0)]]), finding([[:uplink(0)], [:relay(1)]]))
   fault = of_receiver([[sure, tie], [tie, sure], [tie, tie]], 0, 1, names).faults[sender]
   expect (fault.certain_seconds, fault.possible_seconds) == (2, 1)
-}
-
-test "both directions between two relays are one pair, whose names are sorted" {
-  for (from, to) in [("nyc", "fra"), ("fra", "nyc")] {
-    expect json.encode(place_of(:relay_link(Between { from, to })))
-      == `{"kind":"relay_pair","relays":["fra","nyc"]}`
-  }
 }

@@ -1,9 +1,9 @@
 // What a summary's figures have to be, given each second's findings. None of this runs.
 import ./blame_rule { is_blamed, is_certain }
-import ./episodes { Names }
 import ./faults { Finding }
+import ./named { NamedPlace, Names }
 import ./network { Link }
-import ./summaries { Faults, NamedPlace, Summary }
+import ./summaries { Faults, Summary }
 
 pub spec fn certain_at(faults: Faults, place: NamedPlace) -> Int {
   faults.get(place)?.certain_seconds else 0

@@ -4,8 +4,9 @@ import json { Json }
 import server/http { Request }
 import server/verbs { Verbs }
 import ./access { Identity, Support }
-import ./episodes { Episode, Suspect, Timeline }
+import ./episodes { Episode, Timeline }
 import ./faults { Outcome }
+import ./named { NamedLink }
 import ./names { Name }
 import ./state { database, State }
 import ./times
@@ -44,7 +45,7 @@ data EpisodeView {
   receivers: List<Text>,
   worst_loss_percent: Int,
   outcome: Outcome,
-  explanations: List<List<Suspect>>,
+  explanations: List<List<NamedLink>>,
 }
 
 fn show(_: Support, request: Request, call: Name, wanted: Wanted) -> TimelineView {

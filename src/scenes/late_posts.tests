@@ -11,7 +11,7 @@ import ./support/replies {
   with_calls,
 }
 import ./support/requests {
-  at, attachment, faults_of, got, post_reports, relays, report, sent, timeline_of, totals,
+  at, faults_of, got, post_reports, relays, report, sent, timeline_of, totals,
 }
 
 with scenarios
