@@ -2,6 +2,7 @@
 part proofs/analysis
 
 import ./analysis_rule { is_saved, seconds_of, was_owed_packets }
+import ./blame_rule { is_degraded }
 import ./causes { Cause }
 import ./episodes { Episode }
 import ./faults { Finding }

@@ -1,6 +1,5 @@
 // Says which links are blamed for one participant's losses in one second.
-import ./blame_rule { is_blamed, is_certain, is_crossed }
-import ./causes { is_degraded }
+import ./blame_rule { is_blamed, is_certain, is_crossed, is_degraded }
 import ./faults { Finding }
 import ./network { Link }
 
@@ -23,7 +22,6 @@ pub fn of_second(findings: [Finding], receiver: Int) -> List<Blamed>? {
   if has_lost { all } else { none }
 }
 
-// An explanation blames those of its links that the participant's lossy routes crossed.
 fn of_finding(finding: Finding, receiver: Int) -> List<Blamed>? {
   claim (result is not none) == is_degraded([finding], receiver)
   claim if result is some(blamed) {
@@ -36,18 +34,41 @@ fn of_finding(finding: Finding, receiver: Int) -> List<Blamed>? {
     }
   }
 
+  blamed = try by_explanation(finding, receiver)
+  var all = Set<Link>()
+  for at, links in blamed {
+    invariant every link: Link {
+      all.has(link) == any done in blamed[..at] { done.has(link) }
+    }
+
+    all.extend(links)
+  }
+
+  prove every link: Link { all.has(link) == is_blamed(link, finding, receiver) }
+  all.keys().map(link => Blamed {
+    link,
+    is_certain: blamed.all(links => links.any(other => other.place() == link.place())),
+  })
+}
+
+// The links that each of the finding's explanations blames, which are those of its links that the
+// participant's lossy routes crossed. It's none if the finding has no loss of theirs.
+pub fn by_explanation(finding: Finding, receiver: Int) -> List<List<Link>>? {
+  claim (result is not none) == is_degraded([finding], receiver)
+  claim if result is some(blamed) {
+    blamed.size == finding.explanations.size and every at, links in finding.explanations {
+      every link: Link {
+        blamed[at].has(link) == (links.has(link) and is_crossed(link, finding, receiver))
+      }
+    }
+  }
+
   theirs = finding.losses.filter(loss => loss.route.receiver == receiver)
   if theirs.is_empty() { return none }
   crossed = theirs.flat_map(loss => loss.route.links())
   prove every link: Link { crossed.has(link) == is_crossed(link, finding, receiver) }
 
-  blamed = finding.explanations.flat_map(links => links.filter(link => crossed.has(link)))
-  Set.of(blamed).keys().map(link => Blamed {
-    link,
-    is_certain: finding.explanations.all(links => {
-      links.any(other => other.place() == link.place() and crossed.has(other))
-    }),
-  })
+  finding.explanations.map(links => links.filter(link => crossed.has(link)))
 }
 
 // Whether `blamed` has what each finding says of each link that it blames, and nothing else.

@@ -1,7 +1,13 @@
-// Which places a participant's degraded second has to count for. None of this runs.
+// When a participant's second is degraded, and which places it has to count for. None of this runs.
 import ./fault_rule { is_best, is_right }
 import ./faults { Finding }
 import ./network { Cleared, Link, Place }
+
+pub spec fn is_degraded(findings: [Finding], receiver: Int) -> Bool {
+  any finding in findings {
+    any loss in finding.losses { loss.route.receiver == receiver }
+  }
+}
 
 // Whether the link is on the route of one of the receiver's losses in this finding.
 pub spec fn is_crossed(link: Link, finding: Finding, receiver: Int) -> Bool {

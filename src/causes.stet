@@ -1,6 +1,8 @@
 // Gives each of a participant's degraded seconds exactly one cause.
 import json { Json }
-import ./faults { Finding, Loss }
+import ./blame
+import ./blame_rule { is_degraded }
+import ./faults { Finding }
 import ./network { Link }
 
 // `multiple` means that every explanation has faults of different kinds hitting the participant at
@@ -25,34 +27,25 @@ pub fn degraded_seconds(seconds: [List<Finding>], receiver: Int) -> Map<Cause, I
   counts
 }
 
-pub spec fn is_degraded(findings: [Finding], receiver: Int) -> Bool {
-  any finding in findings {
-    any loss in finding.losses { loss.route.receiver == receiver }
-  }
-}
-
 fn cause_of_second(findings: [Finding], receiver: Int) -> Cause? {
   claim (result is not none) == is_degraded(findings, receiver)
 
   var has_lost = false, readings = List<Cause>()
   for finding in findings {
-    theirs = finding.losses.filter(loss => loss.route.receiver == receiver)
-    if theirs.is_empty() { continue }
+    blamed = blame.by_explanation(finding, receiver) else continue
     has_lost = true
-    readings = together(readings, readings_of(theirs, finding.explanations))
+    readings = together(readings, blamed.map(links => reading_of(links)))
   }
 
   if not has_lost { return none }
-  shared(readings, :ambiguous) else :unexplained
+  first = readings.first() else return :unexplained
+  if readings.all(reading => reading == first) { first } else { :ambiguous }
 }
 
-// What each explanation says the cause of these losses is.
-fn readings_of(losses: [Loss], explanations: [List<Link>]) -> List<Cause> {
-  crossed = losses.flat_map(loss => loss.route.links())
-  explanations.map(links => {
-    kinds = links.filter(link => crossed.has(link)).map(link => kind_of(link))
-    shared(kinds, :multiple) else panic("an explanation has a link on each lossy route")
-  })
+// The cause according to an explanation that blames these links.
+fn reading_of(blamed: [Link]) -> Cause {
+  first = blamed.first() else panic("an explanation has a link on each lossy route")
+  if blamed.all(link => kind_of(link) == kind_of(first)) { kind_of(first) } else { :multiple }
 }
 
 // Any of one finding's readings can go with any of another's. A finding with none adds nothing,
@@ -67,12 +60,6 @@ fn together(ours: [Cause], theirs: [Cause]) -> List<Cause> {
   }
 
   both
-}
-
-// The cause that they all are, or `otherwise` if they differ. It's none if there aren't any.
-fn shared(causes: [Cause], otherwise: Cause) -> Cause? {
-  first = try causes.first()
-  if causes.all(cause => cause == first) { first } else { otherwise }
 }
 
 table kind_of(link: Link) -> Cause {

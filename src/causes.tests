@@ -1,3 +1,4 @@
+import ./faults { Loss }
 import ./network { Carried, Cleared, Route }
 
 // Participant 9 lost packets from each of these senders, who are on another relay.

@@ -1,6 +1,6 @@
 // Adds up degraded seconds by the place at fault, from one second to any number of calls.
 import ./blame { Blamed }
-import ./causes { is_degraded }
+import ./blame_rule { is_degraded }
 import ./faults { Finding }
 import ./named { NamedLink, NamedPlace, Names }
 import ./reports { Span }

@@ -9,7 +9,7 @@ spec fn are_distinct(names: [Text]) -> Bool {
 
 spec fn counts_each(degraded: [Degraded], found: [List<Finding>], participants: [Text]) -> Bool {
   every number, name in participants {
-    seconds_of(name, degraded) == found.count(findings => causes.is_degraded(findings, number))
+    seconds_of(name, degraded) == found.count(findings => is_degraded(findings, number))
   } and every name: Text { participants.has(name) or seconds_of(name, degraded) == 0 }
 }
 
@@ -19,7 +19,7 @@ spec fn summarizes_each(
   participants: [Text],
 ) -> Bool {
   every number, name in participants {
-    degraded_of(name, all) == found.count(findings => causes.is_degraded(findings, number))
+    degraded_of(name, all) == found.count(findings => is_degraded(findings, number))
   } and every name: Text { participants.has(name) or not all.has(name) }
 }
 
@@ -62,7 +62,7 @@ proof fn only_owed_seconds_count(
 ) {
   require 0 <= number < participants.size, found.size == period.end - period.start
   require are_owed(found, state, call, participants, period)
-  claim found.count(findings => causes.is_degraded(findings, number))
+  claim found.count(findings => is_degraded(findings, number))
     <= range_list(period.start, period.end)
       .count(second => was_owed_packets(state, call, participants[number], second))
 }
