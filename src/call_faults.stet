@@ -9,6 +9,7 @@ import ./named { NamedPlace }
 import ./names { Name }
 import ./state { database, State }
 import ./summaries { Summary }
+import ./summary_rule { is_saved }
 
 pub fn add_routes(edit router: http.Router<Identity>) {
   router.read("GET /calls/:call/faults", show)
@@ -41,9 +42,23 @@ fn show(_: Support, request: Request, call: Name, wanted: Wanted) -> FaultsView 
   })
 }
 
-fn summary_of(state: State, call: Str, participant: Name?) -> Summary {
+// Adds up a call's minutes, for one participant or for all. Support's verdict and the engineers'
+// both come from this, since they have to agree.
+pub fn summary_of(
+  state: State,
+  call: Str,
+  participant: Name? = none,
+  from: Int = 0,
+  to: Int = Int.max_value(),
+) -> Summary {
+  claim every place, _ in result.faults { is_saved(place, state, call) }
+
   var summary = Summary {}
-  for row in state.summaries.all().under(call) {
+  for row in state.summaries.all().under(call).from((call, from)).before((call, to)) {
+    invariant every place: NamedPlace {
+      if summary.faults.has(place) { is_saved(place, state, call) }
+    }
+
     if participant is some(name) and row.key().2 != name { continue }
     summary.add(row.value())
   }

@@ -13,13 +13,19 @@ pub data Row is Json {
   links: List<NamedLink>,
 }
 
-// The highest score comes first.
-pub fn ranked(faults: Faults, score: fn(Fault) -> (Int, Int)) -> List<Row> {
-  places = faults.keys().sorted_by(place => {
-    (first, second) = score(faults[place])
-    (-first, -second, place.order())
-  })
+// What a place or a call is ranked by.
+pub data Score { seconds: Int = 0, tiebreaker: Int = 0 }
 
+pub fn Score.add(edit self, other: Score) {
+  @seconds += other.seconds
+  @tiebreaker += other.tiebreaker
+}
+
+// The highest score comes first.
+pub fn Score.order(self) -> (Int, Int) { (-@seconds, -@tiebreaker) }
+
+pub fn ranked(faults: Faults, score_of: fn(Fault) -> Score) -> List<Row> {
+  places = faults.keys().sorted_by(place => (score_of(faults[place]).order(), place.order()))
   places.map(place => row_of(place, faults[place]))
 }
 
@@ -34,7 +40,7 @@ pub fn ranked_in_call(faults: Faults) -> List<Row> {
     any row in result { row.place == place }
   }
 
-  ranked(faults, fault => (fault.seconds(), fault.certain_seconds))
+  ranked(faults, fault => Score { seconds: fault.seconds(), tiebreaker: fault.certain_seconds })
 }
 
 // The places that at least half of a call's degraded seconds count for.

@@ -4,10 +4,12 @@ import json { Json }
 import server/http { Request }
 import server/verbs { Verbs }
 import ./access { Engineer, Identity }
-import ./fault_rows
+import ./call_faults
+import ./fault_rows { Score }
 import ./named { NamedPlace }
 import ./state { database, State }
-import ./summaries { Faults, Summary }
+import ./summaries { Fault, Faults }
+import ./summary_rule { is_saved }
 import ./times
 
 const max_worst_calls = 5
@@ -36,33 +38,32 @@ fn show(_: Engineer, request: Request, wanted: Wanted) -> RelaysView {
   })
 }
 
-// The seconds that one call gave one place.
-type Share { certain_seconds: Int = 0, possible_seconds: Int = 0 }
+// Ties from two-person calls pile up on busy relays, so the certain seconds decide the order, both
+// of the rows and of each row's calls.
+fn score_of(fault: Fault) -> Score {
+  Score { seconds: fault.certain_seconds, tiebreaker: fault.possible_seconds }
+}
 
-// Ties from two-person calls pile up on busy relays, so the certain seconds decide the order.
 fn rows_of(state: State, from: Int, to: Int) -> List<Row> {
-  var all: Faults = Map(), shares = Map<NamedPlace, Map<Text, Share>>()
+  var all: Faults = Map(), scores = Map<NamedPlace, Map<Text, Score>>()
   for row in state.relay_faults.all().from(from).before(to) {
     (_, call) = row.key()
     faults = row.value().faults
     summaries.add_faults(edit all, faults)
     for place, fault in faults {
-      edit share = shares.get_or_insert(place, Map()).get_or_insert(call, Share {})
-      share.certain_seconds += fault.certain_seconds
-      share.possible_seconds += fault.possible_seconds
+      scores.get_or_insert(place, Map()).get_or_insert(call, Score {}).add(score_of(fault))
     }
   }
 
-  fault_rows.ranked(all, fault => (fault.certain_seconds, fault.possible_seconds)).map(row => {
-    by_call = shares[row.place]
+  fault_rows.ranked(all, score_of).map(row => {
+    by_call = scores[row.place]
     Row { fault: format.Flat { value: row }, calls: by_call.size, worst_calls: worst_of(by_call) }
   })
 }
 
-fn worst_of(by_call: Map<Text, Share>) -> List<Text> {
-  ranked =
-    by_call.map((call, share) => (-share.certain_seconds, -share.possible_seconds, copy call))
-  ranked.sorted().first_items(max_worst_calls).map(((_, _, call)) => copy call)
+fn worst_of(by_call: Map<Text, Score>) -> List<Text> {
+  ranked = by_call.map((call, score) => (score.order(), copy call)).sorted()
+  ranked.first_items(max_worst_calls).map(((_, call)) => copy call)
 }
 
 fn verdicts_of(state: State, rows: [Row], from: Int, to: Int) -> List<CallVerdict> {
@@ -86,15 +87,7 @@ fn verdict_of(state: State, call: Str, from: Int, to: Int) -> CallVerdict {
     place is not :participant(_) and is_saved(place, state, call)
   }
 
-  var summary = Summary {}
-  for row in state.summaries.all().under(call).from((call, from)).before((call, to)) {
-    invariant every place: NamedPlace {
-      if summary.faults.has(place) { is_saved(place, state, call) }
-    }
-
-    summary.add(row.value())
-  }
-
+  summary = call_faults.summary_of(state, call, from: from, to: to)
   degraded_seconds = summary.degraded_seconds()
   places = fault_rows.verdict(summary.faults, degraded_seconds)
   verdict = places.filter(place => place is not :participant(_))
@@ -103,11 +96,5 @@ fn verdict_of(state: State, call: Str, from: Int, to: Int) -> CallVerdict {
     degraded_seconds,
     verdict,
     participants_in_verdict: places.size - verdict.size,
-  }
-}
-
-spec fn is_saved(place: NamedPlace, state: State, call: Str) -> Bool {
-  any key: (Text, Int, Text) {
-    key.0 == call and state.summaries.row(key) is some(saved) and saved.faults.has(place)
   }
 }

@@ -3,6 +3,7 @@ import ./blame_rule { is_blamed, is_certain }
 import ./faults { Finding }
 import ./named { NamedPlace, Names }
 import ./network { Link }
+import ./state { State }
 import ./summaries { Faults, Summary }
 
 pub spec fn certain_at(faults: Faults, place: NamedPlace) -> Int {
@@ -73,5 +74,12 @@ pub spec fn adds_up(faults: Faults, all: [Summary], place: NamedPlace) -> Bool {
 pub spec fn adds_up_relays(faults: Faults, all: [Summary]) -> Bool {
   every place: NamedPlace {
     if place is :participant(_) { not faults.has(place) } else { adds_up(faults, all, place) }
+  }
+}
+
+// Whether any of the call's saved summaries has the place.
+pub spec fn is_saved(place: NamedPlace, state: State, call: Str) -> Bool {
+  any key: (Text, Int, Text) {
+    key.0 == call and state.summaries.row(key) is some(saved) and saved.faults.has(place)
   }
 }
