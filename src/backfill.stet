@@ -4,7 +4,7 @@ import server/saved_state { Tx }
 import ./analysis
 import ./reports { max_interval, Span }
 import ./results
-import ./state { database, State }
+import ./state { before_first_call, database, State }
 
 const batch_size = 1_000
 
@@ -21,7 +21,7 @@ pub fn queue_old_minutes() {
 
 fn start_over(edit state: State, edit tx: Tx) {
   state.analysis_version = analysis.version
-  state.backfill_after = ("", 0)
+  state.backfill_after = before_first_call
 
   // A pending minute may have trouble but no tally yet, though the next one is already analyzed.
   for (call, start) in state.stale.all().keys() { queue_around(edit state, edit tx, call, start) }

@@ -101,7 +101,6 @@ fn save(edit state: State, edit tx: Tx, minute: Minute, analyzed: Analyzed) {
 
   key = (minute.call, Int(minute.start))
   replace_results(edit state, minute, analyzed.analysis)
-  replace_summaries(edit state, minute, analyzed.analysis.summaries)
 
   // If more evidence came during the analysis, go round again.
   if state.stale.get(key)?.revision == analyzed.revision {
@@ -115,15 +114,31 @@ fn replace_results(edit state: State, minute: Minute, found: Analysis) {
   // The minute's saved episodes are this analysis's, and no others.
   claim has_episodes(state, minute, found.episodes)
 
-  key = (minute.call, Int(minute.start))
-  _ = state.episodes.remove_range(:under(key))
-  for at, episode in found.episodes {
-    invariant has_episodes(state, minute, found.episodes[..at])
+  replace_episodes(edit state, minute, found.episodes)
+  remove_tallies(edit state, minute)
+  add_tallies(edit state, minute, found.degraded)
+  replace_summaries(edit state, minute, found.summaries)
+}
+
+fn replace_episodes(edit state: State, minute: Minute, found: [Episode]) {
+  claim has_episodes(state, minute, found)
+
+  _ = state.episodes.remove_range(:under((minute.call, Int(minute.start))))
+  for at, episode in found {
+    invariant has_episodes(state, minute, found[..at])
 
     state.episodes.insert((minute.call, minute.start, at), episode)
   }
+}
 
-  old_keys = state.tallies.keys_in(:under(key))
+// Also takes them out of the totals.
+fn remove_tallies(edit state: State, minute: Minute) {
+  claim every one: (Text, Int, Text, Text) {
+    is_removed = one.0 == minute.call and one.1 == minute.start
+    identical(state.tallies.row(one), if is_removed { none } else { (old state).tallies.row(one) })
+  }
+
+  old_keys = state.tallies.keys_in(:under((minute.call, Int(minute.start))))
   for done, old_key in old_keys {
     invariant every one: (Text, Int, Text, Text) {
       identical(
@@ -138,20 +153,19 @@ fn replace_results(edit state: State, minute: Minute, found: Analysis) {
   }
 
   prove every one in old_keys { one.0 == minute.call and one.1 == minute.start }
-  prove every one: (Text, Int, Text, Text) {
-    identical(
-      state.tallies.row(one),
-      if one.0 == minute.call and one.1 == minute.start {
-        none
-      } else {
-        (old state).tallies.row(one)
-      },
-    )
+}
+
+// Also adds them to the totals. The minute has to have none yet.
+fn add_tallies(edit state: State, minute: Minute, found: [Degraded]) {
+  proved require every one: (Text, Int, Text, Text) {
+    if one.0 == minute.call and one.1 == minute.start { state.tallies.row(one) is none }
   }
 
+  claim has_replaced(old state, state, minute.call, minute.start, found)
+
   hour = minute.start / 3_600 * 3_600
-  for done, Degraded { participant, cause, seconds } in found.degraded {
-    invariant has_replaced(old state, state, minute.call, minute.start, found.degraded[..done])
+  for done, Degraded { participant, cause, seconds } in found {
+    invariant has_replaced(old state, state, minute.call, minute.start, found[..done])
 
     labels = state.participants.get((minute.call, participant)) else panic("nobody is ever removed")
     group: Group = (hour, cause.name, labels.region, labels.client_version)
@@ -169,6 +183,7 @@ fn add_to_total(edit state: State, group: Group, seconds: Int) {
   if total == 0 { state.totals.remove(group) } else { state.totals.put(group, total) }
 }
 
+// Also replaces the engineers' row for the minute.
 fn replace_summaries(edit state: State, minute: Minute, found: Map<Text, Summary>) {
   // The minute's saved summaries are these and no others, and the engineers' row adds them up.
   claim every name: Text {

@@ -40,11 +40,16 @@ pub StaleIndexes is store.Indexes<(Text, Int), Stale> {
 // An hour's first second, a cause, a region and a client version.
 pub type Group = (Int, Text, Text, Text)
 
-// One participant's degraded seconds in one minute, with one cause.
+// One participant's degraded seconds in one minute, with one cause. The same seconds are also saved
+// as a `Summary`, by place. Neither can be worked out from the other, since a second has exactly
+// one cause, but counts for any number of places.
 pub data Tally { group: Group, seconds: Int }
 
 // The relays' part of one call's summaries, for one minute.
 pub data RelayFaults { faults: Faults }
+
+// A call and a minute that sort before all real ones, since no call's id is empty.
+pub const before_first_call: (Text, Int) = ("", 0)
 
 pub type State {
   pub calls: Table<Text, Call, OnDisk> = Table(),
@@ -80,7 +85,7 @@ pub type State {
 
   // The last call and minute that src/backfill.stet has queued, or none once it has queued them
   // all.
-  pub backfill_after: (Text, Int)? = ("", 0),
+  pub backfill_after: (Text, Int)? = before_first_call,
 
   // The version of the analysis that the saved results are from, or are being brought up to.
   pub analysis_version: Int = 0,

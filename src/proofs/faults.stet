@@ -2,6 +2,10 @@
 // their numbers.
 part of faults
 
+// The most items that any List can hold. A lemma's lists have no such limit, so it has to require
+// this of one that it uses as a `List<Place>` of fault_rule.stet. It rules out no real input.
+const max_list_size = 1 << 48
+
 spec fn losses_of(cases: [Case]) -> [Loss] { cases.map(case => case.loss) }
 
 spec fn is_distinct(known: [Place]) -> Bool {
@@ -21,7 +25,7 @@ spec fn is_case(case: Case, known: [Place], cleared: Cleared) -> Bool {
 }
 
 spec fn are_cases(cases: [Case], known: [Place], cleared: Cleared) -> Bool {
-  known.size <= 1 << 48
+  known.size <= max_list_size
     and is_distinct(known)
     and every case in cases { is_case(case, known, cleared) }
 }
@@ -146,7 +150,7 @@ proof fn smallest_is_best(
 
 // Each place of a best explanation is the only one there that could cause some loss.
 proof fn is_needed(place: Place, places: [Place], losses: [Loss], cleared: Cleared) {
-  require is_best(places, losses, cleared), places.has(place), places.size <= 1 << 48
+  require is_best(places, losses, cleared), places.has(place), places.size <= max_list_size
   claim any loss in losses { needs(loss, place, places, cleared) }
 
   spec others = places.filter(other => other != place)
@@ -169,7 +173,7 @@ proof fn subset_of_best_is_same(
 ) {
   require are_cases(cases, known, cleared),
     is_best(places, losses_of(cases), cleared),
-    places.size <= 1 << 48
+    places.size <= max_list_size
   require covers.explains(found, cases.map(case => case.places))
   require covers.is_subset(found, numbers_for(places, known))
   claim every number, place in known { found.has(number) == places.has(place) }
