@@ -2,16 +2,16 @@
 import ./flows { Flow, Judged, Output, StreamId }
 import ./loss_rule
 import ./reports { Received, Report, Sent, Span }
-import ./streams { Count, is_as_bad, Verdict }
+import ./streams { Count, is_as_bad, Rating }
 
 pub spec fn is_founded(flow: Flow, outputs: [Output], heard: [Report]) -> Bool {
   any id: StreamId {
-    any at in 0..heard_counts(heard, id).size { is_verdict_on(flow, outputs, heard, id, at) }
+    any at in 0..heard_counts(heard, id).size { is_rating_of(flow, outputs, heard, id, at) }
   }
 }
 
 // Whether the flow is what the rule makes of interval `at` of the stream `id`.
-pub spec fn is_verdict_on(
+pub spec fn is_rating_of(
   flow: Flow,
   outputs: [Output],
   heard: [Report],
@@ -22,7 +22,7 @@ pub spec fn is_verdict_on(
   0 <= at < received.size
     and is_sender(outputs, id.0, flow.sender)
     and received[at].span == flow.span
-    and loss_rule.is_verdict(sent_counts(outputs, id), received, at, flow.verdict)
+    and loss_rule.is_rating(sent_counts(outputs, id), received, at, flow.rating)
 }
 
 // Whether each stream that the flow lists is right about the sender's stream of that name.
@@ -40,8 +40,8 @@ pub spec fn lists_truly(flow: Flow, outputs: [Output], heard: [Report]) -> Bool 
 pub spec fn is_judged(stream: Judged, span: Span, sent: [Count], received: [Count]) -> Bool {
   stream.sent.counts == sent and any at, got in received {
     got.span == span
-      and loss_rule.is_verdict(sent, received, at, stream.verdict)
-      and if stream.verdict is :lossy(_) { stream.lost == loss_rule.lost_in(sent, received, at) }
+      and loss_rule.is_rating(sent, received, at, stream.rating)
+      and if stream.rating is :lossy(_) { stream.lost == loss_rule.lost_in(sent, received, at) }
   }
 }
 
@@ -49,7 +49,7 @@ pub spec fn is_judged(stream: Judged, span: Span, sent: [Count], received: [Coun
 // lost.
 pub spec fn hold_loss(seconds: [Int], flow: Flow) -> Bool {
   every stream in flow.streams {
-    if stream.verdict is :lossy(_) {
+    if stream.rating is :lossy(_) {
       loss_rule.are_enough(seconds, stream.sent.counts, stream.lost)
     }
   }
@@ -58,15 +58,15 @@ pub spec fn hold_loss(seconds: [Int], flow: Flow) -> Bool {
 // Whether any of the flow's lossy streams wasn't silent in this second.
 pub spec fn had_packets(flow: Flow, second: Int) -> Bool {
   any stream in flow.streams {
-    stream.verdict is :lossy(_) and loss_rule.has_packets(stream.sent.counts, second)
+    stream.rating is :lossy(_) and loss_rule.has_packets(stream.sent.counts, second)
   }
 }
 
-pub spec fn lists(flow: Flow, name: Str, verdict: Verdict) -> Bool {
-  any stream in flow.streams { stream.name.value == name and stream.verdict == verdict }
+pub spec fn lists(flow: Flow, name: Str, rating: Rating) -> Bool {
+  any stream in flow.streams { stream.name.value == name and stream.rating == rating }
 }
 
-// Whether each verdict that the rule gives in `window` is listed by a flow that's at least as bad.
+// Whether each rating that the rule gives in `window` is listed by a flow that's at least as bad.
 pub spec fn misses_nothing(
   flows: [Flow],
   receiver: Int,
@@ -87,16 +87,16 @@ pub spec fn takes_in(
 ) -> Bool {
   (sent, received) = (sent_counts(outputs, id), heard_counts(heard, id))
   every at, got in received {
-    every verdict: Verdict {
+    every rating: Rating {
       if got.span.meets(window.start, window.end)
-          and verdict != :unknown
-          and loss_rule.is_verdict(sent, received, at, verdict) {
+          and rating != :unknown
+          and loss_rule.is_rating(sent, received, at, rating) {
         any flow in flows {
           is_sender(outputs, id.0, flow.sender)
             and flow.receiver == receiver
             and flow.span == got.span
-            and is_as_bad(flow.verdict, verdict)
-            and lists(flow, id.1, verdict)
+            and is_as_bad(flow.rating, rating)
+            and lists(flow, id.1, rating)
         }
       }
     }
@@ -136,7 +136,7 @@ pub spec fn was_sent(name: Str, stream: Str, span: Span, outputs: [Output]) -> B
 
 pub spec fn was_heard_if_lossy(flow: Flow, outputs: [Output], heard: [Report]) -> Bool {
   every second in flow.span.start..flow.span.end {
-    if flow.verdict is :lossy(_) { was_heard(flow.sender, second, outputs, heard) }
+    if flow.rating is :lossy(_) { was_heard(flow.sender, second, outputs, heard) }
   }
 }
 

@@ -7,25 +7,19 @@ import ./flow_rule {
 }
 import ./loss_rule
 import ./reports { Report, Span }
-import ./streams { Comparison, Count, is_as_bad, Track, Verdict }
+import ./streams { Comparison, Count, is_as_bad, Track, Rating }
 
 // How all of one sender's streams fared on their way to one receiver, in one of the receiver's
 // intervals. Participants are numbered.
-pub data Flow {
-  sender: Int,
-  receiver: Int,
-  span: Span,
-  verdict: Verdict,
-  streams: List<Judged> = [],
-}
+pub data Flow { sender: Int, receiver: Int, span: Span, rating: Rating, streams: List<Judged> = [] }
 
 // How one of a flow's streams fared. Names are shared, since a minute can have millions of these.
 // `lost` is in packets, and is 0 unless the stream is lossy.
-pub data Judged { name: Frozen<Text>, verdict: Verdict, sent: read Track, lost: Int }
+pub data Judged { name: Frozen<Text>, rating: Rating, sent: read Track, lost: Int }
 
 // Whether any of the lossy streams had packets to lose in this second.
 pub fn Flow.could_lose_at(self, second: Int) -> Bool {
-  @streams.any(stream => stream.verdict is :lossy(_) and stream.sent.has_packets_at(second))
+  @streams.any(stream => stream.rating is :lossy(_) and stream.sent.has_packets_at(second))
 }
 
 // Whether no stream lost more packets than were sent of it in these seconds.
@@ -33,7 +27,7 @@ pub fn Flow.could_lose_all_in(self, seconds: [Int]) -> Bool {
   claim result == flow_rule.hold_loss(seconds, self)
 
   @streams.all(
-    stream => stream.verdict is not :lossy(_) or stream.sent.has_at_least(stream.lost, seconds)
+    stream => stream.rating is not :lossy(_) or stream.sent.has_at_least(stream.lost, seconds)
   )
 }
 
@@ -115,7 +109,7 @@ fn add_count(edit tracks: Map<StreamId, Track>, name: Str, stream: Str, count: C
 pub fn Outputs.flows_to(self, receiver: Int, heard: [Report], window: Span) -> List<Flow> {
   from self
 
-  // A flow has the rule's verdict on one of its streams, and none of its streams fared worse.
+  // A flow has the rule's rating of one of its streams, and none of its streams fared worse.
   claim every flow in result {
     flow.receiver == receiver and is_founded(flow, @added, heard)
   }
@@ -125,7 +119,7 @@ pub fn Outputs.flows_to(self, receiver: Int, heard: [Report], window: Span) -> L
 
   // Whatever that rule says, a flow is only judged on a stream that both ends reported as active.
   claim every flow in result {
-    if flow.verdict != :unknown { was_active(flow, @added, heard) }
+    if flow.rating != :unknown { was_active(flow, @added, heard) }
   }
 
   // And it's only lossy if the receiver was listening whenever its packets may have been sent.
@@ -151,7 +145,7 @@ pub fn Outputs.flows_to(self, receiver: Int, heard: [Report], window: Span) -> L
 
   prove every id: StreamId { @has_judged(flows, heard, window, id) }
   prove every _, flow in flows {
-    if flow.verdict != :unknown { was_active(flow, @added, heard) }
+    if flow.rating != :unknown { was_active(flow, @added, heard) }
   } by {
     founded_was_active(flow, @added, heard)
   }
@@ -183,7 +177,7 @@ fn add_stream(
   claim is_keyed(flows, receiver)
     and only_worsens(old flows, flows, sender, sent.counts, received.counts)
   claim only_lists(old flows, flows, sender, name.value, sent.counts, received.counts)
-  claim has_verdicts(
+  claim has_ratings(
     flows, sender, name.value, sent.counts, received.counts, received.counts.size, window,
   )
 
@@ -192,13 +186,13 @@ fn add_stream(
     invariant is_keyed(flows, receiver)
       and only_worsens(old flows, flows, sender, sent.counts, received.counts)
     invariant only_lists(old flows, flows, sender, name.value, sent.counts, received.counts)
-    invariant has_verdicts(flows, sender, name.value, sent.counts, received.counts, at, window)
+    invariant has_ratings(flows, sender, name.value, sent.counts, received.counts, at, window)
 
     if got.span.overlap(window) == 0 { continue }
-    judged = Flow { sender, receiver, span: got.span, verdict: stream.judge(at) }
+    judged = Flow { sender, receiver, span: got.span, rating: stream.judge(at) }
     edit flow = flows.get_or_insert((sender, got.span), judged)
-    flow.verdict = streams.worse(flow.verdict, judged.verdict)
-    lost = if judged.verdict is :lossy(_) { stream.lost(at) } else { 0 }
-    flow.streams.push(Judged { name, verdict: judged.verdict, sent, lost })
+    flow.rating = streams.worse(flow.rating, judged.rating)
+    lost = if judged.rating is :lossy(_) { stream.lost(at) } else { 0 }
+    flow.streams.push(Judged { name, rating: judged.rating, sent, lost })
   }
 }

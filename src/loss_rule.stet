@@ -1,23 +1,23 @@
 // The rule in README.md for one stream, written as plainly as it can be. None of this runs.
-// streams.stet is proved to give these verdicts, so share no helper or threshold with it.
+// streams.stet is proved to give these ratings, so share no helper or threshold with it.
 import ./reports { Span }
-import ./streams { Count, Verdict }
+import ./streams { Count, Rating }
 
-// The verdict on the receiver's interval `at`.
-pub spec fn is_verdict(sent: [Count], received: [Count], at: Int, verdict: Verdict) -> Bool {
+// The rating of the receiver's interval `at`.
+pub spec fn is_rating(sent: [Count], received: [Count], at: Int, rating: Rating) -> Bool {
   opaque
   got = received.get(at) else return false
-  if is_idle(sent, got) or not is_reported(sent, got) { return verdict == :unknown }
+  if is_idle(sent, got) or not is_reported(sent, got) { return rating == :unknown }
   expected = sent_in(sent, got.span.start, got.span.end)
   missing = expected - got.packets
   lost = lost_in(sent, received, at)
   blamed = lost - forgiven(sent, received, got)
   if blamed >= 3 and blamed * 100 >= expected * 5 and can_be_lossy(sent, received, got) {
-    return verdict is :lossy(percent) and expected > 0 and percent == lost * 100 / expected
+    return rating is :lossy(percent) and expected > 0 and percent == lost * 100 / expected
   }
 
-  if expected < 20 { return verdict == :unknown }
-  if missing * 100 <= expected { verdict == :clean } else { verdict == :doubtful }
+  if expected < 20 { return rating == :unknown }
+  if missing * 100 <= expected { rating == :clean } else { rating == :doubtful }
 }
 
 // The packets that the receiver's interval `at` lost.

@@ -1,12 +1,12 @@
-// How far away a report can change a minute's verdicts. None of this runs.
+// How far away a report can change a minute's ratings. None of this runs.
 part proofs/reach
 
-import ./flow_rule { heard_counts, is_verdict_on, sent_counts }
+import ./flow_rule { heard_counts, is_rating_of, sent_counts }
 import ./flows { Flow, Output, StreamId }
-import ./loss_rule { during, is_run, is_verdict, run_shortfall, shortfall, smallest_shortfall }
+import ./loss_rule { during, is_run, is_rating, run_shortfall, shortfall, smallest_shortfall }
 import ./reports { Report, Second, Span }
 import ./state { State }
-import ./streams { Count, is_in_order, Verdict }
+import ./streams { Count, is_in_order, Rating }
 
 // `longest` is the call's longest interval.
 pub spec fn is_in_reach(span: Span, period: Span, longest: Int) -> Bool {
@@ -29,7 +29,7 @@ pub spec fn longest_of(state: State, call: Str) -> Int {
 // The senders' reports, and one receiver's.
 pub data History { outputs: List<Output>, heard: List<Report> }
 
-// Adding or leaving out reports that are out of a period's reach changes no verdict that bears on
+// Adding or leaving out reports that are out of a period's reach changes no rating that bears on
 // it.
 pub proof fn reach_is_enough(
   a: History,
@@ -43,10 +43,10 @@ pub proof fn reach_is_enough(
   require is_orderly(a, id, longest),
     is_orderly(b, id, longest),
     agree_in_reach(a, b, period, longest)
-  require bears_on(flow.span, period, longest), flow.verdict != :unknown
-  require is_verdict_on(flow, a.outputs, a.heard, id, at)
+  require bears_on(flow.span, period, longest), flow.rating != :unknown
+  require is_rating_of(flow, a.outputs, a.heard, id, at)
   claim any other in 0..heard_counts(b.heard, id).size {
-    is_verdict_on(flow, b.outputs, b.heard, id, other)
+    is_rating_of(flow, b.outputs, b.heard, id, other)
   }
 
   spec (start, end) = (period.start - 3 * longest - 30, period.end + 3 * longest + 30)
@@ -55,11 +55,11 @@ pub proof fn reach_is_enough(
   counts_are_kept(a, b, id, start, end)
   counts_are_kept(b, a, id, start, end)
   if heard_b.find_where(got => got == heard_a[at]) is some(other) {
-    verdict_is_local(
+    rating_is_local(
       Site { sent: sent_a, received: heard_a, at },
       Site { sent: sent_b, received: heard_b, at: other },
       longest,
-      flow.verdict,
+      flow.rating,
     )
     prove loss_rule.has_second(sent_b, flow.span.start)
     prove flow_rule.is_sender(b.outputs, id.0, flow.sender)

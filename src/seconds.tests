@@ -1,6 +1,6 @@
 import ./flows { Judged }
 import ./network { Link }
-import ./streams { Count, Track, Verdict }
+import ./streams { Count, Track, Rating }
 
 fn sending(packets: Int) -> Track {
   var sent = Track()
@@ -10,14 +10,14 @@ fn sending(packets: Int) -> Track {
 
 const steady = sending(1000)
 
-fn judged(take name: Text, verdict: Verdict) -> Judged {
-  lost = if verdict is :lossy(_) { 20 } else { 0 }
-  Judged { name: Frozen.of(name), verdict, sent: steady, lost }
+fn judged(take name: Text, rating: Rating) -> Judged {
+  lost = if rating is :lossy(_) { 20 } else { 0 }
+  Judged { name: Frozen.of(name), rating, sent: steady, lost }
 }
 
 fn flow(sender: Int, receiver: Int, start: Int, end: Int, is_lossy: Bool) -> Flow {
-  verdict: Verdict = if is_lossy { :lossy(20) } else { :clean }
-  Flow { sender, receiver, span: Span { start, end }, verdict, streams: [judged("mic", verdict)] }
+  rating: Rating = if is_lossy { :lossy(20) } else { :clean }
+  Flow { sender, receiver, span: Span { start, end }, rating, streams: [judged("mic", rating)] }
 }
 
 const period = Span { start: 0, end: 10 }
@@ -86,10 +86,10 @@ test "someone who is on two relays, or none, has no known route" {
   expect found[2][0].explanations.has([Link.between(0, 1)])
 }
 
-// A flow with these verdicts on its cam and its mic.
-fn video(sender: Int, receiver: Int, cam: Verdict, mic: Verdict) -> Flow {
+// A flow with these ratings of its cam and its mic.
+fn video(sender: Int, receiver: Int, cam: Rating, mic: Rating) -> Flow {
   both: List<Judged> = [judged("cam", cam), judged("mic", mic)]
-  Flow { sender, receiver, span: period, verdict: streams.worse(cam, mic), streams: both }
+  Flow { sender, receiver, span: period, rating: streams.worse(cam, mic), streams: both }
 }
 
 fn is_uplink_cleared(all: [Flow], second: Int = 0, attached: Int = 4) -> Bool {
@@ -97,8 +97,8 @@ fn is_uplink_cleared(all: [Flow], second: Int = 0, attached: Int = 4) -> Bool {
 }
 
 test "it takes a clean stream of the lost kind, on a clean route, to clear a link" {
-  verdicts: List<Verdict> = [:unknown, :clean, :doubtful]
-  (cam, mic) = (each(verdicts), each(verdicts))
+  ratings: List<Rating> = [:unknown, :clean, :doubtful]
+  (cam, mic) = (each(ratings), each(ratings))
   expect is_uplink_cleared([video(0, 1, :lossy(20), :clean), video(0, 2, cam, mic)])
     == (cam == :clean and mic != :doubtful)
 }

@@ -158,12 +158,12 @@ pub fn Comparison.new(sent: Track, received: Track) -> Comparison {
 }
 
 // `unknown` says nothing either way. `doubtful` is short of packets, but not enough to be loss.
-pub type Verdict = unknown | clean | doubtful | lossy(percent: Int)
+pub type Rating = unknown | clean | doubtful | lossy(percent: Int)
 
 // Judges the receiver's interval `at`.
-pub fn Comparison.judge(self, at: Size) -> Verdict {
+pub fn Comparison.judge(self, at: Size) -> Rating {
   require at < @received.counts.size
-  claim loss_rule.is_verdict(@sent.counts, @received.counts, at, result)
+  claim loss_rule.is_rating(@sent.counts, @received.counts, at, result)
 
   // Whatever that rule says, nothing is made of these seconds if either end muted or paused the
   // stream for any of them, or if the sender has left one unreported.
@@ -299,8 +299,8 @@ fn Track.is_idle_at(self, second: Int) -> Bool {
   @during(second, second + 1).any(count => count.state != :active)
 }
 
-// The verdict on two streams that took the same path. Any sign of loss outweighs a clean stream.
-pub table worse(a: Verdict, b: Verdict) -> Verdict {
+// The rating of two streams that took the same path. Any sign of loss outweighs a clean stream.
+pub table worse(a: Rating, b: Rating) -> Rating {
   :lossy(x) | :lossy(y) => :lossy(max(x, y))
   :lossy(x) | _         => :lossy(x)
   _         | :lossy(y) => :lossy(y)
@@ -311,11 +311,11 @@ pub table worse(a: Verdict, b: Verdict) -> Verdict {
   _         | _         => :unknown
 }
 
-pub spec fn is_as_bad(verdict: Verdict, other: Verdict) -> Bool {
+pub spec fn is_as_bad(rating: Rating, other: Rating) -> Bool {
   match other {
     :unknown => true
-    :clean => verdict != :unknown
-    :doubtful => verdict is :doubtful | :lossy(_)
-    :lossy(least) => verdict is :lossy(percent) and percent >= least
+    :clean => rating != :unknown
+    :doubtful => rating is :doubtful | :lossy(_)
+    :lossy(least) => rating is :lossy(percent) and percent >= least
   }
 }

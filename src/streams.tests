@@ -11,74 +11,73 @@ fn track(counts: [(Int, Int, Int)], idle_at: Int = -1, idle: StreamState = :mute
   built
 }
 
-fn verdicts(sent: Track, received: Track) -> List<Verdict> {
+fn ratings(sent: Track, received: Track) -> List<Rating> {
   comparison = Comparison(sent, received)
   List.filled_by(received.counts.size, at => comparison.judge(at))
 }
 
-fn verdict(sent: Int, received: Int) -> Verdict {
-  verdicts(track([(0, 5, sent)]), track([(0, 5, received)]))[0]
+fn rating(sent: Int, received: Int) -> Rating {
+  ratings(track([(0, 5, sent)]), track([(0, 5, received)]))[0]
 }
 
 test "the thresholds" {
-  expect verdict(1000, 1010) == :clean and verdict(1000, 990) == :clean
-  expect verdict(1000, 989) == :doubtful and verdict(1000, 951) == :doubtful
-  expect verdict(1000, 950) == :lossy(5) and verdict(1000, 0) == :lossy(100)
-  expect verdict(1_000_000_000, 0) == :lossy(100)
+  expect rating(1000, 1010) == :clean and rating(1000, 990) == :clean
+  expect rating(1000, 989) == :doubtful and rating(1000, 951) == :doubtful
+  expect rating(1000, 950) == :lossy(5) and rating(1000, 0) == :lossy(100)
+  expect rating(1_000_000_000, 0) == :lossy(100)
 }
 
 test "a few packets prove little" {
-  expect verdict(0, 0) == :unknown and verdict(19, 19) == :unknown and verdict(20, 20) == :clean
-  expect verdict(10, 8) == :unknown and verdict(10, 7) == :lossy(30)
+  expect rating(0, 0) == :unknown and rating(19, 19) == :unknown and rating(20, 20) == :clean
+  expect rating(10, 8) == :unknown and rating(10, 7) == :lossy(30)
 }
 
 test "intervals that don't line up are compared by their overlap" {
   sent = track([(0, 5, 500), (5, 10, 1000), (10, 15, 1000)])
-  expect verdicts(sent, track([(2, 7, 700), (7, 12, 500), (12, 15, 600)]))
+  expect ratings(sent, track([(2, 7, 700), (7, 12, 500), (12, 15, 600)]))
     == [:clean, :lossy(50), :clean]
 }
 
 test "seconds that the sender hasn't reported aren't loss" {
   sent = track([(0, 5, 500), (6, 10, 400)])
   received = track([(0, 4, 0), (4, 8, 0), (8, 11, 0), (11, 15, 0)])
-  expect verdicts(sent, received) == [:lossy(100), :unknown, :unknown, :unknown]
+  expect ratings(sent, received) == [:lossy(100), :unknown, :unknown, :unknown]
 }
 
 test "an interval that overlaps a mute or a pause at either end isn't judged" {
   idle = each(StreamState.muted, StreamState.paused)
   sent = [(0, 5, 500), (5, 10, 500), (10, 15, 500)]
   received = [(0, 5, 0), (5, 6, 0), (9, 11, 0), (11, 15, 0)]
-  expect verdicts(track(sent, 5, idle), track(received))
+  expect ratings(track(sent, 5, idle), track(received))
     == [:lossy(100), :unknown, :unknown, :lossy(100)]
-  expect verdicts(track(sent), track(received, 5, idle))
+  expect ratings(track(sent), track(received, 5, idle))
     == [:lossy(100), :unknown, :doubtful, :lossy(100)]
 }
 
 test "a mute that the two ends see up to a second apart isn't loss" {
   sent = [(0, 5, 500), (5, 10, 0), (10, 15, 500), (15, 20, 500)]
   received = [(0, 5, 400), (5, 10, 0), (10, 15, 400), (15, 20, 400)]
-  expected: List<Verdict> = [:doubtful, :unknown, :doubtful, :lossy(20)]
-  expect verdicts(track(sent, 5), track(received)) == expected
-  expect verdicts(track(sent), track(received, 5, :paused)) == expected
+  expected: List<Rating> = [:doubtful, :unknown, :doubtful, :lossy(20)]
+  expect ratings(track(sent, 5), track(received)) == expected
+  expect ratings(track(sent), track(received, 5, :paused)) == expected
 
   // More than that second's worth is still loss.
-  expect verdicts(track(sent, 5), track([(0, 5, 375)])) == [:lossy(25)]
+  expect ratings(track(sent, 5), track([(0, 5, 375)])) == [:lossy(25)]
 }
 
 test "packets that are counted one interval late aren't lost" {
   sent = track([(0, 1, 100), (1, 2, 100), (2, 3, 100)])
-  expect verdicts(sent, track([(0, 1, 80), (1, 2, 120), (2, 3, 100)]))
-    == [:doubtful, :clean, :clean]
-  expect verdicts(sent, track([(0, 1, 100), (1, 2, 120), (2, 3, 50)]))[2] == :lossy(30)
-  expect verdicts(sent, track([(0, 1, 120), (1, 2, 100), (2, 3, 80)]))[2] == :doubtful
+  expect ratings(sent, track([(0, 1, 80), (1, 2, 120), (2, 3, 100)])) == [:doubtful, :clean, :clean]
+  expect ratings(sent, track([(0, 1, 100), (1, 2, 120), (2, 3, 50)]))[2] == :lossy(30)
+  expect ratings(sent, track([(0, 1, 120), (1, 2, 100), (2, 3, 80)]))[2] == :doubtful
 }
 
 test "a run stops at a second that either end hasn't reported" {
   (sent, received) =
     ([(0, 5, 500), (5, 6, 100), (6, 11, 500)], [(0, 5, 400), (5, 6, 100), (6, 11, 600)])
-  expect verdicts(track(sent), track(received))[0] == :doubtful
-  expect verdicts(track([sent[0], sent[2]]), track(received))[0] == :lossy(20)
-  expect verdicts(track(sent), track([received[0], received[2]]))[0] == :lossy(20)
+  expect ratings(track(sent), track(received))[0] == :doubtful
+  expect ratings(track([sent[0], sent[2]]), track(received))[0] == :lossy(20)
+  expect ratings(track(sent), track([received[0], received[2]]))[0] == :lossy(20)
 }
 
 test "an idle interval's surplus counts in a run, and its shortfall doesn't" {
@@ -87,8 +86,8 @@ test "an idle interval's surplus counts in a run, and its shortfall doesn't" {
   over = [(0, 5, 400), (5, 10, 500), (10, 15, 560), (15, 20, 500)]
   short = [(0, 5, 400), (5, 10, 500), (10, 15, 0), (15, 20, 560)]
   received = each(over, short)
-  expect verdicts(track(sent, 10, idle), track(received))[0] == :lossy(8)
-  expect verdicts(track(sent), track(received, 10, idle))[0] == :lossy(8)
+  expect ratings(track(sent, 10, idle), track(received))[0] == :lossy(8)
+  expect ratings(track(sent), track(received, 10, idle))[0] == :lossy(8)
 }
 
 test "some seconds' packets are their even shares, which aren't rounded" {
@@ -109,12 +108,12 @@ test "rounding doesn't build up along a run" {
   var packets = List.filled_by(90, second => 50 + second % 2)
   sent = counted(packets, 0, 30)
   packets[44] -= 40
-  expect verdicts(sent, counted(packets, 0, 1))[44] == :lossy(78)
+  expect ratings(sent, counted(packets, 0, 1))[44] == :lossy(78)
 
   // Nor do the fractions of a muted stream's shortfalls add up to a loss.
   muted = track([(0, 1, 100), (1, 2, 100), (2, 29, 26), (29, 30, 100)], idle_at: 2)
   arrived = [80, 100] + List.filled(27, 0) + [120]
-  expect verdicts(muted, counted(arrived, 0, 1))[0] == :doubtful
+  expect ratings(muted, counted(arrived, 0, 1))[0] == :doubtful
 }
 
 type Length = Int where 1 <= it <= 30
@@ -142,7 +141,7 @@ test "a change of bitrate or a burst is never loss, however the intervals fall" 
     Int(if second < change { rates.0 } else if second == change { rates.1 } else { rates.2 })
   })
 
-  found = verdicts(counted(packets, sender.0, sender.1), counted(packets, receiver.0, receiver.1))
+  found = ratings(counted(packets, sender.0, sender.1), counted(packets, receiver.0, receiver.1))
   expect not found.any(one => one is :lossy(_))
 }
 
@@ -162,7 +161,7 @@ test "half a minute of speech is never loss, whatever the delay and however the 
 
   late = packets.map(count => count * delay / 1000)
   arrived = List.filled_by(300, second => packets[second] - late[second] + late[max(second - 1, 0)])
-  found = verdicts(counted(packets, 0, sender_length), counted(arrived, receiver.0, receiver.1))
+  found = ratings(counted(packets, 0, sender_length), counted(arrived, receiver.0, receiver.1))
   expect not found.any(one => one is :lossy(_))
 }
 
@@ -179,7 +178,7 @@ test "packets that are held up for 30 seconds or less are never loss" (
     arrived[120 + held_for] += rate
   }
 
-  found = verdicts(counted(packets, sender.0, sender.1), counted(arrived, receiver.0, receiver.1))
+  found = ratings(counted(packets, sender.0, sender.1), counted(arrived, receiver.0, receiver.1))
   expect not found.any(one => one is :lossy(_))
 }
 
@@ -189,7 +188,7 @@ test "steady loss is found, however the intervals fall" (
 ) {
   sent = counted(List.filled(300, 100), sender.0, sender.1)
   received = counted(List.filled(300, 80), receiver.0, receiver.1)
-  for at, found in verdicts(sent, received) {
+  for at, found in ratings(sent, received) {
     // Both ends report from second 30 to 270, and this keeps a sender's interval inside that.
     span = received.counts[at].span
     if span.start >= 60 and span.end <= 240 { expect found == :lossy(20) }
@@ -226,7 +225,7 @@ test "however much is sent while the receiver isn't listening, none of it is los
   packets = List.filled_by(300, second => Int(if absence.has(second) { rates.1 } else { rates.0 }))
   sent = counted(packets, sender.0, sender.1)
   for idle in [some(StreamState.muted), some(StreamState.paused), none] {
-    found = verdicts(sent, counted_with_absence(rates.0, receiver, absence, idle))
+    found = ratings(sent, counted_with_absence(rates.0, receiver, absence, idle))
     expect not found.any(one => one is :lossy(_))
   }
 }
@@ -243,7 +242,7 @@ test "steady loss is found from one of the sender's intervals beyond an absence"
   // The receiver's whole interval is away, and the second beside a pause is forgiven.
   left_at = 150 - (150 - receiver.0) % receiver.1
   near = Span { start: left_at, end: left_at + receiver.1 }.widened(max(sender.1 - 1, 1))
-  for at, found in verdicts(sent, received) {
+  for at, found in ratings(sent, received) {
     span = received.counts[at].span
     if span.start >= 60 and span.end <= 240 and span.overlap(near) == 0 {
       expect found == :lossy(100)
@@ -289,12 +288,12 @@ fn model_sent(sent: Track, start: Int, end: Int) -> Int {
   })
 }
 
-fn model_verdicts(sent: Track, received: Track) -> List<Verdict> {
+fn model_ratings(sent: Track, received: Track) -> List<Rating> {
   counts = received.counts
   shortfalls = counts.map(got => model_shortfall(sent, got))
   List.filled_by(counts.size, at => {
     (got, start, end) = (counts[at], counts[at].span.start, counts[at].span.end)
-    if shortfalls[at] is none or model_is_skipped(sent, got) { return Verdict.unknown }
+    if shortfalls[at] is none or model_is_skipped(sent, got) { return Rating.unknown }
     expected = model_sent(sent, start, end)
     var lost = expected - got.packets
     for first in 0..=at {
@@ -346,14 +345,14 @@ fn uneven_track(edit rng: random.Rng) -> Track {
   built
 }
 
-test "every verdict is what trying every run gives" (seed: u64) {
+test "every rating is what trying every run gives" (seed: u64) {
   var rng = random.new(seed)
   (sent, received) = (uneven_track(edit rng), uneven_track(edit rng))
-  expect verdicts(sent, received) == model_verdicts(sent, received)
+  expect ratings(sent, received) == model_ratings(sent, received)
 }
 
 test "any sign of loss outweighs a clean stream" {
-  order: List<Verdict> = [:unknown, :clean, :doubtful, :lossy(5), :lossy(9)]
+  order: List<Rating> = [:unknown, :clean, :doubtful, :lossy(5), :lossy(9)]
   (a, b) = (each(0..5), each(0..5))
   expect worse(order[a], order[b]) == order[max(a, b)]
 }

@@ -11,7 +11,7 @@ spec fn is_keyed(flows: Map<(Int, Span), Flow>, receiver: Int) -> Bool {
   }
 }
 
-// No flow is dropped or made better, and each has its old verdict or one of the stream's.
+// No flow is dropped or made better, and each has its old rating or one of the stream's.
 spec fn only_worsens(
   before: Map<(Int, Span), Flow>,
   after: Map<(Int, Span), Flow>,
@@ -20,13 +20,13 @@ spec fn only_worsens(
   received: [Count],
 ) -> Bool {
   every key, was in before {
-    after.get(key) is some(now) and is_as_bad(now.verdict, was.verdict)
+    after.get(key) is some(now) and is_as_bad(now.rating, was.rating)
   }
     and every key, now in after {
-      before.get(key)?.verdict == now.verdict or any at, got in received {
+      before.get(key)?.rating == now.rating or any at, got in received {
         now.sender == sender
           and now.span == got.span
-          and loss_rule.is_verdict(sent, received, at, now.verdict)
+          and loss_rule.is_rating(sent, received, at, now.rating)
       }
     }
 }
@@ -54,7 +54,7 @@ spec fn only_lists(
 }
 
 // Whether the flows take in a stream's first `count` intervals.
-spec fn has_verdicts(
+spec fn has_ratings(
   flows: Map<(Int, Span), Flow>,
   sender: Int,
   name: Str,
@@ -64,13 +64,13 @@ spec fn has_verdicts(
   window: Span,
 ) -> Bool {
   every at, got in received {
-    every verdict: Verdict {
+    every rating: Rating {
       if at < count
           and got.span.meets(window.start, window.end)
-          and loss_rule.is_verdict(sent, received, at, verdict) {
+          and loss_rule.is_rating(sent, received, at, rating) {
         flows.get((sender, got.span)) is some(flow)
-          and is_as_bad(flow.verdict, verdict)
-          and flow_rule.lists(flow, name, verdict)
+          and is_as_bad(flow.rating, rating)
+          and flow_rule.lists(flow, name, rating)
       }
     }
   }
@@ -86,7 +86,7 @@ spec fn Outputs.has_judged(
   (sent, received) = (sent_counts(@added, id), heard_counts(heard, id))
   sent.is_empty()
     or (@senders.get(id.0) is some(sender)
-      and has_verdicts(flows, sender, id.1, sent, received, received.size, window))
+      and has_ratings(flows, sender, id.1, sent, received, received.size, window))
 }
 
 proof fn judged_misses_nothing(
@@ -113,19 +113,19 @@ proof fn judged_misses_nothing(
 proof fn unsent_is_unknown(sent: [Count], received: [Count]) {
   require sent.is_empty()
   claim every at in 0..received.size {
-    every verdict: Verdict {
-      if loss_rule.is_verdict(sent, received, at, verdict) { verdict == :unknown }
+    every rating: Rating {
+      if loss_rule.is_rating(sent, received, at, rating) { rating == :unknown }
     }
   }
 }
 
 proof fn founded_was_active(flow: Flow, outputs: [Output], heard: [Report]) {
-  require is_founded(flow, outputs, heard) and flow.verdict != :unknown
+  require is_founded(flow, outputs, heard) and flow.rating != :unknown
   claim was_active(flow, outputs, heard)
 
   prove every id: StreamId {
     every at in 0..heard_counts(heard, id).size {
-      if flow_rule.is_verdict_on(flow, outputs, heard, id, at) { was_active(flow, outputs, heard) }
+      if flow_rule.is_rating_of(flow, outputs, heard, id, at) { was_active(flow, outputs, heard) }
     }
   } by {
     active_in_reports(flow, outputs, heard, id, heard_counts(heard, id)[at])
@@ -154,7 +154,7 @@ proof fn founded_was_heard(flow: Flow, outputs: [Output], heard: [Report]) {
   prove every id: StreamId {
     every at in 0..heard_counts(heard, id).size {
       every second in flow.span.start..flow.span.end {
-        if flow_rule.is_verdict_on(flow, outputs, heard, id, at) and flow.verdict is :lossy(_) {
+        if flow_rule.is_rating_of(flow, outputs, heard, id, at) and flow.rating is :lossy(_) {
           flow_rule.was_heard(flow.sender, second, outputs, heard)
         }
       }

@@ -1,4 +1,4 @@
-// Why a verdict depends only on the counts near its interval.
+// Why a rating depends only on the counts near its interval.
 part of reach_rule
 
 // One of a receiver's intervals, with the two tracks that it's judged by.
@@ -120,10 +120,9 @@ proof fn same_listening(a: Site, b: Site, longest: Int) {
     == loss_rule.can_be_lossy(b.sent, b.received, a.received[a.at])
 }
 
-proof fn verdict_is_local(a: Site, b: Site, longest: Int, verdict: Verdict) {
+proof fn rating_is_local(a: Site, b: Site, longest: Int, rating: Rating) {
   require are_alike(a, b, longest)
-  claim is_verdict(a.sent, a.received, a.at, verdict)
-    == is_verdict(b.sent, b.received, b.at, verdict)
+  claim is_rating(a.sent, a.received, a.at, rating) == is_rating(b.sent, b.received, b.at, rating)
 
   spec got = a.received[a.at]
   no_larger(b, a, longest)
