@@ -39,9 +39,7 @@ pub spec fn lists_truly(flow: Flow, outputs: [Output], heard: [Report]) -> Bool 
 // Whether it has the sender's counts, and what the rule makes of the receiver's interval `span`.
 pub spec fn is_judged(stream: Judged, span: Span, sent: [Count], received: [Count]) -> Bool {
   stream.sent.counts == sent and any at, got in received {
-    got.span == span
-      and loss_rule.is_rating(sent, received, at, stream.rating)
-      and if stream.rating is :lossy(_) { stream.lost == loss_rule.lost_in(sent, received, at) }
+    got.span == span and loss_rule.is_rating(sent, received, at, stream.rating)
   }
 }
 
@@ -49,16 +47,14 @@ pub spec fn is_judged(stream: Judged, span: Span, sent: [Count], received: [Coun
 // lost.
 pub spec fn hold_loss(seconds: [Int], flow: Flow) -> Bool {
   every stream in flow.streams {
-    if stream.rating is :lossy(_) {
-      loss_rule.are_enough(seconds, stream.sent.counts, stream.lost)
-    }
+    if stream.rating is :lossy(_, lost) { loss_rule.are_enough(seconds, stream.sent.counts, lost) }
   }
 }
 
 // Whether any of the flow's lossy streams wasn't silent in this second.
 pub spec fn had_packets(flow: Flow, second: Int) -> Bool {
   any stream in flow.streams {
-    stream.rating is :lossy(_) and loss_rule.has_packets(stream.sent.counts, second)
+    stream.rating is :lossy(_, _) and loss_rule.has_packets(stream.sent.counts, second)
   }
 }
 
@@ -136,7 +132,7 @@ pub spec fn was_sent(name: Str, stream: Str, span: Span, outputs: [Output]) -> B
 
 pub spec fn was_heard_if_lossy(flow: Flow, outputs: [Output], heard: [Report]) -> Bool {
   every second in flow.span.start..flow.span.end {
-    if flow.rating is :lossy(_) { was_heard(flow.sender, second, outputs, heard) }
+    if flow.rating is :lossy(_, _) { was_heard(flow.sender, second, outputs, heard) }
   }
 }
 

@@ -11,15 +11,26 @@ import ./streams { Comparison, Count, is_as_bad, Track, Rating }
 
 // How all of one sender's streams fared on their way to one receiver, in one of the receiver's
 // intervals. Participants are numbered.
-pub data Flow { sender: Int, receiver: Int, span: Span, rating: Rating, streams: List<Judged> = [] }
+pub data Flow {
+  sender: Int,
+  receiver: Int,
+  span: Span,
+  rating: Rating = :unknown,
+  streams: List<Judged> = [],
+}
 
 // How one of a flow's streams fared. Names are shared, since a minute can have millions of these.
-// `lost` is in packets, and is 0 unless the stream is lossy.
-pub data Judged { name: Frozen<Text>, rating: Rating, sent: read Track, lost: Int }
+pub data Judged { name: Frozen<Text>, rating: Rating, sent: read Track }
+
+// A flow is as bad as its worst stream.
+fn Flow.add(edit self, take stream: Judged) {
+  @rating = streams.worse(@rating, stream.rating)
+  @streams.push(stream)
+}
 
 // Whether any of the lossy streams had packets to lose in this second.
 pub fn Flow.could_lose_at(self, second: Int) -> Bool {
-  @streams.any(stream => stream.rating is :lossy(_) and stream.sent.has_packets_at(second))
+  @streams.any(stream => stream.rating is :lossy(_, _) and stream.sent.has_packets_at(second))
 }
 
 // Whether no stream lost more packets than were sent of it in these seconds.
@@ -27,7 +38,7 @@ pub fn Flow.could_lose_all_in(self, seconds: [Int]) -> Bool {
   claim result == flow_rule.hold_loss(seconds, self)
 
   @streams.all(
-    stream => stream.rating is not :lossy(_) or stream.sent.has_at_least(stream.lost, seconds)
+    stream => stream.rating is not :lossy(_, lost) or stream.sent.has_at_least(lost, seconds)
   )
 }
 
@@ -161,7 +172,7 @@ pub fn Outputs.flows_to(self, receiver: Int, heard: [Report], window: Span) -> L
   in_order
 }
 
-// Adds one of the sender's streams to each of their flows, which becomes as bad as it was.
+// Adds one of the sender's streams to each of their flows.
 fn add_stream(
   edit flows: Map<(Int, Span), Flow>,
   sender: Int,
@@ -181,7 +192,7 @@ fn add_stream(
     flows, sender, name.value, sent.counts, received.counts, received.counts.size, window,
   )
 
-  stream = Comparison(sent, received)
+  comparison = Comparison(sent, received)
   for at, got in received.counts {
     invariant is_keyed(flows, receiver)
       and only_worsens(old flows, flows, sender, sent.counts, received.counts)
@@ -189,10 +200,8 @@ fn add_stream(
     invariant has_ratings(flows, sender, name.value, sent.counts, received.counts, at, window)
 
     if got.span.overlap(window) == 0 { continue }
-    judged = Flow { sender, receiver, span: got.span, rating: stream.judge(at) }
-    edit flow = flows.get_or_insert((sender, got.span), judged)
-    flow.rating = streams.worse(flow.rating, judged.rating)
-    lost = if judged.rating is :lossy(_) { stream.lost(at) } else { 0 }
-    flow.streams.push(Judged { name, rating: judged.rating, sent, lost })
+    rating = comparison.judge(at)
+    empty = Flow { sender, receiver, span: got.span }
+    flows.get_or_insert((sender, got.span), empty).add(Judged { name, rating, sent })
   }
 }

@@ -22,8 +22,8 @@ fn ratings(camera: StreamState, received: [(Text, Int)], window: Span = interval
     .map(flow => flow.rating)
 }
 
-expect ratings(:active, [("cam", 50), ("mic", 80)]) == [:lossy(50)]
-expect ratings(:active, [("cam", 100), ("mic", 80)]) == [:lossy(20)]
+expect ratings(:active, [("cam", 50), ("mic", 80)]) == [:lossy(50, 50)]
+expect ratings(:active, [("cam", 100), ("mic", 80)]) == [:lossy(20, 20)]
 expect ratings(:paused, [("cam", 0), ("mic", 100)]) == [:clean]
 expect ratings(:active, [("mic", 100)]) == [:clean]
 expect ratings(:active, [("screen", 0)]).is_empty()

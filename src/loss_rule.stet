@@ -13,7 +13,10 @@ pub spec fn is_rating(sent: [Count], received: [Count], at: Int, rating: Rating)
   lost = lost_in(sent, received, at)
   blamed = lost - forgiven(sent, received, got)
   if blamed >= 3 and blamed * 100 >= expected * 5 and can_be_lossy(sent, received, got) {
-    return rating is :lossy(percent) and expected > 0 and percent == lost * 100 / expected
+    return rating is :lossy(percent, packets)
+      and packets == lost
+      and expected > 0
+      and percent == lost * 100 / expected
   }
 
   if expected < 20 { return rating == :unknown }

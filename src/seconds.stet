@@ -117,7 +117,7 @@ fn losses_by_second(
       if is_lossy_within(earlier, period) { is_placed(earlier, losses, whereabouts, period) }
     }
 
-    :lossy(percent) = flow.rating else continue
+    :lossy(percent, _) = flow.rating else continue
     if flow.span.overlap(period) == 0 { continue }
     for second in flow.span.start..flow.span.end {
       if not evidence.has(second) { evidence[second] = evidence_at(flows, whereabouts, second) }
@@ -168,7 +168,7 @@ fn evidence_at(flows: [Flow], whereabouts: Whereabouts, second: Int) -> Evidence
     route = whereabouts.route(flow, second)
     match flow.rating {
       :clean => clean.append(deciding_streams(flow, route))
-      :lossy(_) => {
+      :lossy(_, _) => {
         lossy.append(deciding_streams(flow, route))
         lossy_routes.push(route)
       }
@@ -199,7 +199,7 @@ fn deciding_streams(flow: Flow, route: Route) -> List<Carried> {
 
   var found = List<Carried>()
   for stream in flow.streams {
-    if (flow.rating, stream.rating) is (:clean, :clean) | (:lossy(_), :lossy(_)) {
+    if (flow.rating, stream.rating) is (:clean, :clean) | (:lossy(_, _), :lossy(_, _)) {
       found.push(Carried { stream: stream.name.value, route })
     }
   }
@@ -325,7 +325,8 @@ spec fn has_end_on(flow: Flow, relay: Int, whereabouts: Whereabouts, second: Int
 
 pub spec fn is_loss_of(loss: Loss, flow: Flow, whereabouts: Whereabouts, second: Int) -> Bool {
   flow.span.start <= second < flow.span.end
-    and flow.rating == :lossy(loss.percent)
+    and flow.rating is :lossy(percent, _)
+    and loss.percent == percent
     and had_packets(flow, second)
     and loss.route == whereabouts.route(flow, second)
 }
@@ -362,7 +363,7 @@ spec fn is_only_loss(
 ) -> Bool {
   every flow in flows {
     every stream in flow.streams {
-      if stream.rating is :lossy(_) and crosses(flow, link, whereabouts, second) {
+      if stream.rating is :lossy(_, _) and crosses(flow, link, whereabouts, second) {
         stream.name.value == name
       }
     }
@@ -379,12 +380,12 @@ spec fn has_clean(flow: Flow, name: Str) -> Bool {
 }
 
 spec fn has_lossy(flow: Flow, name: Str) -> Bool {
-  flow.rating is :lossy(_)
-    and any stream in flow.streams { stream.name.value == name and stream.rating is :lossy(_) }
+  flow.rating is :lossy(_, _)
+    and any stream in flow.streams { stream.name.value == name and stream.rating is :lossy(_, _) }
 }
 
 spec fn is_lossy_within(flow: Flow, period: Span) -> Bool {
-  flow.rating is :lossy(_) and period.start <= flow.span.start and flow.span.end <= period.end
+  flow.rating is :lossy(_, _) and period.start <= flow.span.start and flow.span.end <= period.end
 }
 
 // No second is listed twice, so its packets can't count twice.

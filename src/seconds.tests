@@ -9,14 +9,14 @@ fn sending(packets: Int) -> Track {
 }
 
 const steady = sending(1000)
+const some_loss = Rating.lossy(percent: 20, lost: 20)
 
 fn judged(take name: Text, rating: Rating) -> Judged {
-  lost = if rating is :lossy(_) { 20 } else { 0 }
-  Judged { name: Frozen.of(name), rating, sent: steady, lost }
+  Judged { name: Frozen.of(name), rating, sent: steady }
 }
 
 fn flow(sender: Int, receiver: Int, start: Int, end: Int, is_lossy: Bool) -> Flow {
-  rating: Rating = if is_lossy { :lossy(20) } else { :clean }
+  rating: Rating = if is_lossy { some_loss } else { :clean }
   Flow { sender, receiver, span: Span { start, end }, rating, streams: [judged("mic", rating)] }
 }
 
@@ -61,7 +61,7 @@ test "a loss that's too large for its likeliest suspect's seconds takes the next
 
   (lost, first, count) = each((100, 4, 1), (101, 3, 3), (300, 3, 3), (301, 0, 10))
   var lossy = flow(0, 1, 0, 10, true)
-  lossy.streams[0].lost = lost
+  lossy.streams[0].rating = :lossy(20, lost)
   found = findings(others + [lossy], whereabouts, period)
   expect seconds_with_findings(found) == List.filled_by(count, at => first + at)
 }
@@ -99,20 +99,20 @@ fn is_uplink_cleared(all: [Flow], second: Int = 0, attached: Int = 4) -> Bool {
 test "it takes a clean stream of the lost kind, on a clean route, to clear a link" {
   ratings: List<Rating> = [:unknown, :clean, :doubtful]
   (cam, mic) = (each(ratings), each(ratings))
-  expect is_uplink_cleared([video(0, 1, :lossy(20), :clean), video(0, 2, cam, mic)])
+  expect is_uplink_cleared([video(0, 1, some_loss, :clean), video(0, 2, cam, mic)])
     == (cam == :clean and mic != :doubtful)
 }
 
 test "a clean stream on a lossy route clears nothing" {
-  expect not is_uplink_cleared([video(0, 1, :lossy(20), :clean), video(0, 2, :clean, :lossy(20))])
+  expect not is_uplink_cleared([video(0, 1, some_loss, :clean), video(0, 2, :clean, some_loss)])
 }
 
 test "a stream that's only doubtful isn't one that was lost" {
-  expect not is_uplink_cleared([video(0, 1, :lossy(20), :doubtful), flow(0, 2, 0, 10, false)])
+  expect not is_uplink_cleared([video(0, 1, some_loss, :doubtful), flow(0, 2, 0, 10, false)])
 }
 
 test "audio clears a link in just the seconds when any route over it lost audio" {
-  all = [video(0, 1, :lossy(20), :clean), flow(0, 2, 0, 10, false), flow(0, 3, 3, 6, true)]
+  all = [video(0, 1, some_loss, :clean), flow(0, 2, 0, 10, false), flow(0, 3, 3, 6, true)]
 
   // A route crosses its sender's uplink even if its receiver's relay isn't known.
   (second, attached) = (each(0..10), each(3, 4))
@@ -120,6 +120,6 @@ test "audio clears a link in just the seconds when any route over it lost audio"
 }
 
 test "audio that's lost elsewhere doesn't let audio clear a link" {
-  all = [video(0, 1, :lossy(20), :clean), flow(0, 2, 0, 10, false), flow(2, 3, 0, 10, true)]
+  all = [video(0, 1, some_loss, :clean), flow(0, 2, 0, 10, false), flow(2, 3, 0, 10, true)]
   expect not is_uplink_cleared(all)
 }

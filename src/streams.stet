@@ -158,7 +158,8 @@ pub fn Comparison.new(sent: Track, received: Track) -> Comparison {
 }
 
 // `unknown` says nothing either way. `doubtful` is short of packets, but not enough to be loss.
-pub type Rating = unknown | clean | doubtful | lossy(percent: Int)
+// `lost` is in packets, and `percent` is their share of those that were sent.
+pub type Rating = unknown | clean | doubtful | lossy(percent: Int, lost: Int)
 
 // Judges the receiver's interval `at`.
 pub fn Comparison.judge(self, at: Size) -> Rating {
@@ -171,7 +172,7 @@ pub fn Comparison.judge(self, at: Size) -> Rating {
 
   // No packet that's counted as lost can have been sent while the receiver wasn't listening.
   claim every count in @sent.counts {
-    if result is :lossy(_) and count.span.overlap(@received.counts[at].span) > 0 {
+    if result is :lossy(_, _) and count.span.overlap(@received.counts[at].span) > 0 {
       was_listening(@received.counts, count.span)
     }
   }
@@ -189,7 +190,7 @@ pub fn Comparison.judge(self, at: Size) -> Rating {
     excused = @beside_idle(got.span.start - 1, got.span.start)
       + @beside_idle(got.span.end, got.span.end - 1)
     prove excused == loss_rule.forgiven(@sent.counts, @received.counts, got)
-    if is_loss(lost - excused, expected) { return :lossy(lost * 100 / expected) }
+    if is_loss(lost - excused, expected) { return :lossy(lost * 100 / expected, lost) }
   }
 
   if expected < min_expected { return :unknown }
@@ -197,7 +198,7 @@ pub fn Comparison.judge(self, at: Size) -> Rating {
 }
 
 // The packets that the receiver's interval `at` lost. The sender has to have reported all of it.
-pub fn Comparison.lost(self, at: Size) -> Int {
+fn Comparison.lost(self, at: Size) -> Int {
   require at < @received.counts.size
   claim result == loss_rule.lost_in(@sent.counts, @received.counts, at)
 
@@ -301,21 +302,21 @@ fn Track.is_idle_at(self, second: Int) -> Bool {
 
 // The rating of two streams that took the same path. Any sign of loss outweighs a clean stream.
 pub table worse(a: Rating, b: Rating) -> Rating {
-  :lossy(x) | :lossy(y) => :lossy(max(x, y))
-  :lossy(x) | _         => :lossy(x)
-  _         | :lossy(y) => :lossy(y)
-  :doubtful | _         => :doubtful
-  _         | :doubtful => :doubtful
-  :clean    | _         => :clean
-  _         | :clean    => :clean
-  _         | _         => :unknown
+  :lossy(x, _) | :lossy(y, _) => if x < y { b } else { a }
+  :lossy(_, _) | _            => a
+  _            | :lossy(_, _) => b
+  :doubtful    | _            => :doubtful
+  _            | :doubtful    => :doubtful
+  :clean       | _            => :clean
+  _            | :clean       => :clean
+  _            | _            => :unknown
 }
 
 pub spec fn is_as_bad(rating: Rating, other: Rating) -> Bool {
   match other {
     :unknown => true
     :clean => rating != :unknown
-    :doubtful => rating is :doubtful | :lossy(_)
-    :lossy(least) => rating is :lossy(percent) and percent >= least
+    :doubtful => rating is :doubtful | :lossy(_, _)
+    :lossy(least, _) => rating is :lossy(percent, _) and percent >= least
   }
 }

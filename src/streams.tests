@@ -23,25 +23,25 @@ fn rating(sent: Int, received: Int) -> Rating {
 test "the thresholds" {
   expect rating(1000, 1010) == :clean and rating(1000, 990) == :clean
   expect rating(1000, 989) == :doubtful and rating(1000, 951) == :doubtful
-  expect rating(1000, 950) == :lossy(5) and rating(1000, 0) == :lossy(100)
-  expect rating(1_000_000_000, 0) == :lossy(100)
+  expect rating(1000, 950) == :lossy(5, 50) and rating(1000, 0) == :lossy(100, 1000)
+  expect rating(1_000_000_000, 0) == :lossy(100, 1_000_000_000)
 }
 
 test "a few packets prove little" {
   expect rating(0, 0) == :unknown and rating(19, 19) == :unknown and rating(20, 20) == :clean
-  expect rating(10, 8) == :unknown and rating(10, 7) == :lossy(30)
+  expect rating(10, 8) == :unknown and rating(10, 7) == :lossy(30, 3)
 }
 
 test "intervals that don't line up are compared by their overlap" {
   sent = track([(0, 5, 500), (5, 10, 1000), (10, 15, 1000)])
   expect ratings(sent, track([(2, 7, 700), (7, 12, 500), (12, 15, 600)]))
-    == [:clean, :lossy(50), :clean]
+    == [:clean, :lossy(50, 500), :clean]
 }
 
 test "seconds that the sender hasn't reported aren't loss" {
   sent = track([(0, 5, 500), (6, 10, 400)])
   received = track([(0, 4, 0), (4, 8, 0), (8, 11, 0), (11, 15, 0)])
-  expect ratings(sent, received) == [:lossy(100), :unknown, :unknown, :unknown]
+  expect ratings(sent, received) == [:lossy(100, 400), :unknown, :unknown, :unknown]
 }
 
 test "an interval that overlaps a mute or a pause at either end isn't judged" {
@@ -49,26 +49,26 @@ test "an interval that overlaps a mute or a pause at either end isn't judged" {
   sent = [(0, 5, 500), (5, 10, 500), (10, 15, 500)]
   received = [(0, 5, 0), (5, 6, 0), (9, 11, 0), (11, 15, 0)]
   expect ratings(track(sent, 5, idle), track(received))
-    == [:lossy(100), :unknown, :unknown, :lossy(100)]
+    == [:lossy(100, 500), :unknown, :unknown, :lossy(100, 400)]
   expect ratings(track(sent), track(received, 5, idle))
-    == [:lossy(100), :unknown, :doubtful, :lossy(100)]
+    == [:lossy(100, 500), :unknown, :doubtful, :lossy(100, 400)]
 }
 
 test "a mute that the two ends see up to a second apart isn't loss" {
   sent = [(0, 5, 500), (5, 10, 0), (10, 15, 500), (15, 20, 500)]
   received = [(0, 5, 400), (5, 10, 0), (10, 15, 400), (15, 20, 400)]
-  expected: List<Rating> = [:doubtful, :unknown, :doubtful, :lossy(20)]
+  expected: List<Rating> = [:doubtful, :unknown, :doubtful, :lossy(20, 100)]
   expect ratings(track(sent, 5), track(received)) == expected
   expect ratings(track(sent), track(received, 5, :paused)) == expected
 
   // More than that second's worth is still loss.
-  expect ratings(track(sent, 5), track([(0, 5, 375)])) == [:lossy(25)]
+  expect ratings(track(sent, 5), track([(0, 5, 375)])) == [:lossy(25, 125)]
 }
 
 test "packets that are counted one interval late aren't lost" {
   sent = track([(0, 1, 100), (1, 2, 100), (2, 3, 100)])
   expect ratings(sent, track([(0, 1, 80), (1, 2, 120), (2, 3, 100)])) == [:doubtful, :clean, :clean]
-  expect ratings(sent, track([(0, 1, 100), (1, 2, 120), (2, 3, 50)]))[2] == :lossy(30)
+  expect ratings(sent, track([(0, 1, 100), (1, 2, 120), (2, 3, 50)]))[2] == :lossy(30, 30)
   expect ratings(sent, track([(0, 1, 120), (1, 2, 100), (2, 3, 80)]))[2] == :doubtful
 }
 
@@ -76,8 +76,8 @@ test "a run stops at a second that either end hasn't reported" {
   (sent, received) =
     ([(0, 5, 500), (5, 6, 100), (6, 11, 500)], [(0, 5, 400), (5, 6, 100), (6, 11, 600)])
   expect ratings(track(sent), track(received))[0] == :doubtful
-  expect ratings(track([sent[0], sent[2]]), track(received))[0] == :lossy(20)
-  expect ratings(track(sent), track([received[0], received[2]]))[0] == :lossy(20)
+  expect ratings(track([sent[0], sent[2]]), track(received))[0] == :lossy(20, 100)
+  expect ratings(track(sent), track([received[0], received[2]]))[0] == :lossy(20, 100)
 }
 
 test "an idle interval's surplus counts in a run, and its shortfall doesn't" {
@@ -86,8 +86,8 @@ test "an idle interval's surplus counts in a run, and its shortfall doesn't" {
   over = [(0, 5, 400), (5, 10, 500), (10, 15, 560), (15, 20, 500)]
   short = [(0, 5, 400), (5, 10, 500), (10, 15, 0), (15, 20, 560)]
   received = each(over, short)
-  expect ratings(track(sent, 10, idle), track(received))[0] == :lossy(8)
-  expect ratings(track(sent), track(received, 10, idle))[0] == :lossy(8)
+  expect ratings(track(sent, 10, idle), track(received))[0] == :lossy(8, 40)
+  expect ratings(track(sent), track(received, 10, idle))[0] == :lossy(8, 40)
 }
 
 test "some seconds' packets are their even shares, which aren't rounded" {
@@ -100,7 +100,7 @@ test "some seconds' packets are their even shares, which aren't rounded" {
 test "the packets lost leave out a surplus, but not what's forgiven beside a mute" {
   sent = track([(0, 5, 0), (5, 10, 500), (10, 15, 500)], idle_at: 0)
   received = track([(0, 5, 0), (5, 10, 99), (10, 15, 530)])
-  expect Comparison(sent, received).lost(1) == 371
+  expect ratings(sent, received)[1] == :lossy(percent: 74, lost: 371)
 }
 
 test "rounding doesn't build up along a run" {
@@ -108,7 +108,7 @@ test "rounding doesn't build up along a run" {
   var packets = List.filled_by(90, second => 50 + second % 2)
   sent = counted(packets, 0, 30)
   packets[44] -= 40
-  expect ratings(sent, counted(packets, 0, 1))[44] == :lossy(78)
+  expect ratings(sent, counted(packets, 0, 1))[44] == :lossy(78, 39)
 
   // Nor do the fractions of a muted stream's shortfalls add up to a loss.
   muted = track([(0, 1, 100), (1, 2, 100), (2, 29, 26), (29, 30, 100)], idle_at: 2)
@@ -142,7 +142,7 @@ test "a change of bitrate or a burst is never loss, however the intervals fall" 
   })
 
   found = ratings(counted(packets, sender.0, sender.1), counted(packets, receiver.0, receiver.1))
-  expect not found.any(one => one is :lossy(_))
+  expect not found.any(one => one is :lossy(_, _))
 }
 
 type Delay = Int where 0 <= it <= 1000  // milliseconds
@@ -162,7 +162,7 @@ test "half a minute of speech is never loss, whatever the delay and however the 
   late = packets.map(count => count * delay / 1000)
   arrived = List.filled_by(300, second => packets[second] - late[second] + late[max(second - 1, 0)])
   found = ratings(counted(packets, 0, sender_length), counted(arrived, receiver.0, receiver.1))
-  expect not found.any(one => one is :lossy(_))
+  expect not found.any(one => one is :lossy(_, _))
 }
 
 test "packets that are held up for 30 seconds or less are never loss" (
@@ -179,7 +179,7 @@ test "packets that are held up for 30 seconds or less are never loss" (
   }
 
   found = ratings(counted(packets, sender.0, sender.1), counted(arrived, receiver.0, receiver.1))
-  expect not found.any(one => one is :lossy(_))
+  expect not found.any(one => one is :lossy(_, _))
 }
 
 test "steady loss is found, however the intervals fall" (
@@ -191,7 +191,7 @@ test "steady loss is found, however the intervals fall" (
   for at, found in ratings(sent, received) {
     // Both ends report from second 30 to 270, and this keeps a sender's interval inside that.
     span = received.counts[at].span
-    if span.start >= 60 and span.end <= 240 { expect found == :lossy(20) }
+    if span.start >= 60 and span.end <= 240 { expect found == :lossy(20, 20 * span.seconds()) }
   }
 }
 
@@ -226,7 +226,7 @@ test "however much is sent while the receiver isn't listening, none of it is los
   sent = counted(packets, sender.0, sender.1)
   for idle in [some(StreamState.muted), some(StreamState.paused), none] {
     found = ratings(sent, counted_with_absence(rates.0, receiver, absence, idle))
-    expect not found.any(one => one is :lossy(_))
+    expect not found.any(one => one is :lossy(_, _))
   }
 }
 
@@ -245,7 +245,7 @@ test "steady loss is found from one of the sender's intervals beyond an absence"
   for at, found in ratings(sent, received) {
     span = received.counts[at].span
     if span.start >= 60 and span.end <= 240 and span.overlap(near) == 0 {
-      expect found == :lossy(100)
+      expect found == :lossy(100, 100 * span.seconds())
     }
   }
 }
@@ -315,7 +315,7 @@ fn model_ratings(sent: Track, received: Track) -> List<Rating> {
     }
 
     if blamed >= 3 and blamed * 20 >= expected and model_can_be_lossy(sent, received, got) {
-      return :lossy(lost * 100 / expected)
+      return :lossy(lost * 100 / expected, lost)
     }
 
     if expected < 20 { return :unknown }
@@ -352,7 +352,7 @@ test "every rating is what trying every run gives" (seed: u64) {
 }
 
 test "any sign of loss outweighs a clean stream" {
-  order: List<Rating> = [:unknown, :clean, :doubtful, :lossy(5), :lossy(9)]
+  order: List<Rating> = [:unknown, :clean, :doubtful, :lossy(5, 80), :lossy(9, 9)]
   (a, b) = (each(0..5), each(0..5))
   expect worse(order[a], order[b]) == order[max(a, b)]
 }

@@ -28,7 +28,7 @@ spec fn are_saved(outputs: [Output], state: State, call: Str) -> Bool {
 }
 
 spec fn is_owed(flow: Flow, state: State, call: Str, participants: [Text]) -> Bool {
-  flow.rating is not :lossy(_)
+  flow.rating is not :lossy(_, _)
     or (participants.get(flow.receiver) is some(name)
       and every second in flow.span.start..flow.span.end {
         was_owed_packets(state, call, name, second)

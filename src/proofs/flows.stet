@@ -154,7 +154,7 @@ proof fn founded_was_heard(flow: Flow, outputs: [Output], heard: [Report]) {
   prove every id: StreamId {
     every at in 0..heard_counts(heard, id).size {
       every second in flow.span.start..flow.span.end {
-        if flow_rule.is_rating_of(flow, outputs, heard, id, at) and flow.rating is :lossy(_) {
+        if flow_rule.is_rating_of(flow, outputs, heard, id, at) and flow.rating is :lossy(_, _) {
           flow_rule.was_heard(flow.sender, second, outputs, heard)
         }
       }
