@@ -2,10 +2,6 @@
 // their numbers.
 part of faults
 
-// The most items that any List can hold. A lemma's lists have no such limit, so it has to require
-// this of one that it uses as a `List<Place>` of fault_rule.stet. It rules out no real input.
-const max_list_size = 1 << 48
-
 spec fn losses_of(cases: [Case]) -> [Loss] { cases.map(case => case.loss) }
 
 spec fn is_distinct(known: [Place]) -> Bool {
@@ -24,8 +20,10 @@ spec fn is_case(case: Case, known: [Place], cleared: Cleared) -> Bool {
     and every at, link in case.suspects { known.get(case.places[at]) == link.place() }
 }
 
+// 1 << 48 is the most items that a List can hold, so it rules out no real input. It has to be said
+// of `known`, which only proofs have, since their lists have no such limit.
 spec fn are_cases(cases: [Case], known: [Place], cleared: Cleared) -> Bool {
-  known.size <= max_list_size
+  known.size <= 1 << 48
     and is_distinct(known)
     and every case in cases { is_case(case, known, cleared) }
 }
@@ -150,7 +148,7 @@ proof fn smallest_is_best(
 
 // Each place of a best explanation is the only one there that could cause some loss.
 proof fn is_needed(place: Place, places: [Place], losses: [Loss], cleared: Cleared) {
-  require is_best(places, losses, cleared), places.has(place), places.size <= max_list_size
+  require is_best(places, losses, cleared), places.has(place)
   claim any loss in losses { needs(loss, place, places, cleared) }
 
   spec others = places.filter(other => other != place)
@@ -171,9 +169,7 @@ proof fn subset_of_best_is_same(
   known: [Place],
   cleared: Cleared,
 ) {
-  require are_cases(cases, known, cleared),
-    is_best(places, losses_of(cases), cleared),
-    places.size <= max_list_size
+  require are_cases(cases, known, cleared), is_best(places, losses_of(cases), cleared)
   require covers.explains(found, cases.map(case => case.places))
   require covers.is_subset(found, numbers_for(places, known))
   claim every number, place in known { found.has(number) == places.has(place) }

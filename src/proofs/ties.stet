@@ -115,7 +115,7 @@ proof fn share_is_best(
   losses: [Loss],
   cleared: Cleared,
 ) {
-  require is_best(places, losses, cleared), places.size <= max_list_size
+  require is_best(places, losses, cleared)
   require is_closed(group, losses, cleared), every loss in group { losses.has(loss) }
   require share == places.filter(place => could_cause_any(place, group, cleared))
   claim is_best(share, group, cleared)
@@ -143,7 +143,7 @@ proof fn splitting_hides_nothing(
   losses: [Loss],
   cleared: Cleared,
 ) {
-  require is_best(places, losses, cleared), places.has(place), places.size <= max_list_size
+  require is_best(places, losses, cleared), places.has(place)
   require are_apart(findings, losses, cleared), every loss in losses { is_found(loss, findings) }
   require every finding in findings {
     is_right(finding, cleared) and every loss in finding.losses { losses.has(loss) }
@@ -169,7 +169,7 @@ proof fn finding_offers(
   losses: [Loss],
   cleared: Cleared,
 ) {
-  require is_best(places, losses, cleared), places.has(place), places.size <= max_list_size
+  require is_best(places, losses, cleared), places.has(place)
   require are_apart([finding], losses, cleared), is_right(finding, cleared)
   require every one in finding.losses { losses.has(one) }
   require finding.losses.has(loss), needs(loss, place, places, cleared)
