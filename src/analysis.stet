@@ -10,11 +10,12 @@ import ./flows { Flow, Output, Outputs }
 import ./named { Names }
 import ./reach_rule { bears_on, is_in_reach, longest_of }
 import ./reports { Report, Span }
-import ./seconds { Whereabouts }
+import ./seconds
 import ./state { State }
 import ./streams
 import ./summaries { Summary }
 import ./summary_rule { degraded_of }
+import ./whereabouts { Whereabouts }
 
 // Raise this when the same reports would give other results, so that stored calls get those too.
 pub const version = 1

@@ -1,32 +1,5 @@
-import ./flows { Judged }
 import ./network { Link }
-import ./streams { Count, Track, Rating }
-
-fn sending(packets: Int) -> Track {
-  var sent = Track()
-  sent.push(Count { span: period, packets, state: :active })
-  sent
-}
-
-const steady = sending(1000)
-const some_loss = Rating.lossy(percent: 20, lost: 20)
-
-fn judged(take name: Text, rating: Rating) -> Judged {
-  Judged { name: Frozen.of(name), rating, sent: steady }
-}
-
-fn flow(sender: Int, receiver: Int, start: Int, end: Int, is_lossy: Bool) -> Flow {
-  rating: Rating = if is_lossy { some_loss } else { :clean }
-  Flow { sender, receiver, span: Span { start, end }, rating, streams: [judged("mic", rating)] }
-}
-
-const period = Span { start: 0, end: 10 }
-
-fn on_one_relay(people: Int) -> Whereabouts {
-  var whereabouts = Whereabouts()
-  for participant in 0..people { whereabouts.add(participant, 0, period) }
-  whereabouts
-}
+import ./sample_flows { flow, on_one_relay, period }
 
 fn seconds_with_findings(found: [List<Finding>]) -> List<Int> {
   List.filled_by(found.size, at => Int(at)).filter(at => not found[at].is_empty())
@@ -84,42 +57,4 @@ test "someone who is on two relays, or none, has no known route" {
   expect found.map(second => second[0].outcome)
     == [:explained, :route_unknown, :explained, :route_unknown]
   expect found[2][0].explanations.has([Link.between(0, 1)])
-}
-
-// A flow with these ratings of its cam and its mic.
-fn video(sender: Int, receiver: Int, cam: Rating, mic: Rating) -> Flow {
-  both: List<Judged> = [judged("cam", cam), judged("mic", mic)]
-  Flow { sender, receiver, span: period, rating: streams.worse(cam, mic), streams: both }
-}
-
-fn is_uplink_cleared(all: [Flow], second: Int = 0, attached: Int = 4) -> Bool {
-  evidence_at(all, on_one_relay(attached), second).cleared.links.has(:uplink(0))
-}
-
-test "it takes a clean stream of the lost kind, on a clean route, to clear a link" {
-  ratings: List<Rating> = [:unknown, :clean, :doubtful]
-  (cam, mic) = (each(ratings), each(ratings))
-  expect is_uplink_cleared([video(0, 1, some_loss, :clean), video(0, 2, cam, mic)])
-    == (cam == :clean and mic != :doubtful)
-}
-
-test "a clean stream on a lossy route clears nothing" {
-  expect not is_uplink_cleared([video(0, 1, some_loss, :clean), video(0, 2, :clean, some_loss)])
-}
-
-test "a stream that's only doubtful isn't one that was lost" {
-  expect not is_uplink_cleared([video(0, 1, some_loss, :doubtful), flow(0, 2, 0, 10, false)])
-}
-
-test "audio clears a link in just the seconds when any route over it lost audio" {
-  all = [video(0, 1, some_loss, :clean), flow(0, 2, 0, 10, false), flow(0, 3, 3, 6, true)]
-
-  // A route crosses its sender's uplink even if its receiver's relay isn't known.
-  (second, attached) = (each(0..10), each(3, 4))
-  expect is_uplink_cleared(all, second, attached) == (3 <= second < 6)
-}
-
-test "audio that's lost elsewhere doesn't let audio clear a link" {
-  all = [video(0, 1, some_loss, :clean), flow(0, 2, 0, 10, false), flow(2, 3, 0, 10, true)]
-  expect not is_uplink_cleared(all)
 }

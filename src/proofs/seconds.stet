@@ -60,25 +60,6 @@ spec fn has_added(
   }
 }
 
-spec fn are_sorted_out(
-  lossy: [Carried],
-  clean: [Carried],
-  flows: [Flow],
-  whereabouts: Whereabouts,
-  second: Int,
-) -> Bool {
-  every link: Link {
-    every name: Str {
-      is_carried(name, link, lossy) == (any flow in flows {
-        has_lossy(flow, name) and crosses(flow, link, whereabouts, second)
-      })
-        and is_carried(name, link, clean) == (any flow in flows {
-          has_clean(flow, name) and crosses(flow, link, whereabouts, second)
-        })
-    }
-  }
-}
-
 proof fn working_is_cleared(flows: [Flow], whereabouts: Whereabouts, second: Int) {
   claim every relay: Int {
     if is_working(relay, flows, whereabouts, second) {
