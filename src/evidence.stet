@@ -6,9 +6,9 @@ import ./network { Carried, Cleared, is_carried, Link, Place, Route }
 import ./second_rule { crosses, has_clean, has_lossy, is_cleared_by, is_only_loss }
 import ./whereabouts { Whereabouts }
 
-// What all of the flows say about one second. `support` counts the lossy flows that each place
+// What all of the flows say about one second. `lossy_flows` counts the lossy flows that each place
 // could be behind.
-pub data Evidence { cleared: Cleared, support: Map<Place, Int> }
+pub data Evidence { cleared: Cleared, lossy_flows: Map<Place, Int> }
 
 pub fn evidence_at(flows: [Flow], whereabouts: Whereabouts, second: Int) -> Evidence {
   claim is_cleared_by(result.cleared, flows, whereabouts, second)
@@ -41,12 +41,12 @@ pub fn evidence_at(flows: [Flow], whereabouts: Whereabouts, second: Int) -> Evid
   }
 
   cleared = Cleared(lossy, clean)
-  var support = Map<Place, Int>()
+  var lossy_flows = Map<Place, Int>()
   for route in lossy_routes {
-    for link in cleared.suspects(route) { support.increment(link.place()) }
+    for link in cleared.suspects(route) { lossy_flows.increment(link.place()) }
   }
 
-  Evidence { cleared, support }
+  Evidence { cleared, lossy_flows }
 }
 
 // The lossy streams of a lossy flow, or the clean streams of a clean one.

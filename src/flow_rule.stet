@@ -45,9 +45,11 @@ pub spec fn is_judged(stream: Judged, span: Span, sent: [Count], received: [Coun
 
 // Whether enough of each of the flow's lossy streams was sent in these seconds for all that it
 // lost.
-pub spec fn hold_loss(seconds: [Int], flow: Flow) -> Bool {
+pub spec fn can_hold_loss(seconds: [Int], flow: Flow) -> Bool {
   every stream in flow.streams {
-    if stream.rating is :lossy(_, lost) { loss_rule.are_enough(seconds, stream.sent.counts, lost) }
+    if stream.rating is :lossy(_, lost) {
+      loss_rule.can_hold_loss(seconds, stream.sent.counts, lost)
+    }
   }
 }
 

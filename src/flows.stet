@@ -33,13 +33,14 @@ pub fn Flow.could_lose_at(self, second: Int) -> Bool {
   @streams.any(stream => stream.rating is :lossy(_, _) and stream.sent.has_packets_at(second))
 }
 
-// Whether no stream lost more packets than were sent of it in these seconds.
-pub fn Flow.could_lose_all_in(self, seconds: [Int]) -> Bool {
-  claim result == flow_rule.hold_loss(seconds, self)
+// Whether there are any seconds, and no stream lost more packets than were sent of it in them.
+pub fn Flow.can_hold_loss(self, seconds: [Int]) -> Bool {
+  claim result == (not seconds.is_empty() and flow_rule.can_hold_loss(seconds, self))
 
-  @streams.all(
-    stream => stream.rating is not :lossy(_, lost) or stream.sent.has_at_least(lost, seconds)
-  )
+  not seconds.is_empty()
+    and @streams.all(
+      stream => stream.rating is not :lossy(_, lost) or stream.sent.can_hold_loss(seconds, lost)
+    )
 }
 
 // A sender's name, and the name of one of their streams.

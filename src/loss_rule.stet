@@ -114,7 +114,7 @@ pub spec fn forgiven_at(sent: [Count], received: [Count], outside: Int, inside: 
 pub const parts = 16 * 27 * 25 * 7 * 11 * 13 * 17 * 19 * 23 * 29
 
 // Whether as many packets as were `lost` were sent in these seconds, without rounding.
-pub spec fn are_enough(seconds: [Int], sent: [Count], lost: Int) -> Bool {
+pub spec fn can_hold_loss(seconds: [Int], sent: [Count], lost: Int) -> Bool {
   parts_in(sent, seconds) >= lost * parts
 }
 

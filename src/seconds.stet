@@ -4,15 +4,14 @@ part proofs/seconds
 import ./evidence { Evidence, evidence_at }
 import ./fault_rule { is_found }
 import ./faults { Finding, Loss }
-import ./flow_rule { hold_loss }
+import ./flow_rule { can_hold_loss }
 import ./flows { Flow }
-import ./network { Route }
 import ./reports { Span }
 import ./second_rule {
   are_in_order, is_cleared, is_cleared_by, is_loss_of, is_lossy_within, is_supported, is_working,
   spares_clean, spares_working_relays,
 }
-import ./timing { likely_seconds, seconds_of }
+import ./timing { likely_seconds }
 import ./whereabouts { Whereabouts }
 
 // The findings for each second of `period`. `flows` needs every flow that overlaps one that
@@ -52,7 +51,7 @@ pub fn findings(flows: [Flow], whereabouts: Whereabouts, period: Span) -> List<L
   claim every flow in flows {
     if is_lossy_within(flow, period) {
       any seconds: List<Int> {
-        are_in_order(seconds) and hold_loss(seconds, flow) and every second in seconds {
+        are_in_order(seconds) and can_hold_loss(seconds, flow) and every second in seconds {
           period.has(second) and any finding in result[second - period.start] {
             any loss in finding.losses { is_loss_of(loss, flow, whereabouts, second) }
           }
@@ -105,24 +104,33 @@ fn losses_by_second(
     }
 
     likely = likely_seconds(flow, whereabouts, evidence)
-    add_losses(edit losses, likely, percent, period)
+    add_losses(edit losses, likely, flow, percent, whereabouts, period)
     prove if is_lossy_within(flow, period) { is_placed(flow, losses, whereabouts, period) } by {
-      prove every (second, route) in likely {
+      prove every second in likely {
+        route = whereabouts.route(flow, second)
         losses[second - period.start].has(Loss { route, percent })
       }
 
-      prove is_placed_in(seconds_of(likely), flow, losses, whereabouts, period)
+      prove is_placed_in(likely, flow, losses, whereabouts, period)
     }
   }
 
   (losses, evidence)
 }
 
-fn add_losses(edit losses: List<List<Loss>>, likely: [(Int, Route)], percent: Int, period: Span) {
-  claim has_added(old losses, losses, likely, percent, period)
+fn add_losses(
+  edit losses: List<List<Loss>>,
+  seconds: [Int],
+  flow: Flow,
+  percent: Int,
+  whereabouts: Whereabouts,
+  period: Span,
+) {
+  claim has_added(old losses, losses, seconds, flow, percent, whereabouts, period)
   proved require losses.size == period.seconds()
 
-  for (second, route) in likely {
-    if period.has(second) { losses[second - period.start].push(Loss { route, percent }) }
+  for second in seconds {
+    if not period.has(second) { continue }
+    losses[second - period.start].push(Loss { route: whereabouts.route(flow, second), percent })
   }
 }

@@ -64,9 +64,9 @@ pub fn Track.has_packets_at(self, second: Int) -> Bool {
   @during(second, second + 1).any(count => count.packets > 0)
 }
 
-// Whether these seconds had at least this many packets, taking each interval's as evenly spread.
-pub fn Track.has_at_least(self, packets: Int, seconds: [Int]) -> Bool {
-  claim result == loss_rule.are_enough(seconds, @counts, packets)
+// Whether these seconds had at least `lost` packets, taking each interval's as evenly spread.
+pub fn Track.can_hold_loss(self, seconds: [Int], lost: Int) -> Bool {
+  claim result == loss_rule.can_hold_loss(seconds, @counts, lost)
 
   var parts: i128 = 0
   for at, second in seconds {
@@ -75,7 +75,7 @@ pub fn Track.has_at_least(self, packets: Int, seconds: [Int]) -> Bool {
     parts += @parts_at(second)
   }
 
-  parts >= i128(packets) * parts_per_packet
+  parts >= i128(lost) * parts_per_packet
 }
 
 fn Track.parts_at(self, second: Int) -> i128 {
@@ -203,7 +203,7 @@ fn Comparison.lost(self, at: Size) -> Int {
   claim result == loss_rule.lost_in(@sent.counts, @received.counts, at)
 
   // The seconds that weren't silent are always enough for it.
-  claim loss_rule.are_enough(
+  claim loss_rule.can_hold_loss(
     sending_seconds(@sent.counts, @received.counts[at].span),
     @sent.counts,
     result,

@@ -94,7 +94,7 @@ test "some seconds' packets are their even shares, which aren't rounded" {
   sent = track([(0, 4, 0), (4, 6, 801), (6, 10, 202), (10, 13, 100)])
   (seconds, most): (List<Int>, Int) =
     each(([0, 3], 0), ([4], 400), ([6, 7], 101), ([5, 9], 451), ([10, 11], 66), ([10, 11, 12], 100))
-  expect sent.has_at_least(most, seconds) and not sent.has_at_least(most + 1, seconds)
+  expect sent.can_hold_loss(seconds, most) and not sent.can_hold_loss(seconds, most + 1)
 }
 
 test "the packets lost leave out a surplus, but not what's forgiven beside a mute" {

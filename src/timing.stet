@@ -1,65 +1,81 @@
 // Chooses the seconds of its interval that a loss is put in.
 import ./evidence { Evidence }
-import ./flow_rule { had_packets, hold_loss }
+import ./flow_rule { can_hold_loss, had_packets }
 import ./flows { Flow }
-import ./network { Place, Route }
+import ./network { Place }
 import ./second_rule { are_in_order }
 import ./whereabouts { Whereabouts }
 
+// A second that a loss could be in, and the places that could be behind it then.
+type Candidate { second: Int, is_route_known: Bool, places: List<Place> }
+
 // A clean interval was clean throughout, but a lossy one only lost packets at some time. So a loss
-// is put in the seconds when its best supported suspects weren't cleared. Otherwise a receiver
-// whose interval began just before someone's uplink failed would be blamed for those first seconds.
-// If those seconds are too few to have lost so much, the next best suspects' are taken too. Silent
-// seconds are left out first, or the lack of anything to clear a link would draw the loss to them.
+// is put in the seconds when its likeliest suspects weren't cleared. Otherwise a receiver whose
+// interval began just before someone's uplink failed would be blamed for those first seconds. If
+// those seconds can't hold the loss, the next likeliest suspects' are taken too.
 pub fn likely_seconds(
   flow: Flow,
   whereabouts: Whereabouts,
   evidence: Map<Int, Evidence>,
-) -> List<(Int, Route)> {
-  claim not result.is_empty() and hold_loss(seconds_of(result), flow)
-  claim are_in_order(seconds_of(result))
-  claim every (second, route) in result {
-    flow.span.has(second) and had_packets(flow, second) and route == whereabouts.route(flow, second)
+) -> List<Int> {
+  claim not result.is_empty() and can_hold_loss(result, flow)
+  claim are_in_order(result)
+  claim every second in result { flow.span.has(second) and had_packets(flow, second) }
+
+  candidates = candidates_for(flow, whereabouts, evidence)
+  likelihoods = likelihoods_of(candidates, evidence)
+  for least in reverse likelihoods.values().sorted() {
+    likely = candidates.filter_map(one => {
+      fits = not one.is_route_known or one.places.any(place => likelihoods[place] >= least)
+      if fits { one.second } else { none }
+    })
+
+    if flow.can_hold_loss(likely) { return likely }
   }
 
-  // Each suspect's support is the most that it has in any of the seconds.
-  var options = List<(Int, Route, List<Place>)>(), support = Map<Place, Int>()
+  all = candidates.map(one => one.second)
+  if not flow.can_hold_loss(all) { panic("an interval loses no more than was sent in it") }
+  all
+}
+
+// Silent seconds are left out, or the lack of anything to clear a link would draw the loss to them.
+fn candidates_for(
+  flow: Flow,
+  whereabouts: Whereabouts,
+  evidence: Map<Int, Evidence>,
+) -> List<Candidate> {
+  claim are_in_order(result.map(one => one.second))
+  claim every one in result { flow.span.has(one.second) and had_packets(flow, one.second) }
+
+  var candidates = List<Candidate>()
   for second in flow.span.start..flow.span.end {
-    invariant every (when, how, _) in options {
-      flow.span.has(when) and had_packets(flow, when) and how == whereabouts.route(flow, when)
+    invariant every one in candidates {
+      flow.span.has(one.second) and had_packets(flow, one.second)
     }
 
-    invariant every later, option in options {
-      option.0 < second and every earlier in 0..later { options[earlier].0 < option.0 }
+    invariant every later, one in candidates {
+      one.second < second and every earlier in 0..later { candidates[earlier].second < one.second }
     }
 
     if not flow.could_lose_at(second) { continue }
     route = whereabouts.route(flow, second)
-    seen = evidence[second]
-    places = seen.cleared.suspects(route).map(link => link.place())
-    for place in places {
-      support[place] = max(support.get(place) else 0, seen.support[place])
+    places = evidence[second].cleared.suspects(route).map(link => link.place())
+    candidates.push(Candidate { second, is_route_known: route.is_known(), places })
+  }
+
+  candidates
+}
+
+// A place's likelihood is the most lossy flows that it could be behind in any one of its seconds.
+fn likelihoods_of(candidates: [Candidate], evidence: Map<Int, Evidence>) -> Map<Place, Int> {
+  var likelihoods = Map<Place, Int>()
+  for one in candidates {
+    lossy_flows = evidence[one.second].lossy_flows
+    for place in one.places {
+      edit most = likelihoods.get_or_insert(place, 0)
+      most = max(most, lossy_flows[place])
     }
-
-    options.push((second, route, places))
   }
 
-  for needed in reverse support.values().sorted() {
-    likely = options.filter_map(((second, route, places)) => {
-      fits = not route.is_known() or places.any(place => support[place] >= needed)
-      if fits { (second, route) } else { none }
-    })
-
-    if are_enough(likely, flow) { return likely }
-  }
-
-  all = options.map(((second, route, _)) => (second, route))
-  if not are_enough(all, flow) { panic("an interval loses no more than was sent in it") }
-  all
+  likelihoods
 }
-
-fn are_enough(likely: [(Int, Route)], flow: Flow) -> Bool {
-  not likely.is_empty() and flow.could_lose_all_in(seconds_of(likely))
-}
-
-pub fn seconds_of(likely: [(Int, Route)]) -> List<Int> { likely.map(((second, _)) => second) }

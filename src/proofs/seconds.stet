@@ -32,7 +32,7 @@ spec fn is_placed_in(
 ) -> Bool {
   not seconds.is_empty()
     and are_in_order(seconds)
-    and hold_loss(seconds, flow)
+    and can_hold_loss(seconds, flow)
     and every second in seconds {
       losses.get(second - period.start) is some(lost)
         and any loss in lost { is_loss_of(loss, flow, whereabouts, second) }
@@ -46,15 +46,19 @@ spec fn is_evidence(evidence: Map<Int, Evidence>, flows: [Flow], whereabouts: Wh
 spec fn has_added(
   before: [List<Loss>],
   after: [List<Loss>],
-  likely: [(Int, Route)],
+  seconds: [Int],
+  flow: Flow,
   percent: Int,
+  whereabouts: Whereabouts,
   period: Span,
 ) -> Bool {
   after.size == before.size and every at, lost in after {
     every loss: Loss {
       lost.has(loss)
-        == (before[at].has(loss) or any (second, route) in likely {
-          second == period.start + at and loss.route == route and loss.percent == percent
+        == (before[at].has(loss) or any second in seconds {
+          second == period.start + at
+            and loss.route == whereabouts.route(flow, second)
+            and loss.percent == percent
         })
     }
   }

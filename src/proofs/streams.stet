@@ -3,7 +3,7 @@ part of streams
 
 proof fn interval_holds_its_loss(sent: [Count], received: [Count], at: Int) {
   require 0 <= at < received.size
-  claim loss_rule.are_enough(
+  claim loss_rule.can_hold_loss(
     sending_seconds(sent, received[at].span),
     sent,
     loss_rule.lost_in(sent, received, at),
