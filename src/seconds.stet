@@ -36,26 +36,18 @@ pub fn findings(flows: [Flow], whereabouts: Whereabouts, period: Span) -> List<L
     working_is_cleared(flows, whereabouts, period.start + at)
   }
 
-  // A lossy flow within the period is never dropped.
-  claim every flow in flows {
-    if is_lossy_within(flow, period) {
-      any at, found in result {
-        any finding in found {
-          any loss in finding.losses { is_loss_of(loss, flow, whereabouts, period.start + at) }
-        }
-      }
-    }
-  }
-
-  // And it's put in seconds that had enough packets for all that it lost.
+  // A lossy flow within the period is never dropped. It's put in seconds that can hold its loss.
   claim every flow in flows {
     if is_lossy_within(flow, period) {
       any seconds: List<Int> {
-        are_in_order(seconds) and can_hold_loss(seconds, flow) and every second in seconds {
-          period.has(second) and any finding in result[second - period.start] {
-            any loss in finding.losses { is_loss_of(loss, flow, whereabouts, second) }
+        not seconds.is_empty()
+          and are_in_order(seconds)
+          and can_hold_loss(seconds, flow)
+          and every second in seconds {
+            period.has(second) and any finding in result[second - period.start] {
+              any loss in finding.losses { is_loss_of(loss, flow, whereabouts, second) }
+            }
           }
-        }
       }
     }
   }
