@@ -88,6 +88,8 @@ pub fn analyze(state: State, call: Str, period: Span) -> Analysis {
   flows = read_flows(state, call, participants, outputs, window, needed)
   (whereabouts, relays) = read_attachments(state, call, participants, window)
   found = seconds.findings(flows, whereabouts, period)
+
+  // Each loss goes back to saved reports, which both of the first two claims rest on.
   prove are_owed(found, state, call, participants, period)
   prove every findings in found {
     every finding in findings { not finding.losses.is_empty() }

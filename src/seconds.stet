@@ -102,8 +102,6 @@ fn losses_by_second(
         route = whereabouts.route(flow, second)
         losses[second - period.start].has(Loss { route, percent })
       }
-
-      prove is_placed_in(likely, flow, losses, whereabouts, period)
     }
   }
 

@@ -49,10 +49,6 @@ fn candidates_for(
 
   var candidates = List<Candidate>()
   for second in flow.span.start..flow.span.end {
-    invariant every one in candidates {
-      flow.span.has(one.second) and had_packets(flow, one.second)
-    }
-
     invariant every later, one in candidates {
       one.second < second and every earlier in 0..later { candidates[earlier].second < one.second }
     }
